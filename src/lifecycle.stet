@@ -1,0 +1,85 @@
+// Which messages stand at a given moment. Nothing here is applied in sequence: a message has ended
+// if any real update or cancellation names it, so the order of arrival can't matter.
+import ./messages { Info, Message, MessageId }
+
+pub spec fn is_real_warning(message: Message, now: Moment) -> Bool {
+  message.status is :actual and message.kind is :alert | :update and message.id.sent <= now
+}
+
+// It doesn't matter whether `revision` has itself expired or ended since.
+pub spec fn ends(revision: Message, id: MessageId, now: Moment) -> Bool {
+  revision.status is :actual
+    and revision.kind is :update | :cancel
+    and revision.id.sent <= now
+    and revision.references.has(id)
+}
+
+pub spec fn stands(message: Message, feed: [Message], now: Moment) -> Bool {
+  is_real_warning(message, now) and not any other in feed { ends(other, message.id, now) }
+}
+
+pub fn is_revision(message: Message, now: Moment) -> Bool {
+  message.status is :actual and message.kind.revises and message.id.sent <= now
+}
+
+pub fn ended_ids(feed: [Message], now: Moment) -> Set<MessageId> {
+  claim every id: MessageId {
+    result.has(id) == any message in feed { ends(message, id, now) }
+  }
+
+  var ended = Set<MessageId>()
+  for message in feed {
+    if is_revision(message, now) { ended.extend(message.references) }
+  }
+
+  ended
+}
+
+pub type Standing = not_real | not_yet_sent | not_a_warning | ended | current
+
+pub fn standing(message: Message, ended: Set<MessageId>, now: Moment) -> Standing {
+  if message.status is not :actual { return :not_real }
+  if message.id.sent > now { return :not_yet_sent }
+  if not message.kind.warns { return :not_a_warning }
+  if ended.has(message.id) { :ended } else { :current }
+}
+
+pub fn current_messages(feed: [Message], now: Moment) -> List<Message> {
+  claim every message in result { feed.has(message) and stands(message, feed, now) }
+  claim every message in feed {
+    if stands(message, feed, now) { result.has(message) }
+  }
+
+  ended = ended_ids(feed, now)
+  feed.filter(message => standing(message, ended, now) is :current)
+}
+
+pub fn is_in_effect(info: Info, now: Moment) -> Bool {
+  claim result == (info.effective <= now and not (info.expires is some(end) and end <= now))
+
+  if info.expires is some(end) { info.effective <= now < end } else { info.effective <= now }
+}
+
+// Neither the order of the messages nor repeating some changes which ones stand.
+pub proof fn order_is_ignored(a: [Message], b: [Message], now: Moment) {
+  require every message in a { b.has(message) }
+  require every message in b { a.has(message) }
+
+  claim every message in current_messages(a, now) { current_messages(b, now).has(message) }
+}
+
+// Once a message has ended, no more time and no further messages can bring it back.
+pub proof fn ended_stays_ended(feed: [Message], more: [Message], now: Moment, later: Moment) {
+  require now <= later
+  require every message in feed { more.has(message) }
+
+  claim every message in current_messages(more, later) { not ended_ids(feed, now).has(message.id) }
+}
+
+// Adding or removing messages that aren't real changes nothing.
+pub proof fn drills_change_nothing(a: [Message], b: [Message], now: Moment) {
+  require every message in a { message.status is not :actual or b.has(message) }
+  require every message in b { message.status is not :actual or a.has(message) }
+
+  claim every message in current_messages(a, now) { current_messages(b, now).has(message) }
+}
