@@ -1,0 +1,59 @@
+import ./geo { Circle }
+import ./polygons { Polygon }
+import ./samples { around_town, flood, hour, id, message, town }
+
+const far_away = Point { latitude: 40_000_000_000, longitude: 0 }
+
+// The verdicts for the town, and for a place far from it.
+fn verdicts(feed: [Message], now: Int = 5) -> (Verdict, Verdict) {
+  situation = Situation(feed, 0, hour(now))
+  (situation.verdict(town), situation.verdict(far_away))
+}
+
+fn alert_for(areas: [Area]) -> Message {
+  Message { ..message(:alert, id("a", 1)), infos: [Info { ..flood(hour(1)), areas }] }
+}
+
+const county = Area { description: "County", polygons: [], circles: [], geocodes: ["SAME 006109"] }
+
+test "a placed alert leaves other places clear" {
+  expect verdicts([]) == (:clear, :clear)
+  expect verdicts([alert_for([around_town()])]) == (:alert, :clear)
+}
+
+test "an area that can't be placed leaves no place clear" {
+  dot = Circle { center: Point { latitude: 9_000_000_000, longitude: 0 }, radius: 0 }
+  bare = Area { ..county, geocodes: [] }
+  flat = Polygon([dot.center, dot.center, dot.center, dot.center])
+  area = each(county, bare, Area { ..bare, circles: [dot] }, Area { ..bare, polygons: [flat] })
+  expect verdicts([alert_for([area])]) == (:review, :review)
+  expect verdicts([alert_for([area, around_town()])]) == (:alert, :review)
+}
+
+test "geocodes may reach beyond the shapes beside them" {
+  area = Area { ..around_town(), geocodes: county.geocodes }
+  expect verdicts([alert_for([area])]) == (:alert, :review)
+}
+
+test "an alert with no area or no info needs review" {
+  expect verdicts([alert_for([])]) == (:review, :review)
+  expect verdicts([Message { ..alert_for([]), infos: [] }]) == (:review, :review)
+}
+
+test "an area needs no review once it's cancelled or expired, or if it's a drill" {
+  alert = alert_for([county])
+  expired = Info { ..alert.infos[0], expires: hour(5) }
+  expect verdicts([alert, message(:cancel, id("c", 2), [alert.id])]) == (:clear, :clear)
+  expect verdicts([Message { ..alert, infos: [expired] }]) == (:clear, :clear)
+  expect verdicts([Message { ..alert, status: :exercise }]) == (:clear, :clear)
+}
+
+test "an expired update doesn't bring back its alert" {
+  brief = Info { ..flood(hour(2)), expires: hour(3) }
+  update = Message { ..message(:update, id("u", 2), [id("a", 1)]), infos: [brief] }
+  expect verdicts([update, message(:alert, id("a", 1))]) == (:clear, :clear)
+}
+
+test "a rejected file leaves no place clear" {
+  expect Situation([], 1, hour(5)).verdict(town) == :review
+}
