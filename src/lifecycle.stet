@@ -60,6 +60,26 @@ pub fn is_in_effect(info: Info, now: Moment) -> Bool {
   if info.expires is some(end) { info.effective <= now < end } else { info.effective <= now }
 }
 
+// Messages that were sent in the same second can name each other in a loop, so that they all end
+// and nothing takes their place. Returns the warnings that ended that way: no chain of references
+// leads to them from a revision that hasn't ended.
+pub fn lost_in_loops(feed: [Message], now: Moment) -> List<Message> {
+  ended = ended_ids(feed, now)
+  var named_by = Map<MessageId, List<MessageId>>()
+  for message in feed {
+    if is_revision(message, now) {
+      named_by.get_or_insert(message.id, []).extend(message.references)
+    }
+  }
+
+  var to_visit = named_by.keys().filter(id => not ended.has(id)), reached = Set<MessageId>()
+  while to_visit.pop() is some(id) {
+    if reached.add(id) and named_by.get(id) is some(named) { to_visit.extend(named) }
+  }
+
+  feed.filter(message => standing(message, ended, now) is :ended and not reached.has(message.id))
+}
+
 // Neither the order of the messages nor repeating some changes which ones stand.
 pub proof fn order_is_ignored(a: [Message], b: [Message], now: Moment) {
   require every message in a { b.has(message) }

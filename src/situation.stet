@@ -56,6 +56,8 @@ pub type Situation {
   pub readonly unplaced: List<Warning>,
   // Messages that stand but have no info, and so don't say where they apply.
   pub readonly blank: List<MessageId>,
+  // Messages that would still matter, had they not ended in a loop of references.
+  pub readonly looped: List<MessageId>,
   pub readonly rejected_files: Size,
 }
 
@@ -75,10 +77,15 @@ pub fn Situation.new(feed: [Message], rejected_files: Size, now: Moment) -> Situ
 
   current = lifecycle.current_messages(feed, now)
   warnings = warnings_in(current, now)
+  looped = lifecycle.lost_in_loops(feed, now).filter(message => {
+    message.infos.is_empty() or message.infos.any(info => is_in_effect(info, now))
+  })
+
   Situation {
     unplaced: warnings.filter(warning => not warning.is_on_the_map()),
     warnings,
     blank: current.filter(message => message.infos.is_empty()).map(message => message.id),
+    looped: looped.map(message => message.id),
     rejected_files,
   }
 }
@@ -114,7 +121,7 @@ fn warnings_in(current: [Message], now: Moment) -> List<Warning> {
 }
 
 pub fn Situation.needs_review(self) -> Bool {
-  @rejected_files > 0 or not @unplaced.is_empty() or not @blank.is_empty()
+  @rejected_files > 0 or @unplaced.size > 0 or @blank.size > 0 or @looped.size > 0
 }
 
 pub type Verdict = alert | review | clear

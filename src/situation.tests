@@ -57,3 +57,30 @@ test "an expired update doesn't bring back its alert" {
 test "a rejected file leaves no place clear" {
   expect Situation([], 1, hour(5)).verdict(town) == :review
 }
+
+test "updates that end each other need review, until a later message settles it" {
+  one = message(:update, id("one", 1), [id("two", 1)])
+  two = message(:update, id("two", 1), [id("one", 1)])
+  expect verdicts([one, two]) == (:review, :review)
+  expect verdicts([one, two, message(:cancel, id("c", 2), [one.id])]) == (:clear, :clear)
+}
+
+test "a chain of updates in one second isn't a loop" {
+  feed = [
+    message(:update, id("third", 1), [id("second", 1)]),
+    message(:update, id("second", 1), [id("first", 1)]),
+    message(:alert, id("first", 1)),
+  ]
+
+  expect verdicts(feed) == (:alert, :clear)
+}
+
+type Name = a | b | c
+
+test "updates alone never make the town clear" (updates: List<(Name, List<Name>)>) {
+  feed = updates.map(((name, named)) => {
+    message(:update, id(name.name, 1), named.map(other => id(other.name, 1)))
+  })
+
+  expect (verdicts(feed).0 is :clear) == feed.is_empty()
+}
