@@ -1,0 +1,13 @@
+import scan { Position }
+
+// Something that's wrong with a file, and where it is.
+pub data Fault { position: Position, message: Text }
+
+pub Fault is Shown {
+  fn text(self) -> Text { "{@position.line}:{@position.column}: {@message}" }
+}
+
+// This counts lines from the start of the text, so it's for a fault that ends the reading.
+pub fn fault_at(text: Str, offset: Size, message: Str) -> Fault {
+  Fault { position: scan.position(text, offset), message }
+}
