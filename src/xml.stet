@@ -9,9 +9,10 @@ pub data Element {
   attributes: List<Attribute>,
   text: Text,  // All the text that's directly inside it.
   children: List<Element>,
+  namespace: Text = "",  // Empty until `namespaces.resolve` has run.
 }
 
-pub data Attribute { name: Text, value: Text }
+pub data Attribute { name: Text, value: Text, namespace: Text = "" }
 
 // `position` is that of the offset `counted`, so that each line is only counted once.
 type Reader {

@@ -1,0 +1,63 @@
+// XML namespaces, so that <alert xmlns="…"> and <cap:alert xmlns:cap="…"> read the same.
+import scan
+import ./faults { Fault }
+import ./xml { Element }
+
+// What each prefix is bound to, with the innermost binding last. "" is the default's prefix.
+type Bindings { by_prefix: Map<Text, List<Text>> = Map() }
+
+// Replaces the prefix of each name with its namespace, and removes the xmlns attributes.
+pub fn resolve(edit root: Element) fails Fault {
+  var bindings = Bindings {}
+  bindings.bind("", "")
+  bindings.bind("xml", "http://www.w3.org/XML/1998/namespace")
+  bindings.resolve(edit root)
+}
+
+fn Bindings.bind(edit self, prefix: Str, namespace: Str) {
+  @by_prefix.get_or_insert(prefix, []).push(namespace)
+}
+
+fn declared_prefix(attribute: xml.Attribute) -> Text? {
+  if attribute.name == "xmlns" { return "" }
+  prefix = try attribute.name.strip_prefix("xmlns:")
+  if prefix.is_empty() { none } else { prefix }
+}
+
+fn Bindings.resolve(edit self, edit element: Element) {
+  var declared = List<Text>()
+  for attribute in element.attributes {
+    if declared_prefix(attribute) is some(prefix) {
+      @bind(prefix, attribute.value)
+      declared.push(prefix)
+    }
+  }
+
+  element.attributes.retain(attribute => declared_prefix(attribute) is none)
+  position = element.position
+  (element.namespace, element.name) = @expand(element.name, position)
+  for edit attribute in element.attributes {
+    // The default namespace doesn't apply to attributes.
+    if attribute.name.has(':') {
+      (attribute.namespace, attribute.name) = @expand(attribute.name, position)
+    }
+  }
+
+  for edit child in element.children { @resolve(edit child) }
+  for prefix in declared { _ = @by_prefix[prefix].pop() }
+}
+
+// Returns a name's namespace, and the name without its prefix.
+fn Bindings.expand(self, name: Str, position: scan.Position) -> (Text, Text) {
+  (prefix, local) = match name.split(':').list() {
+    [plain] => ("", plain)
+    [before, after] if before != "" and after != "" => (before, after)
+    else => fail Fault { position, message: "the name {name} has a misplaced colon" }
+  }
+
+  if @by_prefix.get(prefix)?.last() is some(namespace) and (prefix == "" or namespace != "") {
+    return (namespace, local)
+  }
+
+  fail Fault { position, message: "the prefix of {name} isn't declared" }
+}
