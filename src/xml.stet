@@ -27,9 +27,10 @@ const attribute_ends = ascii_set("<&\"'")
 const reference_letters = ascii_set_where(c => c.is_letter() or c.is_digit() or c == '#')
 
 pub fn parse(document: Str) -> Element fails Fault {
-  text = document.replace("\r\n", "\n").replace("\r", "\n")
+  text = with_plain_line_ends(document)
   var reader = Reader { input: scan.new(text) }
   reader.check_characters()
+  _ = reader.declaration()
   reader.skip_between_elements()
   if reader.input.rest.starts_with("<!DOCTYPE") { fail reader.fault("a DOCTYPE isn't allowed") }
   root = reader.element() catch TooDeep {} { fail reader.fault("elements are nested too deeply") }
@@ -39,6 +40,39 @@ pub fn parse(document: Str) -> Element fails Fault {
   }
 
   root
+}
+
+// Returns the encoding that the document's <?xml … ?> line names, if any.
+pub fn declared_encoding(document: Str) -> Text? fails Fault {
+  text = with_plain_line_ends(document)
+  var reader = Reader { input: scan.new(text) }
+  reader.declaration()
+}
+
+fn with_plain_line_ends(text: Str) -> Text { text.replace("\r\n", "\n").replace("\r", "\n") }
+
+fn Reader.declaration(edit self) -> Text? {
+  rest = try @input.rest.strip_prefix("<?xml")
+  if not spaces.has(try rest.get(0)) { return none }
+  @consume("<?xml")
+  settings = @attributes()
+  @consume("?>")
+
+  names = settings.map(setting => setting.name).join(" ")
+  if names.trim_suffix(" standalone").trim_suffix(" encoding") != "version"
+      or not settings.all(is_valid_setting) {
+    fail @fault_at(0, `expected a declaration such as <?xml version="1.0" encoding="UTF-8"?>`)
+  }
+
+  settings.first_where(setting => setting.name == "encoding")?.value
+}
+
+fn is_valid_setting(setting: Attribute) -> Bool {
+  match setting.name {
+    "version" => setting.value.strip_prefix("1.")?.parse_digits(10) is not none
+    "standalone" => setting.value is "yes" | "no"
+    else => true
+  }
 }
 
 fn Reader.fault(self, message: Str) -> Fault { @fault_at(@input.offset(), message) }
@@ -118,7 +152,7 @@ fn Reader.name(edit self) -> Text {
 
 fn Reader.attributes(edit self) -> List<Attribute> {
   var attributes = List<Attribute>(), names = Set<Text>()
-  while not @input.eat_while(spaces).is_empty() and @input.peek() is not some('>' | '/') {
+  while not @input.eat_while(spaces).is_empty() and @input.peek() is not some('>' | '/' | '?') {
     start = @input.offset()
     name = @name()
     if not names.add(name) { fail @fault_at(start, "the attribute {name} is given twice") }
@@ -210,7 +244,13 @@ fn Reader.skip_remark(edit self) -> Bool {
     if @input.is_at_end() { fail @fault_at(start, "this comment is never closed") }
     if not @input.eat("-->") { fail @fault("a comment can't contain --") }
   } else if @input.eat("<?") {
-    _ = @name()
+    if @name().equals_no_case_ascii("xml") {
+      fail @fault_at(
+        start,
+        "an XML declaration must be <?xml version=… ?>, at the file's very start",
+      )
+    }
+
     if not @input.eat_while(spaces).is_empty() { _ = @input.eat_until_text("?>") }
     @consume("?>")
   }

@@ -48,3 +48,11 @@ test "any text can be escaped and read back" (text: Text) {
   escaped = allowed.map(c => "&#{Int(c)};").join("")
   expect parse("<a>{escaped}</a>").text.char_list() == allowed
 }
+
+test "a declaration must be complete, and come first" {
+  expect fault_in("<?xml version='1.0' encoding='UTF-8' standalone='no' ?><a/>") == "no fault"
+  expect fault_in("<?xml-stylesheet href='a'?><a/>") == "no fault"
+  expect fault_in("\n<?xml version='1.0'?><a/>").starts_with("2:1: an XML declaration must be")
+  settings = each("", "version='2.0'", "encoding='a' version='1.0'", "version='1.0' standalone='1'")
+  expect fault_in("<?xml {settings}?><a/>").starts_with("1:1: expected a declaration such as")
+}
