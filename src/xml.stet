@@ -12,6 +12,10 @@ pub data Element {
   namespace: Text = "",  // Empty until `namespaces.resolve` has run.
 }
 
+pub fn Element.fault(self, complaint: Str) -> Fault {
+  Fault { position: @position, message: "<{@name}> {complaint}" }
+}
+
 pub data Attribute { name: Text, value: Text, namespace: Text = "" }
 
 // `position` is that of the offset `counted`, so that each line is only counted once.
