@@ -1,0 +1,167 @@
+// Validates a CAP 1.2 file. It gives either a Message or all the faults, so an invalid message
+// can't reach the rules.
+import ./encodings
+import ./faults { Fault }
+import ./messages {
+  Area, Certainty, Info, Kind, Message, MessageId, Response, Scope, Severity, Status, Urgency,
+}
+import ./namespaces
+import ./schema { cap_namespace, is_cap }
+import ./values { BadValue, choice }
+import ./xml { Element }
+
+pub data Invalid { faults: List<Fault> }
+
+pub fn read(bytes: [u8]) -> Message fails Invalid {
+  root = read_alert(bytes) catch fault { fail Invalid { faults: [fault] } }
+  var reader = Reader {}
+  schema.check(root, edit reader.faults)
+  message = reader.message(root)
+  if not reader.faults.is_empty() {
+    reader.faults.sort_by(fault => (fault.position.line, fault.position.column))
+    fail Invalid { faults: reader.faults }
+  }
+
+  message else panic("a required value is only missing if a fault was recorded")
+}
+
+fn read_alert(bytes: [u8]) -> Element {
+  var root = xml.parse(encodings.decode(bytes))
+  namespaces.resolve(edit root)
+  if root.name != "alert" {
+    fail root.fault("isn't a CAP message, which starts with <alert>")
+  }
+
+  if root.namespace != cap_namespace {
+    fail root.fault("isn't CAP 1.2: its namespace is \"{root.namespace}\", and not {cap_namespace}")
+  }
+
+  root
+}
+
+// Each method reads all of its element before it gives up, so that every fault is recorded.
+type Reader { faults: List<Fault> = [] }
+
+fn Reader.message(edit self, alert: Element) -> Message? {
+  identifier = @one(alert, "identifier", values.name)
+  sender = @one(alert, "sender", values.name)
+  sent = @one(alert, "sent", values.moment)
+  status = @one(alert, "status", text => choice(text, Status.all, option => option.word))
+  kind = @one(alert, "msgType", text => choice(text, Kind.all, option => option.word))
+  scope = @one(alert, "scope", text => choice(text, Scope.all, option => option.word))
+  references = @references(alert)
+  infos = children(alert, "info").filter_map(info => @info(info, sent))
+  Message {
+    id: MessageId { sender: try sender, identifier: try identifier, sent: try sent },
+    status: try status,
+    kind: try kind,
+    scope: try scope,
+    references,
+    infos,
+  }
+}
+
+fn Reader.references(edit self, alert: Element) -> List<MessageId> {
+  element = child(alert, "references") else return []
+  element.text.words().filter_map(word => @attempt(element, () => values.reference(word)))
+}
+
+const categories: List<Text> = [
+  "Geo", "Met", "Safety", "Security", "Rescue", "Fire", "Health", "Env", "Transport", "Infra",
+  "CBRNE", "Other",
+]
+
+fn Reader.info(edit self, info: Element, sent: Moment?) -> Info? {
+  language = @all_but_blank(info, "language", values.language).first()
+  _ = @all(info, "category", text => choice(text, categories, option => option))
+  responses = @all(info, "responseType", text => choice(text, Response.all, option => option.word))
+  urgency = @one(info, "urgency", text => choice(text, Urgency.all, option => option.word))
+  severity = @one(info, "severity", text => choice(text, Severity.all, option => option.word))
+  certainty = @one(info, "certainty", read_certainty)
+  effective = @one(info, "effective", values.moment)
+  _ = @one(info, "onset", values.moment)
+  expires = @one(info, "expires", values.moment)
+  areas = children(info, "area").map(area => @area(area))
+  Info {
+    language,
+    event: prose(info, "event"),
+    responses,
+    urgency: try urgency,
+    severity: try severity,
+    certainty: try certainty,
+    effective: try (effective else sent),
+    expires,
+    headline: prose(info, "headline"),
+    instruction: prose(info, "instruction"),
+    areas,
+  }
+}
+
+// CAP 1.2 asks readers to take CAP 1.0's "Very Likely" as "Likely".
+fn read_certainty(text: Str) -> Certainty {
+  if text == "Very Likely" { :likely } else { choice(text, Certainty.all, option => option.word) }
+}
+
+fn Reader.area(edit self, area: Element) -> Area {
+  _ = @one(area, "altitude", values.check_decimal)
+  _ = @one(area, "ceiling", values.check_decimal)
+  Area {
+    description: prose(area, "areaDesc"),
+    polygons: @all_but_blank(area, "polygon", values.polygon),
+    circles: @all_but_blank(area, "circle", values.circle),
+    geocodes: children(area, "geocode")
+      .map(code => "{prose(code, "valueName")} {prose(code, "value")}"),
+  }
+}
+
+fn Reader.attempt<T>(edit self, element: Element, parse: fn() -> T fails BadValue) -> T? {
+  parse() catch e {
+    @faults.push(element.fault("is wrong: {e.reason}"))
+    return none
+  }
+}
+
+fn Reader.one<T>(edit self, parent: Element, name: Str, parse: fn(Str) -> T fails BadValue) -> T? {
+  element = try child(parent, name)
+  @attempt(element, () => parse(element.text))
+}
+
+fn Reader.all<T: Owned>(
+  edit self,
+  parent: Element,
+  name: Str,
+  parse: fn(Str) -> T fails BadValue,
+) -> List<T> {
+  children(parent, name).filter_map(element => @attempt(element, () => parse(element.text)))
+}
+
+// CAP lets these elements be empty, which is the same as leaving them out.
+fn Reader.all_but_blank<T: Owned>(
+  edit self,
+  parent: Element,
+  name: Str,
+  parse: fn(Str) -> T fails BadValue,
+) -> List<T> {
+  children(parent, name).filter_map(element => {
+    if element.text.is_blank() { none } else { @attempt(element, () => parse(element.text)) }
+  })
+}
+
+fn child(parent: Element, name: Str) -> read Element? {
+  from parent
+
+  parent.children.first_where(element => is_cap(element, name))
+}
+
+fn children(parent: Element, name: Str) -> List<read Element> {
+  from parent
+
+  var found = List<read Element>()
+  for element in parent.children {
+    if is_cap(element, name) { found.push(element) }
+  }
+
+  found
+}
+
+fn prose(parent: Element, name: Str) -> Text { values.prose(child(parent, name)?.text else "") }

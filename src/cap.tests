@@ -1,0 +1,137 @@
+import tasks
+
+const full_bytes: [u8] = embed "../test/data/full.xml"
+const full = full_bytes.utf8_lossy()
+
+// The full message, with another text in one element, or without that element.
+fn changed(name: Str, text: Str?, document: Str = full) -> Text {
+  (before, some(rest)) = document.cut_text("<{name}>") else panic("the sample has that element")
+  (_, some(after)) = rest.cut_text("</{name}>") else panic("the sample is well formed")
+  if text is some(inner) { "{before}<{name}>{inner}</{name}>{after}" } else { "{before}{after}" }
+}
+
+fn faults_in(document: Str) -> Text {
+  _ = read(document) catch invalid { return invalid.faults.map(fault => fault.text()).join("\n") }
+  ""
+}
+
+fn at(clock: Str) -> Moment { values.moment("2027-01-06T{clock}:00-08:00") }
+
+test "every part of a message is read" {
+  sender = "county@example.org"
+  area = Area {
+    description: "The valley",
+    polygons: [values.polygon("38,-121 38,-120 39,-120 39,-121 38,-121")],
+    circles: [values.circle("37,-120 5")],
+    geocodes: ["SAME 006109"],
+  }
+
+  info = Info {
+    language: "en-GB",
+    event: "Flood",
+    responses: [:evacuate],
+    urgency: :immediate,
+    severity: :severe,
+    certainty: :observed,
+    effective: at("09:30"),
+    expires: at("18:00"),
+    headline: "Roads & bridges are under water",
+    instruction: "Go uphill.",
+    areas: [area],
+  }
+
+  expect read(full_bytes) == Message {
+    id: MessageId { sender, identifier: "flood-2", sent: at("09:00") },
+    status: :actual,
+    kind: :update,
+    scope: :public,
+    references: [MessageId { sender, identifier: "flood-1", sent: at("08:00") }],
+    infos: [info],
+  }
+}
+
+test "what's left out has CAP's default" {
+  expect read(changed("effective", none)).infos[0].effective == at("09:00")
+  expect read(changed("expires", none)).infos[0].expires is none
+  expect read(changed("polygon", " ")).infos[0].areas[0].polygons.is_empty()
+  expect read(changed("references", "")).references.is_empty()
+  expect read(changed("certainty", "Very Likely")).infos[0].certainty == :likely
+}
+
+test "CAP's words are read as what they mean" {
+  statuses = ["Actual", "Exercise", "System", "Test", "Draft"]
+  expect statuses.map(word => read(changed("status", word)).status.name).join(" ")
+    == "actual exercise system technical_test draft"
+  word = each("Alert", "Update", "Cancel", "Ack", "Error")
+  expect read(changed("msgType", word)).kind.name == word.lower_ascii()
+}
+
+test "a required element can't be left out" {
+  name = each(
+    "identifier",
+    "sender",
+    "sent",
+    "status",
+    "msgType",
+    "scope",
+    "category",
+    "event",
+    "urgency",
+    "severity",
+    "certainty",
+    "areaDesc",
+  )
+  expect faults_in(changed(name, none)).ends_with("has no <{name}>")
+}
+
+test "every element that has a form is checked" {
+  name = each(
+    "identifier",
+    "sender",
+    "sent",
+    "status",
+    "msgType",
+    "scope",
+    "references",
+    "language",
+    "category",
+    "responseType",
+    "urgency",
+    "severity",
+    "certainty",
+    "effective",
+    "onset",
+    "expires",
+    "polygon",
+    "circle",
+    "altitude",
+    "ceiling",
+  )
+  expect faults_in(changed(name, "no good")).contains(": <{name}> is wrong: ")
+}
+
+test "all the faults are listed in order, with their places" {
+  document = changed("circle", "37,-120", changed("status", "actual", changed("event", none)))
+  expect faults_in(document) == """
+    7:3: <status> is wrong: "actual" isn't one of Actual, Exercise, System, Test, Draft
+    18:3: <info> has no <event>
+    43:7: <circle> is wrong: "37,-120" isn't in the form latitude,longitude radius
+    """
+}
+
+test "other documents are refused" {
+  expect faults_in("<feed/>") == "1:1: <feed> isn't a CAP message, which starts with <alert>"
+  expect faults_in(full.replace("cap:1.2", "cap:1.1")).starts_with("2:1: <alert> isn't CAP 1.2")
+}
+
+test "a damaged file is read or refused, without a crash or a hang" (position: u16, byte: u8?) {
+  var bytes = copy full_bytes
+  index = Int(position) % bytes.size
+  if byte is some(new_byte) { bytes[index] = new_byte } else { bytes.truncate(index) }
+  fault_count = tasks.isolated(limits: tasks.Limits { cpu: :total(5s), memory: 1 << 28 }, () => {
+    _ = read(bytes) catch invalid { return invalid.faults.size }
+    0
+  })
+
+  if byte is none and index < full.trim_end().size { expect fault_count == 1 }
+}
