@@ -49,16 +49,18 @@ fn Reader.message(edit self, alert: Element) -> Message? {
   status = @one(alert, "status", text => choice(text, Status.all, option => option.word))
   kind = @one(alert, "msgType", text => choice(text, Kind.all, option => option.word))
   scope = @one(alert, "scope", text => choice(text, Scope.all, option => option.word))
-  references = @references(alert)
-  infos = children(alert, "info").filter_map(info => @info(info, sent))
-  Message {
-    id: MessageId { sender: try sender, identifier: try identifier, sent: try sent },
-    status: try status,
-    kind: try kind,
-    scope: try scope,
-    references,
-    infos,
+  if scope is some(:restricted) {
+    @needs(alert, "restriction", "since its scope is Restricted")
   }
+
+  if scope is some(:private) { @needs(alert, "addresses", "since its scope is Private") }
+
+  references = @references(alert)
+  warns = kind?.warns else false
+  infos = children(alert, "info").filter_map(info => @info(info, sent, warns))
+  id = MessageId { sender: try sender, identifier: try identifier, sent: try sent }
+  @check_earlier(alert, references, id)
+  Message { id, status: try status, kind: try kind, scope: try scope, references, infos }
 }
 
 fn Reader.references(edit self, alert: Element) -> List<MessageId> {
@@ -66,12 +68,26 @@ fn Reader.references(edit self, alert: Element) -> List<MessageId> {
   element.text.words().filter_map(word => @attempt(element, () => values.reference(word)))
 }
 
+fn Reader.check_earlier(edit self, alert: Element, references: [MessageId], own: MessageId) {
+  element = child(alert, "references") else return
+  for id in references {
+    if id == own { @faults.push(element.fault("names this message itself")) }
+    if id.sent > own.sent {
+      @faults.push(element.fault("names {id.identifier}, which was sent after this message"))
+    }
+  }
+}
+
+fn Reader.needs(edit self, parent: Element, name: Str, reason: Str) {
+  if prose(parent, name).is_empty() { @faults.push(parent.fault("needs <{name}>, {reason}")) }
+}
+
 const categories: List<Text> = [
   "Geo", "Met", "Safety", "Security", "Rescue", "Fire", "Health", "Env", "Transport", "Infra",
   "CBRNE", "Other",
 ]
 
-fn Reader.info(edit self, info: Element, sent: Moment?) -> Info? {
+fn Reader.info(edit self, info: Element, sent: Moment?, warns: Bool) -> Info? {
   language = @all_but_blank(info, "language", values.language).first()
   _ = @all(info, "category", text => choice(text, categories, option => option))
   responses = @all(info, "responseType", text => choice(text, Response.all, option => option.word))
@@ -81,6 +97,12 @@ fn Reader.info(edit self, info: Element, sent: Moment?) -> Info? {
   effective = @one(info, "effective", values.moment)
   _ = @one(info, "onset", values.moment)
   expires = @one(info, "expires", values.moment)
+
+  // Such a warning could never be in force, so one of its times is probably a slip.
+  if warns and effective is some(start) and expires is some(end) and end < start {
+    @faults.push(info.fault("has an <expires> that's before its <effective>"))
+  }
+
   areas = children(info, "area").map(area => @area(area))
   Info {
     language,
@@ -105,6 +127,7 @@ fn read_certainty(text: Str) -> Certainty {
 fn Reader.area(edit self, area: Element) -> Area {
   _ = @one(area, "altitude", values.check_decimal)
   _ = @one(area, "ceiling", values.check_decimal)
+  if child(area, "ceiling") is not none { @needs(area, "altitude", "since it has a <ceiling>") }
   Area {
     description: prose(area, "areaDesc"),
     polygons: @all_but_blank(area, "polygon", values.polygon),

@@ -119,6 +119,31 @@ test "all the faults are listed in order, with their places" {
     """
 }
 
+test "some elements need others" {
+  restricted = changed("scope", "Restricted")
+  private = changed("scope", "Private")
+  expect faults_in(restricted) == "2:1: <alert> needs <restriction>, since its scope is Restricted"
+  expect faults_in(private) == "2:1: <alert> needs <addresses>, since its scope is Private"
+  expect faults_in(restricted.replace("<restriction/>", "<restriction>Staff</restriction>")) == ""
+  expect faults_in(private.replace("<addresses/>", "<addresses>desk</addresses>")) == ""
+  expect faults_in(changed("altitude", none))
+    == "40:5: <area> needs <altitude>, since it has a <ceiling>"
+}
+
+test "a reference names another message, from no later than this one" {
+  expect faults_in(changed("references", "county@example.org,a,2027-01-06T17:00:00-00:00")) == ""
+  expect faults_in(changed("references", "county@example.org,a,2027-01-06T17:00:01-00:00"))
+    == "16:3: <references> names a, which was sent after this message"
+  expect faults_in(changed("references", "county@example.org,flood-2,2027-01-06T17:00:00-00:00"))
+    == "16:3: <references> names this message itself"
+}
+
+test "a warning can't expire before it starts, but a cancellation's times don't matter" {
+  backward = changed("expires", "2027-01-06T09:29:59-08:00")
+  expect faults_in(backward) == "18:3: <info> has an <expires> that's before its <effective>"
+  expect faults_in(changed("msgType", "Cancel", backward)) == ""
+}
+
 test "other documents are refused" {
   expect faults_in("<feed/>") == "1:1: <feed> isn't a CAP message, which starts with <alert>"
   expect faults_in(full.replace("cap:1.2", "cap:1.1")).starts_with("2:1: <alert> isn't CAP 1.2")
