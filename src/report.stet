@@ -1,0 +1,114 @@
+// Lays out the report. Every list but the shelters is sorted, so that the order of the files
+// leaves no trace.
+import ./inbox { Entry }
+import ./messages { Area, Severity }
+import ./shelters { Shelter }
+import ./situation { Situation, Verdict, Warning, covers, doubt_about }
+import ./wording { AsOf }
+
+// The lines about one warning.
+data Item { severity: Severity, lines: List<Text> }
+
+pub fn shelter_lines(shelters: [Shelter], found: Situation, as_of: AsOf) -> List<Text> {
+  verdicts = shelters.map(shelter => found.verdict(shelter.place))
+  tally = Verdict.all.map(kind => "{verdicts.count(verdict => verdict == kind)} {label(kind)}")
+  var lines: List<Text> = ["Shelters at {as_of.show(as_of.now)}: {tally.join(", ")}"]
+  for i, shelter in shelters {
+    lines.push("")
+    lines.push("{label(verdicts[i]).pad_end(6)}  {shelter.name}")
+    match verdicts[i] {
+      :alert => lines.append(alerts_at(shelter, found, as_of))
+      :review => lines.push("  No alert is known to cover it, but see \"Needs review\".")
+      :clear => lines.push("  No active alerts.")
+    }
+  }
+
+  lines
+}
+
+table label(verdict: Verdict) -> Str {
+  :alert  => "ALERT"
+  :review => "REVIEW"
+  :clear  => "CLEAR"
+}
+
+fn alerts_at(shelter: Shelter, found: Situation, as_of: AsOf) -> List<Text> {
+  var lines = worst_first(found.warnings.filter_map(warning => {
+    if not warning.covers(shelter.place) { return none }
+    areas = warning.info.areas.filter_map(area => {
+      if covers(area, shelter.place) { "Area: {area.description}" } else { none }
+    })
+
+    describe(warning, areas, as_of)
+  }))
+
+  if found.needs_review() {
+    lines.push("  Other alerts may apply: see \"Needs review\".")
+  }
+
+  lines
+}
+
+pub fn review_lines(entries: [Entry], found: Situation, as_of: AsOf) -> List<Text> {
+  if not found.needs_review() { return [] }
+  unplaced = worst_first(found.unplaced.map(warning => {
+    reasons = warning.info.areas.filter_map(area => why_unplaced(area))
+    describe(warning, if reasons.is_empty() { ["It names no area."] } else { reasons }, as_of)
+  }))
+
+  var others = found.blank.map(id => "  Message {as_of.name(id)}, doesn't say what or where.")
+  for id in found.looped {
+    others.push("  Message {as_of.name(id)}, was ended by messages that end each other.")
+  }
+
+  for entry in entries {
+    if entry.contents is not :valid(_) {
+      others.push("  File {entry.file} was rejected, and may hold a warning.")
+    }
+  }
+
+  others.sort()
+  others.dedup()
+  heading: List<Text> = ["", "Needs review (each of these may apply to any shelter)"]
+  heading + unplaced + others
+}
+
+fn why_unplaced(area: Area) -> Text? {
+  codes = area.geocodes.join(", ")
+  reason = match try doubt_about(area) {
+    :no_shape if area.geocodes.is_empty() => "has no polygon or circle"
+    :no_shape => "has only geocodes ({codes})"
+    :geocodes => "has geocodes that may reach beyond its shapes ({codes})"
+    :no_radius => "has a circle with no radius"
+    :bad_polygon(flaw) => "{flaw.message}"
+  }
+
+  "Area \"{area.description}\" {reason}."
+}
+
+fn describe(warning: Warning, about_areas: [Text], as_of: AsOf) -> Item {
+  info = warning.info
+  until = if info.expires is some(end) { "until {as_of.show(end)}" } else { "with no expiry" }
+  var details = List<Text>()
+  if info.headline != "" { details.push(info.headline) }
+  details.extend(about_areas)
+  details.push("Urgency: {info.urgency.word}. Certainty: {info.certainty.word}.")
+  if not info.responses.is_empty() {
+    details.push("Response: {info.responses.map(response => response.word).join(", ")}")
+  }
+
+  if info.instruction != "" { details.push("Instruction: {info.instruction}") }
+  if info.language is some(tag) { details.push("Language: {tag}") }
+  if warning.scope is not :public { details.push("Not for the public: {warning.scope.word}") }
+  details.push("Message: {as_of.name(warning.id)}")
+
+  title: List<Text> = ["  [{info.severity.word}] {info.event}, {until}"]
+  Item { severity: info.severity, lines: title + details.map(detail => "    {detail}") }
+}
+
+// A message that was received twice is shown once.
+fn worst_first(take items: List<Item>) -> List<Text> {
+  items.sort_by(item => (Int(item.severity), item.lines[..]))
+  items.dedup()
+  items.flat_map(item => item.lines)
+}

@@ -1,0 +1,96 @@
+import ./geo { Point }
+import ./messages { Info, Message }
+import ./polygons
+import ./samples { around_town, flood, hour, id, message, town }
+
+const as_of = AsOf { now: hour(5), offset: 60 }
+
+fn report_on(feed: [Message]) -> Text {
+  shelters = [
+    Shelter { name: "Gym", place: town },
+    Shelter { name: "Barn", place: Point.parse("40", "0") },
+  ]
+
+  found = Situation(feed, 0, as_of.now)
+  (shelter_lines(shelters, found, as_of) + review_lines([], found, as_of)).join("\n")
+}
+
+test "the worst alert comes first, and a repeated one is shown once" {
+  fire = Info {
+    ..flood(hour(2)),
+    event: "Wildfire",
+    severity: :extreme,
+    expires: hour(9),
+    headline: "Fire on the ridge",
+    responses: [:evacuate, :monitor],
+    instruction: "Leave now.",
+    language: "en-AU",
+  }
+
+  first = message(:alert, id("a", 1))
+  second = Message { ..message(:alert, id("b", 2)), scope: :restricted, infos: [fire] }
+  expect report_on([first, second, first]) == """
+    Shelters at 1970-01-01T06:00:00+01:00: 1 ALERT, 0 REVIEW, 1 CLEAR
+
+    ALERT   Gym
+      [Extreme] Wildfire, until 1970-01-01T10:00:00+01:00
+        Fire on the ridge
+        Area: Town
+        Urgency: Immediate. Certainty: Likely.
+        Response: Evacuate, Monitor
+        Instruction: Leave now.
+        Language: en-AU
+        Not for the public: Restricted
+        Message: b from county, sent 1970-01-01T03:00:00+01:00
+      [Severe] Flood, with no expiry
+        Area: Town
+        Urgency: Immediate. Certainty: Likely.
+        Message: a from county, sent 1970-01-01T02:00:00+01:00
+
+    CLEAR   Barn
+      No active alerts.
+    """
+}
+
+test "what can't be placed is listed once, with the reason" {
+  county = Area { description: "County", polygons: [], circles: [], geocodes: ["SAME 1", "UGC 2"] }
+  info = Info { ..flood(hour(1)), areas: [around_town(), county] }
+  vague = Message { ..message(:alert, id("a", 1)), infos: [info] }
+  blank = Message { ..message(:alert, id("b", 1)), infos: [] }
+  looped = message(:update, id("c", 1), [id("d", 1)])
+  expect report_on([vague, blank, looped, message(:cancel, id("d", 1), [looped.id])]) == """
+    Shelters at 1970-01-01T06:00:00+01:00: 1 ALERT, 1 REVIEW, 0 CLEAR
+
+    ALERT   Gym
+      [Severe] Flood, with no expiry
+        Area: Town
+        Urgency: Immediate. Certainty: Likely.
+        Message: a from county, sent 1970-01-01T02:00:00+01:00
+      Other alerts may apply: see "Needs review".
+
+    REVIEW  Barn
+      No alert is known to cover it, but see "Needs review".
+
+    Needs review (each of these may apply to any shelter)
+      [Severe] Flood, with no expiry
+        Area "County" has only geocodes (SAME 1, UGC 2).
+        Urgency: Immediate. Certainty: Likely.
+        Message: a from county, sent 1970-01-01T02:00:00+01:00
+      Message b from county, sent 1970-01-01T02:00:00+01:00, doesn't say what or where.
+      Message c from county, sent 1970-01-01T02:00:00+01:00, was ended by messages that end each other.
+    """
+}
+
+test "each kind of doubt is explained" {
+  bare = Area { ..around_town(), circles: [] }
+  dot = Area { ..bare, circles: [geo.Circle { center: town, radius: 0 }] }
+  flat = Area { ..bare, polygons: [polygons.Polygon([town, town])] }
+  coded = Area { ..around_town(), geocodes: ["SAME 1"] }
+  expect why_unplaced(bare) == `Area "Town" has no polygon or circle.`
+  expect why_unplaced(dot) == `Area "Town" has a circle with no radius.`
+  expect why_unplaced(flat) == `Area "Town" has a polygon that encloses nothing.`
+  expect why_unplaced(coded)
+    == `Area "Town" has geocodes that may reach beyond its shapes (SAME 1).`
+  nowhere = Message { ..message(:alert, id("a", 1)), infos: [Info { ..flood(hour(1)), areas: [] }] }
+  expect report_on([nowhere]).contains("\n    It names no area.\n")
+}
