@@ -73,6 +73,23 @@ pub fn review_lines(entries: [Entry], found: Situation, as_of: AsOf) -> List<Tex
   heading + unplaced + others
 }
 
+pub fn fault_lines(entries: [Entry]) -> List<Text> {
+  var by_file = entries.map(entry => faults_of(entry))
+  by_file.sort()
+  by_file.dedup()
+  lines = by_file.flat_map(faults => faults)
+  heading: List<Text> = ["", "Faults"]
+  if lines.is_empty() { [] } else { heading + lines }
+}
+
+fn faults_of(entry: Entry) -> List<Text> {
+  match entry.contents {
+    :valid(_) => []
+    :invalid(faults) => faults.map(fault => "  {entry.file}:{fault}")
+    :unreadable(reason) => ["  {entry.file}: {reason}"]
+  }
+}
+
 fn why_unplaced(area: Area) -> Text? {
   codes = area.geocodes.join(", ")
   reason = match try doubt_about(area) {
