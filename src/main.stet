@@ -6,6 +6,7 @@ import io
 import printf
 import system
 import ./inbox { Entry }
+import ./ledger
 import ./report
 import ./shelters { Shelter }
 import ./wording { AsOf }
@@ -55,6 +56,7 @@ fn run(options: Options) -> u8 {
   print(report.shelter_lines(listed, found, as_of))
   print(report.review_lines(entries, found, as_of))
   print(report.fault_lines(entries))
+  print(ledger.lines(entries, as_of))
   if found.needs_review() { 1 } else { 0 }
 }
 

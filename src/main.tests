@@ -52,6 +52,10 @@ test "a bad file neither warns nor cancels, and leaves no shelter clear" with sc
         bad-cancel.xml:8:3: <scope> is wrong: "All" isn't one of Public, Restricted, Private
         bad-flood.xml:13:5: <severity> is wrong: "Wet" isn't one of Extreme, Severe, Moderate, Minor, Unknown
         missing.xml: no such file or folder
+
+      Valid messages
+        fire.xml: Alert fire-1 from county@example.org, sent 2027-01-06T07:00:00-08:00
+          In force.
       """)
   })
 }

@@ -1,0 +1,88 @@
+// Says what became of each valid message, so that a reader can see why an alert isn't listed.
+import ./inbox { Entry }
+import ./lifecycle { is_in_effect, is_revision }
+import ./messages { Kind, Message, MessageId }
+import ./wording { AsOf }
+
+data Ending { kind: Kind, by: MessageId }
+
+type Ledger {
+  as_of: AsOf,
+  ended: Set<MessageId>,
+  endings: Map<MessageId, List<Ending>> = Map(),
+  versions: Map<MessageId, Set<Message>> = Map(),  // Only real messages.
+}
+
+pub fn lines(entries: [Entry], as_of: AsOf) -> List<Text> {
+  ledger = Ledger(inbox.valid_messages(entries), as_of)
+  var accounts = entries.filter_map(entry => ledger.account(entry.file, try entry.message()))
+  if accounts.is_empty() { return [] }
+  accounts.sort()
+  accounts.dedup()
+  heading: List<Text> = ["", "Valid messages"]
+  heading + accounts.flat_map(account => account)
+}
+
+fn Ledger.new(feed: [Message], as_of: AsOf) -> Ledger {
+  var ledger = Ledger { as_of, ended: lifecycle.ended_ids(feed, as_of.now) }
+  for message in feed {
+    if message.status is :actual {
+      ledger.versions.get_or_insert(message.id, Set()).add(message)
+    }
+
+    if not is_revision(message, as_of.now) { continue }
+    for id in message.references {
+      ledger.endings.get_or_insert(id, []).push(Ending { kind: message.kind, by: message.id })
+    }
+  }
+
+  ledger
+}
+
+fn Ledger.account(self, file: Str, message: Message) -> List<Text> {
+  title: List<Text> = ["  {file}: {message.kind.word} {@as_of.name(message.id)}"]
+  title + ([@fate(message)] + @oddities(message)).map(note => "    {note}")
+}
+
+fn Ledger.fate(self, message: Message) -> Text {
+  match lifecycle.standing(message, @ended, @as_of.now) {
+    :not_real => "Ignored, as its status is {message.status.word}."
+    :not_yet_sent => "Ignored, as it hadn't been sent yet."
+    :not_a_warning => if message.kind.revises { "Applied." } else { "Changes nothing." }
+    :ended => @first_ending(message.id)
+    :current => @timing(message)
+  }
+}
+
+fn Ledger.first_ending(self, id: MessageId) -> Text {
+  first = @endings[id].min_by(ending => {
+    (ending.by.sent, ending.by.sender[..], ending.by.identifier[..], Int(ending.kind))
+  }) else panic("an ended message is named by a revision")
+
+  "{if first.kind is :cancel { "Cancelled" } else { "Replaced" }} by {@as_of.name(first.by)}."
+}
+
+fn Ledger.timing(self, message: Message) -> Text {
+  now = @as_of.now
+  if message.infos.is_empty() { return "Has no <info>." }
+  if message.infos.any(info => is_in_effect(info, now)) { return "In force." }
+  starts = message.infos.map(info => info.effective).filter(start => start > now)
+  if starts.min() is some(start) { "Takes effect at {@as_of.show(start)}." } else { "Expired." }
+}
+
+fn Ledger.oddities(self, message: Message) -> List<Text> {
+  var notes = List<Text>()
+  if message.status is :actual and @versions[message.id].size > 1 {
+    notes.push("A different message has the same sender, identifier and time. Both count.")
+  }
+
+  if not is_revision(message, @as_of.now) { return notes }
+  if message.references.is_empty() { notes.push("It names no earlier message, so it ends none.") }
+  for id in message.references {
+    if not @versions.has(id) {
+      notes.push("It names {@as_of.name(id)}, which isn't a real message in these files.")
+    }
+  }
+
+  notes
+}
