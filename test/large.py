@@ -1,0 +1,69 @@
+#!/usr/bin/env python3
+"""Runs the built program on a large feed, and on large and awkward single files."""
+import math
+import os
+import subprocess
+import time
+
+SENT = "2027-01-06T00:00:00-00:00"
+
+
+def write(name, kind="Alert", references="", shape=""):
+    with open(f"{name}.xml", "w") as file:
+        file.write(
+            f'<alert xmlns="urn:oasis:names:tc:emergency:cap:1.2"><identifier>{name}</identifier>'
+            f"<sender>s</sender><sent>{SENT}</sent><status>Actual</status><msgType>{kind}</msgType>"
+            f"<scope>Public</scope><references>{references}</references><info>"
+            "<category>Met</category><event>Flood</event><urgency>Past</urgency>"
+            "<severity>Minor</severity><certainty>Likely</certainty>"
+            f"<area><areaDesc>Here</areaDesc>{shape}</area></info></alert>"
+        )
+    return f"{name}.xml"
+
+
+def ring(latitude, longitude, radius, count):
+    angles = [2 * math.pi * (i % count) / count for i in range(count + 1)]
+    points = (
+        f"{latitude + radius * math.sin(a):.7f},{longitude + radius * math.cos(a):.7f}"
+        for a in angles
+    )
+    return f"<polygon>{' '.join(points)}</polygon>"
+
+
+def check(title, files, exit_code, tally):
+    command = [os.environ["PROGRAM"], "--at", SENT, "--shelters", "shelters.csv", *files]
+    start = time.monotonic()
+    result = subprocess.run(command, capture_output=True, text=True, timeout=120)
+    print(f"{title}: {time.monotonic() - start:.1f} s")
+    assert result.returncode == exit_code, (title, result.returncode, result.stderr)
+    assert result.stdout.split("\n")[0].endswith(f": {tally}"), (title, result.stdout[:200])
+    return result.stdout
+
+
+places = [(row, column) for row in range(40) for column in range(50)]
+with open("shelters.csv", "w") as file:
+    file.writelines(f"shelter {i},{row},{column}\n" for i, (row, column) in enumerate(places))
+
+# Each shelter has an alert and four updates, and every second one is then cancelled.
+feed = []
+for i, (row, column) in enumerate(places):
+    shape = ring(row, column, 0.3, 50) + f"<circle>{row},{column} 10</circle>"
+    feed.append(write(f"{i}-0", shape=shape))
+    for step in range(1, 5):
+        feed.append(write(f"{i}-{step}", "Update", f"s,{i}-{step - 1},{SENT}", shape))
+    if i % 2:
+        feed.append(write(f"{i}-5", "Cancel", f"s,{i}-4,{SENT}"))
+forward = check("11,000 messages", feed, 0, "1000 ALERT, 0 REVIEW, 1000 CLEAR")
+assert forward == check("in reverse", feed[::-1], 0, "1000 ALERT, 0 REVIEW, 1000 CLEAR")
+
+coast = write("coast", shape=ring(20, 20, 1.2, 200_000))
+check("200,000 corners", [coast], 0, "5 ALERT, 0 REVIEW, 1995 CLEAR")
+
+# Every edge of a comb shares its latitudes with all the others.
+teeth = " ".join(f"{50 + i % 2},{i / 10_000:.4f}" for i in range(20_001))
+comb = write("comb", shape=f"<polygon>{teeth} 49,1 50,0</polygon>")
+check("a comb", [comb], 0, "0 ALERT, 0 REVIEW, 2000 CLEAR")
+
+faulty = write("faulty", shape="<circle>x</circle>" * 200_000)
+report = check("200,000 faults on one line", [faulty], 1, "0 ALERT, 2000 REVIEW, 0 CLEAR")
+assert report.count("<circle> is wrong") == 200_000
