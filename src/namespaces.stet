@@ -21,7 +21,12 @@ fn Bindings.bind(edit self, prefix: Str, namespace: Str) {
 fn declared_prefix(attribute: xml.Attribute) -> Text? {
   if attribute.name == "xmlns" { return "" }
   prefix = try attribute.name.strip_prefix("xmlns:")
-  if prefix.is_empty() { none } else { prefix }
+  if is_name_part(prefix) { prefix } else { none }
+}
+
+// A prefix, or what follows one, has to be a name by itself.
+fn is_name_part(part: Str) -> Bool {
+  part.char_list().first() is some(first) and xml.is_name_start(first) and not part.has(':')
 }
 
 fn Bindings.resolve(edit self, edit element: Element) {
@@ -51,7 +56,7 @@ fn Bindings.resolve(edit self, edit element: Element) {
 fn Bindings.expand(self, name: Str, position: scan.Position) -> (Text, Text) {
   (prefix, local) = match name.split(':').list() {
     [plain] => ("", plain)
-    [before, after] if before != "" and after != "" => (before, after)
+    [before, after] if is_name_part(before) and is_name_part(after) => (before, after)
     else => fail Fault { position, message: "the name {name} has a misplaced colon" }
   }
 

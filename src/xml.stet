@@ -266,7 +266,7 @@ fn is_xml_char(c: Char) -> Bool {
   Int(c) is 0x9 | 0xA | 0xD | 0x20..=0xFFFD | 0x10000..=0x10FFFF
 }
 
-fn is_name_start(c: Char) -> Bool {
+pub fn is_name_start(c: Char) -> Bool {
   c is 'a'..='z' | 'A'..='Z' | '_' | ':'
     or Int(c) is 0xC0..=0xD6 | 0xD8..=0xF6 | 0xF8..=0x2FF | 0x370..=0x37D | 0x37F..=0x1FFF
     or Int(c) is 0x200C | 0x200D | 0x2070..=0x218F | 0x2C00..=0x2FEF | 0x3001..=0xD7FF
