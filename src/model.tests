@@ -19,24 +19,25 @@ table Where | xml: Str                                       | reaches: Str {
   unknown   | "<geocode><valueName>SAME</valueName><value>1</value></geocode>" | ""
 }
 
-// `names` has positions in the feed, counted around it.
+// A post names every earlier one, except those whose identifier it spares.
 data Post {
   name: Name,
   truth: Truth,
   purpose: Purpose,
-  names: List<u8>,
+  spares: Identifier?,
   start: Hour?,
   end: Hour?,
   place: Where,
 }
 
-type Posts = List<Post> where 1 <= it.size <= 6
+type Posts = [Post; 5]
 
 fn stamp(hour: Int) -> Text { "2027-01-06T0{hour}:00:00-00:00" }
 
 // Same-second references have their own tests, so these only name strictly earlier messages.
 fn named_by(post: Post, posts: [Post]) -> List<Name> {
-  post.names.map(n => posts[Int(n) % posts.size].name).filter(name => name.sent < post.name.sent)
+  names = posts.map(other => other.name)
+  names.filter(name => name.sent < post.name.sent and name.identifier != post.spares)
 }
 
 fn document(post: Post, event: Str, named: [Name]) -> Text {
