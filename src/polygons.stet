@@ -32,7 +32,8 @@ pub fn Polygon.new(ring: [Point]) -> Polygon {
 }
 
 // An edge that jumps more than halfway around the globe is taken to cross the 180th meridian. If
-// there are still very long edges on that reading, as around a pole, this returns none.
+// there are still very long edges on that reading, as around a pole or in a box that's meant for
+// the whole world, this returns none.
 fn flatten(ring: [Point]) -> List<Edge>? {
   plain = edges_of(ring.map(point => Corner { x: point.longitude, y: point.latitude }))
   if plain.all(edge => edge.width() <= half_turn) { return plain }
@@ -41,7 +42,7 @@ fn flatten(ring: [Point]) -> List<Edge>? {
     Corner { x: point.longitude.floor_mod(full_turn), y: point.latitude }
   }))
 
-  if pacific.all(edge => edge.width() < quarter_turn) { pacific } else { none }
+  if pacific.all(edge => max(edge.width(), edge.height()) < quarter_turn) { pacific } else { none }
 }
 
 fn edges_of(corners: [Corner]) -> List<Edge> {
@@ -103,3 +104,4 @@ fn Edge.north(self) -> Latitude { max(@start.y, @end.y) }
 fn Edge.west(self) -> Easting { min(@start.x, @end.x) }
 fn Edge.east(self) -> Easting { max(@start.x, @end.x) }
 fn Edge.width(self) -> Int { @east() - @west() }
+fn Edge.height(self) -> Int { @north() - @south() }

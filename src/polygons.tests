@@ -36,7 +36,9 @@ test "180 east and 180 west are the same meridian" {
 test "a polygon that can't be trusted has a flaw" {
   expect polygon("80,0 80,120 80,-120 80,0").flaw == :ambiguous
   expect polygon("0,-100 0,100 9,100 9,-100 0,-100").flaw == :ambiguous
-  expect polygon("-90,-180 -90,180 90,180 90,-180 -90,-180").flaw == :flat
+  expect polygon("-90,-180 -90,180 90,180 90,-180 -90,-180").flaw == :ambiguous
+  expect polygon("-85,-179.9 -85,179.9 85,179.9 85,-179.9 -85,-179.9").flaw == :ambiguous
+  expect polygon("-9,-180 -9,180 9,180 9,-180 -9,-180").flaw == :flat
   expect polygon(each("1,1 1,1 1,1 1,1", "0,0 1,1 2,2 0,0", "0,0 0,1 1,1 0,1 0,0")).flaw == :flat
   expect polygon(each("0,0 2,2 2,0 0,2 0,0", "0,0 9,5 9,0 0,2 0,0")).flaw == :crossed
 }
