@@ -16,11 +16,19 @@ pub fn Entry.message(self) -> Message? {
 }
 
 pub fn valid_messages(entries: [Entry]) -> List<Message> {
+  claim every entry in entries {
+    if entry.contents is :valid(message) { result.has(message) }
+  }
+
+  claim every message in result {
+    any entry in entries { entry.contents == :valid(message) }
+  }
+
   entries.filter_map(entry => entry.message())
 }
 
 pub fn assess(entries: [Entry], now: Moment) -> Situation {
-  claim result.rejected_files == entries.count(entry => entry.contents is not :valid(_))
+  claim result.needs_review() or every entry in entries { entry.contents is :valid(_) }
 
   rejected_files = entries.count(entry => entry.contents is not :valid(_))
   Situation(valid_messages(entries), rejected_files, now)
