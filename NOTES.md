@@ -10,6 +10,9 @@
    an update stays in force until it's named too, or expires.
 4. **Should a message that was sent after the chosen time count,** if it says that it took effect
    earlier? We show what had been issued by then, so it neither warns nor cancels.
+5. **Which way around the globe does a polygon go?** CAP doesn't say. We take an edge that jumps
+   more than 180° of longitude to cross the 180th meridian, and flag the polygon if any edge then
+   spans 90° or more. So a low band from 179°W to 179°E is read as 2° wide, and not 358°.
 
 ## Rules that must always hold
 1. Every real warning that's in force over my shelter is listed, and no other.
@@ -19,3 +22,36 @@
 5. My shelter is never called clear while a warning can't be placed on the map, or a file was
    rejected.
 6. A bad file is reported with the place of its fault, and doesn't stop the others from being read.
+
+## Other rules
+Time and references
+- An info is in force from `effective`, or else `sent`, up to but not including `expires`. With no
+  expiry it lasts until its message is ended. `onset` doesn't delay it.
+- An update ends what it names when it's sent, even if its own infos take effect later.
+- A reference matches a sent time by its instant, whatever UTC offset each is written with.
+- An update or a cancellation that names nothing, or a message that isn't there, is still valid.
+- Acknowledgements and errors change nothing, and a cancellation's infos aren't warnings.
+- Copies of a message are shown once. Different messages with the same name all count.
+- Warnings that end each other in a loop need review, for as long as they'd have been in force.
+- Each info is listed by itself, in any language. Restricted and private ones are listed, and marked.
+
+Areas
+- A shelter on a shape's edge is inside it. Coordinates are read to nine decimal places.
+- A polygon's edges are straight lines of latitude against longitude.
+- A circle is measured on the WGS 84 ellipsoid, erring outward: by up to 3 cm at a radius of 100 km,
+  25 m at 1,000 km, and about 5% for one that nearly covers the earth.
+- These can't be placed: an alert with no info or no area, an area with geocodes or with no shape, a
+  circle of radius 0, and a polygon that crosses itself or encloses nothing. A shelter that one of
+  the shapes does cover still gets the alert.
+- Altitude and ceiling are validated, but never exclude a shelter.
+
+Validation
+- Element order, spelling and capitals follow CAP's schema. `Z` isn't a valid UTC offset in a
+  message, though `--at` takes it. "Very Likely" is read as "Likely".
+- An empty polygon, circle, language or list of references counts as left out.
+- These make a message invalid too: a malformed or unclosed shape, a reference to itself or to a
+  later message, a Restricted scope with no restriction, a Private one with no addresses, a ceiling
+  with no altitude, and a warning whose `expires` is before its `effective`.
+- Any rejected file calls for review, even one that looks like a test or is long out of date.
+- Broken XML, or XML nested over 256 deep, gets one fault. Otherwise all the faults are listed.
+- One bad row, or no rows, makes the shelter list an error. Its header is optional.
