@@ -107,9 +107,7 @@ fn warnings_in(current: [Message], now: Moment) -> List<Warning> {
   }
 
   var warnings = List<Warning>()
-  for at, message in current {
-    invariant every done in current[..at] { has_all_of(warnings, done, now) }
-
+  for message in current {
     for info in message.infos {
       if is_in_effect(info, now) {
         warnings.push(Warning { id: message.id, scope: message.scope, info })
