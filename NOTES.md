@@ -13,6 +13,9 @@
 5. **Which way around the globe does a polygon go?** CAP doesn't say. We take an edge that jumps
    more than 180° of longitude to cross the 180th meridian, and flag the polygon if any edge then
    spans 90° or more. So a low band from 179°W to 179°E is read as 2° wide, and not 358°.
+6. **Should a polygon that only touches itself need review?** A touch is within rounding of a
+   crossing, and either can come from corners in the wrong order, so we flag both. That includes a
+   spike with no width, and a hole that's joined to the outline by a doubled edge.
 
 ## Rules that must always hold
 1. Every real warning that's in force over my shelter is listed, and no other.
@@ -41,8 +44,9 @@ Areas
 - A circle is measured on the WGS 84 ellipsoid, erring outward: by up to 3 cm at a radius of 100 km,
   25 m at 1,000 km, and about 5% for one that nearly covers the earth.
 - These can't be placed: an alert with no info or no area, an area with geocodes or with no shape, a
-  circle of radius 0, and a polygon that crosses itself or encloses nothing. A shelter that one of
-  the shapes does cover still gets the alert.
+  circle of radius 0, and a polygon that touches or crosses itself or encloses nothing. A shelter
+  that one of the shapes does cover still gets the alert.
+- A polygon may repeat a corner straight away, or have corners along a straight side.
 - Altitude and ceiling are validated, but never exclude a shelter.
 
 Validation

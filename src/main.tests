@@ -60,6 +60,18 @@ test "a bad file neither warns nor cancels, and leaves no shelter clear" with sc
   })
 }
 
+test "a polygon that crosses itself at a corner leaves no shelter clear" with scenarios {
+  with_tool(() => {
+    (before, some(rest)) = example("flood.xml").cut_text("<polygon>") else panic("it has one")
+    after = rest.cut_text("</polygon>").1 else panic("it's closed")
+    write_file("bow.xml", "{before}<polygon>0,0 4,4 4,0 1,1 0,2 0,0</polygon>{after}")
+    write_file("shelters.csv", "Beside,2,0.2\nInside,3,2\n")
+    result = run_at("07:00", "bow.xml")
+    expect summary(result) == "REVIEW ALERT 1"
+    expect result.stdout.contains("has a polygon that touches or crosses itself.")
+  })
+}
+
 test "a message can't forge a line or steer the terminal" with scenarios {
   with_tool(() => {
     forged = "&#10;CLEAR x&#x9B;2J&#x202E;"

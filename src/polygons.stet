@@ -15,7 +15,7 @@ data Edge { start: Corner, end: Corner }
 // Why a polygon may not show the place that its author meant.
 pub table Flaw | message: Str {
   ambiguous    | "has a polygon that could go either way around the globe"
-  crossed      | "has a polygon that crosses itself"
+  crossed      | "has a polygon that touches or crosses itself"
   flat         | "has a polygon that encloses nothing"
 }
 
@@ -52,18 +52,31 @@ fn edges_of(corners: [Corner]) -> List<Edge> {
 }
 
 fn flaw_of(edges: [Edge]) -> Flaw? {
-  if has_crossing(edges) { return :crossed }
-  twice_the_area = edges.sum(edge => edge.turn_to(Corner { x: 0, y: 0 }))
-  if twice_the_area == 0 { :flat } else { none }
+  // A corner that's written twice in a row is harmless.
+  sides = edges.filter(edge => edge.start != edge.end)
+  if encloses_nothing(sides) { return :flat }
+  if meets_itself(sides) { :crossed } else { none }
+}
+
+// Whether the ring keeps to one line, or comes back along every edge that it went out by.
+fn encloses_nothing(edges: [Edge]) -> Bool {
+  first = edges.first() else return true
+  if edges.all(edge => first.turn_to(edge.end) == 0) { return true }
+
+  // No area isn't enough by itself, since the halves of an even bow tie cancel out.
+  if edges.sum(edge => edge.turn_to(first.start)) != 0 { return false }
+  drawn = Set.of(edges)
+  edges.all(edge => drawn.has(Edge { start: edge.end, end: edge.start }))
 }
 
 // Sweeps northward, so that an edge is only compared with those that share some latitude with it.
-fn has_crossing(edges: [Edge]) -> Bool {
-  northward = edges.sorted_by(edge => edge.south())
+// Longitude breaks the ties, or a long border that follows a parallel would be slow.
+fn meets_itself(edges: [Edge]) -> Bool {
+  northward = edges.sorted_by(edge => (edge.south(), edge.west()))
   for i, edge in northward {
     for other in northward[i + 1..] {
-      if other.south() >= edge.north() { break }
-      if edge.separates_ends_of(other) and other.separates_ends_of(edge) { return true }
+      if (other.south(), other.west()) > (edge.north(), edge.east()) { break }
+      if edge.meets(other) { return true }
     }
   }
 
@@ -93,6 +106,21 @@ fn Polygon.winds_around(self, spot: Corner) -> Bool {
 // Positive if the spot is to the left of the edge's line, negative to its right, and 0 on it.
 fn Edge.turn_to(self, spot: Corner) -> i128 {
   i128(@end.x - @start.x) * (spot.y - @start.y) - i128(@end.y - @start.y) * (spot.x - @start.x)
+}
+
+// An edge's end belongs to the edge after it, so that neighbors don't meet just by being joined.
+fn Edge.meets(self, other: Edge) -> Bool {
+  if other.west() > @east() or other.east() < @west() { return false }
+  @passes(other.start)
+    or other.passes(@start)
+    or (@separates_ends_of(other) and other.separates_ends_of(self))
+}
+
+fn Edge.passes(self, spot: Corner) -> Bool {
+  @west() <= spot.x <= @east()
+    and @south() <= spot.y <= @north()
+    and spot != @end
+    and @turn_to(spot) == 0
 }
 
 fn Edge.separates_ends_of(self, other: Edge) -> Bool {

@@ -64,6 +64,11 @@ teeth = " ".join(f"{50 + i % 2},{i / 10_000:.4f}" for i in range(20_001))
 comb = write("comb", shape=f"<polygon>{teeth} 49,1 50,0</polygon>")
 check("a comb", [comb], 0, "0 ALERT, 0 REVIEW, 2000 CLEAR")
 
+# Every edge of a border along a parallel has the same latitude as all the others.
+posts = " ".join(f"49,{i / 10_000:.4f}" for i in range(200_001))
+border = write("border", shape=f"<polygon>{posts} 50,1 49,0</polygon>")
+check("a straight border", [border], 0, "0 ALERT, 0 REVIEW, 2000 CLEAR")
+
 faulty = write("faulty", shape="<circle>x</circle>" * 200_000)
 report = check("200,000 faults on one line", [faulty], 1, "0 ALERT, 2000 REVIEW, 0 CLEAR")
 assert report.count("<circle> is wrong") == 200_000
