@@ -61,10 +61,86 @@ pub fn is_in_effect(info: Info, now: Moment) -> Bool {
 }
 
 // Messages that were sent in the same second can name each other in a loop, so that they all end
-// and nothing takes their place. Returns the warnings that ended that way: no chain of references
-// leads to them from a revision that hasn't ended.
+// and nothing takes their place. A tangle is a group that have all ended, and only by each other.
+pub spec fn is_tangle(group: Set<MessageId>, feed: [Message], now: Moment) -> Bool {
+  every id in group {
+    (any other in feed { ends(other, id, now) })
+      and every other in feed { not ends(other, id, now) or group.has(other.id) }
+  }
+}
+
+pub spec fn is_lost(message: Message, feed: [Message], now: Moment) -> Bool {
+  is_real_warning(message, now)
+    and any group: Set<MessageId> { group.has(message.id) and is_tangle(group, feed, now) }
+}
+
 pub fn lost_in_loops(feed: [Message], now: Moment) -> List<Message> {
-  ended = ended_ids(feed, now)
+  claim every message in result { feed.has(message) and is_lost(message, feed, now) }
+  claim every message in feed {
+    if is_lost(message, feed, now) { result.has(message) }
+  }
+
+  tangle = largest_tangle(feed, now)
+  feed.filter(message => standing(message, tangle, now) is :ended)
+}
+
+// Takes the ended messages, and frees each that a chain of references leads to from a revision that
+// hasn't ended.
+fn largest_tangle(feed: [Message], now: Moment) -> Set<MessageId> {
+  claim is_tangle(result, feed, now)
+  claim every group: Set<MessageId> {
+    if is_tangle(group, feed, now) {
+      every id in group { result.has(id) }
+    }
+  }
+
+  named_by = references_by_revision(feed, now)
+  var tangle = ended_ids(feed, now)
+  var to_free = named_from_outside(tangle, feed, now)
+  while to_free.pop() is some(free) {
+    invariant every id in tangle {
+      any other in feed { ends(other, id, now) }
+    }
+
+    invariant every id in tangle {
+      every other in feed {
+        not ends(other, id, now) or tangle.has(other.id) or to_free.has(id)
+      }
+    }
+
+    invariant every group: Set<MessageId> {
+      if is_tangle(group, feed, now) {
+        every id in group { tangle.has(id) and not to_free.has(id) }
+      }
+    }
+
+    if tangle.swap_remove(free) and named_by.get(free) is some(named) { to_free.extend(named) }
+  }
+
+  tangle
+}
+
+fn named_from_outside(group: Set<MessageId>, feed: [Message], now: Moment) -> List<MessageId> {
+  claim every id: MessageId {
+    result.has(id) == any other in feed { ends(other, id, now) and not group.has(other.id) }
+  }
+
+  var named = List<MessageId>()
+  for message in feed {
+    if is_revision(message, now) and not group.has(message.id) { named.extend(message.references) }
+  }
+
+  named
+}
+
+fn references_by_revision(feed: [Message], now: Moment) -> Map<MessageId, List<MessageId>> {
+  claim every by: MessageId {
+    every id: MessageId {
+      (result.get(by) is some(named) and named.has(id))
+        == any other in feed { other.id == by and ends(other, id, now) }
+    }
+  }
+
   var named_by = Map<MessageId, List<MessageId>>()
   for message in feed {
     if is_revision(message, now) {
@@ -72,12 +148,7 @@ pub fn lost_in_loops(feed: [Message], now: Moment) -> List<Message> {
     }
   }
 
-  var to_visit = named_by.keys().filter(id => not ended.has(id)), reached = Set<MessageId>()
-  while to_visit.pop() is some(id) {
-    if reached.add(id) and named_by.get(id) is some(named) { to_visit.extend(named) }
-  }
-
-  feed.filter(message => standing(message, ended, now) is :ended and not reached.has(message.id))
+  named_by
 }
 
 // Neither the order of the messages nor repeating some changes which ones stand.
@@ -102,4 +173,21 @@ pub proof fn drills_change_nothing(a: [Message], b: [Message], now: Moment) {
   require every message in b { message.status is not :actual or a.has(message) }
 
   claim every message in current_messages(a, now) { current_messages(b, now).has(message) }
+}
+
+// Only messages from the same second can make a loop, so an ordinary feed never has one.
+pub proof fn ordinary_feed_has_no_loop(feed: [Message], now: Moment) {
+  require every message in feed {
+    every id in message.references { id.sent < message.id.sent }
+  }
+
+  claim lost_in_loops(feed, now).size == 0
+
+  prove every group: Set<MessageId> {
+    if is_tangle(group, feed, now) { group.size == 0 }
+  } by {
+    if group.keys().max_by(id => id.sent) is some(latest) {
+      prove any other in feed { ends(other, latest, now) and group.has(other.id) }
+    }
+  }
 }
