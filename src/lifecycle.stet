@@ -175,6 +175,21 @@ pub proof fn drills_change_nothing(a: [Message], b: [Message], now: Moment) {
   claim every message in current_messages(a, now) { current_messages(b, now).has(message) }
 }
 
+// The two may differ in their order, in repeats, and in any messages that aren't real.
+pub spec fn have_same_real_messages(a: [Message], b: [Message]) -> Bool {
+  (every message in a { message.status is not :actual or b.has(message) })
+    and every message in b { message.status is not :actual or a.has(message) }
+}
+
+pub proof fn only_real_messages_matter(a: [Message], b: [Message], now: Moment) {
+  require have_same_real_messages(a, b)
+
+  claim every message: Message { stands(message, a, now) == stands(message, b, now) }
+  claim every message: Message { is_lost(message, a, now) == is_lost(message, b, now) }
+
+  prove every group: Set<MessageId> { is_tangle(group, a, now) == is_tangle(group, b, now) }
+}
+
 // Only messages from the same second can make a loop, so an ordinary feed never has one.
 pub proof fn ordinary_feed_has_no_loop(feed: [Message], now: Moment) {
   require every message in feed {

@@ -1,6 +1,6 @@
 // What a feed means for a place: it's under a warning, it needs review, or it's clear.
 import ./geo { Point }
-import ./lifecycle { is_in_effect, stands }
+import ./lifecycle { have_same_real_messages, is_in_effect, is_lost, stands }
 import ./messages { Area, Info, Message, MessageId, Scope }
 import ./polygons { Flaw }
 
@@ -15,6 +15,10 @@ spec fn is_placed(area: Area) -> Bool {
     and area.geocodes.size == 0
     and area.circles.all(circle => circle.radius > 0)
     and area.polygons.all(polygon => polygon.flaw is none)
+}
+
+spec fn is_mapped(info: Info) -> Bool {
+  info.areas.size > 0 and every area in info.areas { is_placed(area) }
 }
 
 spec fn reaches(area: Area, place: Point) -> Bool {
@@ -48,6 +52,8 @@ pub fn Warning.covers(self, place: Point) -> Bool {
 }
 
 pub fn Warning.is_on_the_map(self) -> Bool {
+  claim result == is_mapped(@info)
+
   not @info.areas.is_empty() and @info.areas.all(area => doubt_about(area) is none)
 }
 
@@ -61,16 +67,72 @@ pub type Situation {
   pub readonly rejected_files: Size,
 }
 
+// Whether `warning` is an info that's in effect, from a message that stands.
+pub spec fn is_in_force(warning: Warning, feed: [Message], now: Moment) -> Bool {
+  is_in_effect(warning.info, now)
+    and any message in feed { stands(message, feed, now) and comes_from(warning, message) }
+}
+
+spec fn comes_from(warning: Warning, message: Message) -> Bool {
+  message.id == warning.id and message.scope == warning.scope and message.infos.has(warning.info)
+}
+
+spec fn is_warned(place: Point, feed: [Message], now: Moment) -> Bool {
+  any warning: Warning {
+    is_in_force(warning, feed, now) and any area in warning.info.areas { reaches(area, place) }
+  }
+}
+
+// Whether some message may apply to places that we can't name.
+spec fn is_in_doubt(feed: [Message], now: Moment) -> Bool {
+  (any id: MessageId { is_blank(id, feed, now) or is_looped(id, feed, now) })
+    or any warning: Warning {
+      is_in_force(warning, feed, now) and not is_mapped(warning.info)
+    }
+}
+
+spec fn is_blank(id: MessageId, feed: [Message], now: Moment) -> Bool {
+  any message in feed {
+    message.id == id and stands(message, feed, now) and message.infos.size == 0
+  }
+}
+
+spec fn is_looped(id: MessageId, feed: [Message], now: Moment) -> Bool {
+  any message in feed {
+    message.id == id and is_lost(message, feed, now) and would_matter(message, now)
+  }
+}
+
+spec fn would_matter(message: Message, now: Moment) -> Bool {
+  message.infos.size == 0 or any info in message.infos { is_in_effect(info, now) }
+}
+
+// All that a Situation has to say about a feed of valid messages.
+pub spec fn describes(found: Situation, feed: [Message], any_rejected: Bool, now: Moment) -> Bool {
+  (every warning: Warning {
+    found.warnings.has(warning) == is_in_force(warning, feed, now)
+  })
+    and (every warning: Warning {
+      found.unplaced.has(warning) == (found.warnings.has(warning) and not is_mapped(warning.info))
+    })
+    and (every id: MessageId { found.blank.has(id) == is_blank(id, feed, now) })
+    and (every id: MessageId { found.looped.has(id) == is_looped(id, feed, now) })
+    and found.needs_review() == (any_rejected or is_in_doubt(feed, now))
+    and every place: Point {
+      found.verdict(place) == right_verdict(place, feed, any_rejected, now)
+    }
+}
+
+spec fn right_verdict(place: Point, feed: [Message], any_rejected: Bool, now: Moment) -> Verdict {
+  if is_warned(place, feed, now) { return :alert }
+  if any_rejected or is_in_doubt(feed, now) { :review } else { :clear }
+}
+
 // `feed` has the valid messages.
 pub fn Situation.new(feed: [Message], rejected_files: Size, now: Moment) -> Situation {
-  // Every warning is in effect, and comes from a message that stands.
-  claim every warning in result.warnings {
-    is_in_effect(warning.info, now) and any message in feed {
-      stands(message, feed, now) and message.id == warning.id and message.infos.has(warning.info)
-    }
-  }
+  claim describes(result, feed, rejected_files > 0, now)
 
-  // None is left out.
+  // No warning is left out.
   claim every message in feed {
     if stands(message, feed, now) { has_all_of(result.warnings, message, now) }
   }
@@ -81,13 +143,29 @@ pub fn Situation.new(feed: [Message], rejected_files: Size, now: Moment) -> Situ
     message.infos.is_empty() or message.infos.any(info => is_in_effect(info, now))
   })
 
-  Situation {
+  found = Situation {
     unplaced: warnings.filter(warning => not warning.is_on_the_map()),
     warnings,
     blank: current.filter(message => message.infos.is_empty()).map(message => message.id),
     looped: looped.map(message => message.id),
     rejected_files,
   }
+
+  // The lists are tied to the feed one at a time, which keeps the proof quick.
+  prove every warning: Warning {
+    found.warnings.has(warning) == is_in_force(warning, feed, now)
+  }
+
+  prove every id: MessageId { found.blank.has(id) == is_blank(id, feed, now) }
+  prove every id: MessageId { found.looped.has(id) == is_looped(id, feed, now) }
+  prove found.blank.size == 0 or is_blank(found.blank[0], feed, now)
+  prove found.looped.size == 0 or is_looped(found.looped[0], feed, now)
+  prove found.needs_review() == (rejected_files > 0 or is_in_doubt(feed, now))
+  prove every place: Point {
+    (found.verdict(place) is :alert) == is_warned(place, feed, now)
+  }
+
+  found
 }
 
 // Whether `warnings` has each of the message's infos that's in effect.
@@ -102,8 +180,7 @@ spec fn has_all_of(warnings: [Warning], message: Message, now: Moment) -> Bool {
 fn warnings_in(current: [Message], now: Moment) -> List<Warning> {
   claim every message in current { has_all_of(result, message, now) }
   claim every warning in result {
-    is_in_effect(warning.info, now)
-      and any message in current { message.id == warning.id and message.infos.has(warning.info) }
+    is_in_effect(warning.info, now) and any message in current { comes_from(warning, message) }
   }
 
   var warnings = List<Warning>()
@@ -126,6 +203,7 @@ pub type Verdict = alert | review | clear
 
 pub fn Situation.verdict(self, place: Point) -> Verdict {
   claim (result is :alert) == any warning in @warnings { warning.covers(place) }
+  claim result is :alert or (result is :review) == @needs_review()
 
   if @warnings.any(warning => warning.covers(place)) { return :alert }
   if @needs_review() { :review } else { :clear }
@@ -147,4 +225,37 @@ pub proof fn clear_is_safe(feed: [Message], rejected_files: Size, now: Moment, p
       }
     }
   }
+}
+
+// Whether both give every place the same verdict, from the same warnings and the same doubts.
+pub spec fn agree(a: Situation, b: Situation) -> Bool {
+  (every place: Point { a.verdict(place) == b.verdict(place) })
+    and (every warning: Warning { a.warnings.has(warning) == b.warnings.has(warning) })
+    and (every warning: Warning { a.unplaced.has(warning) == b.unplaced.has(warning) })
+    and (every id: MessageId { a.blank.has(id) == b.blank.has(id) })
+    and (every id: MessageId { a.looped.has(id) == b.looped.has(id) })
+    and a.needs_review() == b.needs_review()
+}
+
+// Only the real messages matter, so neither their order, nor repeating some, nor adding drills
+// changes the answer.
+pub proof fn same_messages_same_answer(
+  found_a: Situation,
+  a: [Message],
+  found_b: Situation,
+  b: [Message],
+  any_rejected: Bool,
+  now: Moment,
+) {
+  require have_same_real_messages(a, b)
+  require describes(found_a, a, any_rejected, now), describes(found_b, b, any_rejected, now)
+
+  claim agree(found_a, found_b)
+
+  lifecycle.only_real_messages_matter(a, b, now)
+  prove every warning: Warning { is_in_force(warning, a, now) == is_in_force(warning, b, now) }
+  prove every id: MessageId { is_blank(id, a, now) == is_blank(id, b, now) }
+  prove every id: MessageId { is_looped(id, a, now) == is_looped(id, b, now) }
+  prove is_in_doubt(a, now) == is_in_doubt(b, now)
+  prove every place: Point { is_warned(place, a, now) == is_warned(place, b, now) }
 }
