@@ -33,6 +33,11 @@ fn read_shelters(file: cli.File) -> List<Shelter> {
 }
 
 fn read_entry(file: cli.File) -> Entry {
+  claim result.file == file.text()
+  claim result.contents is :unreadable(_) or any io.read(path, _) returned bytes {
+    path == file.path() and result.contents == inbox.validate(bytes)
+  }
+
   contents = inbox.validate(io.read(file.path())) catch e { :unreadable("{e.reason}") }
   Entry { file: file.text(), contents }
 }
@@ -47,6 +52,34 @@ fn print(lines: [Text]) {
 }
 
 fn run(options: Options) -> u8 {
+  // Every file is assessed, at the time that was asked about.
+  claim before inbox.assess(entries, now) {
+    AsOf.parse(options.at) is some(asked)
+      and now == asked.now
+      and entries.size == options.messages.size
+      and every i, entry in entries {
+        any read_entry(file) returned read {
+          file.text() == options.messages[i].text() and read == entry
+        }
+      }
+  }
+
+  // The shelters' part of the report is made from that assessment, and from the whole list.
+  claim before report.shelter_lines(listed, found, _) {
+    (last inbox.assess(_, _) returned assessed and identical(found, assessed))
+      and (last read_shelters(_) returned read and listed == read)
+  }
+
+  claim if succeeds {
+    any report.shelter_lines(_, _, _) returned lines {
+      any print(printed) returned _ { printed == lines }
+    }
+  }
+
+  claim if succeeds {
+    last inbox.assess(_, _) returned found and result == if found.needs_review() { 1 } else { 0 }
+  }
+
   as_of = AsOf.parse(options.at) else fail Failure.bad_input(
     "--at needs a time with a UTC offset, such as 2027-01-06T10:00:00-08:00"
   )

@@ -10,12 +10,15 @@ import ./wording { AsOf }
 data Item { severity: Severity, lines: List<Text> }
 
 pub fn shelter_lines(shelters: [Shelter], found: Situation, as_of: AsOf) -> List<Text> {
+  // Each shelter is listed under its own verdict.
+  claim every shelter in shelters { result.has(title_of(shelter, found.verdict(shelter.place))) }
+
   verdicts = shelters.map(shelter => found.verdict(shelter.place))
   tally = Verdict.all.map(kind => "{verdicts.count(verdict => verdict == kind)} {label(kind)}")
   var lines: List<Text> = ["Shelters at {as_of.show(as_of.now)}: {tally.join(", ")}"]
   for i, shelter in shelters {
     lines.push("")
-    lines.push("{label(verdicts[i]).pad_end(6)}  {shelter.name}")
+    lines.push(title_of(shelter, verdicts[i]))
     match verdicts[i] {
       :alert => lines.append(alerts_at(shelter, found, as_of))
       :review => lines.push("  No alert is known to cover it, but see \"Needs review\".")
@@ -24,6 +27,10 @@ pub fn shelter_lines(shelters: [Shelter], found: Situation, as_of: AsOf) -> List
   }
 
   lines
+}
+
+fn title_of(shelter: Shelter, verdict: Verdict) -> Text {
+  "{label(verdict).pad_end(6)}  {shelter.name}"
 }
 
 table label(verdict: Verdict) -> Str {
