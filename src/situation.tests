@@ -75,6 +75,18 @@ test "a chain of updates in one second isn't a loop" {
   expect verdicts(feed) == (:alert, :clear)
 }
 
+test "two updates with one name each settle what they name" {
+  feed = [
+    message(:alert, id("a", 1)),
+    message(:alert, id("b", 1)),
+    message(:update, id("twin", 2), [id("a", 1)]),
+    message(:update, id("twin", 2), [id("b", 1)]),
+    message(:cancel, id("c", 3), [id("twin", 2)]),
+  ]
+
+  expect verdicts(each(feed, feed.reversed())) == (:clear, :clear)
+}
+
 type Name = a | b | c
 
 test "updates alone never make the town clear" (updates: List<(Name, List<Name>)>) {
