@@ -27,6 +27,10 @@ pub Polygon is Equal
 pub fn Polygon.new(ring: [Point]) -> Polygon {
   require ring.first() == ring.last()
 
+  claim result.flaw == :ambiguous or follows(result.edges, ring)
+  claim if result.flaw is none { is_simple(sides_of(result.edges)) }
+  claim if result.flaw == :crossed { not is_simple(sides_of(result.edges)) }
+
   edges = flatten(ring) else return Polygon { edges: [], flaw: :ambiguous }
   Polygon { flaw: flaw_of(edges), edges }
 }
@@ -72,12 +76,43 @@ fn encloses_nothing(edges: [Edge]) -> Bool {
 // Sweeps northward, so that an edge is only compared with those that share some latitude with it.
 // Longitude breaks the ties, or a long border that follows a parallel would be slow.
 fn meets_itself(edges: [Edge]) -> Bool {
+  claim result == not is_simple(edges)
+
   northward = edges.sorted_by(edge => (edge.south(), edge.west()))
+  proof permutation_all_pairs(northward, edges, (a, b) => not clash(a, b))
+  proof permutation_all_pairs(edges, northward, (a, b) => not clash(a, b))
   for i, edge in northward {
-    for other in northward[i + 1..] {
-      if (other.south(), other.west()) > (edge.north(), edge.east()) { break }
-      if edge.meets(other) { return true }
+    invariant every k in 0..i {
+      every j in k + 1..northward.size { not clash(northward[k], northward[j]) }
     }
+
+    if meets_any(edge, northward[i + 1..]) { return true }
+  }
+
+  false
+}
+
+// Stops at the first edge that begins beyond this one, since all the rest do too.
+fn meets_any(edge: Edge, northward: [Edge]) -> Bool {
+  proved require every j in 0..northward.size {
+    every i in 0..j {
+      (northward[i].south(), northward[i].west()) <= (northward[j].south(), northward[j].west())
+    }
+  }
+
+  claim result == any other in northward { clash(edge, other) }
+
+  for other in northward {
+    if (other.south(), other.west()) > (edge.north(), edge.east()) { break }
+    if edge.meets(other) { return true }
+  }
+
+  prove every other in northward {
+    if clash(edge, other) {
+      other.west() <= edge.east() and other.south() <= edge.north()
+    }
+  } by {
+    clashing_edges_overlap(edge, other)
   }
 
   false
@@ -85,12 +120,20 @@ fn meets_itself(edges: [Edge]) -> Bool {
 
 // A place on an edge is covered, and so is one that the ring winds around more than once.
 pub fn Polygon.covers(self, place: Point) -> Bool {
+  claim every edge in @edges {
+    every spot: Corner {
+      if is_at(spot, place) and lies_on(spot, edge) { result }
+    }
+  }
+
   [0, full_turn, -full_turn].any(shift => {
     @winds_around(Corner { x: place.longitude + shift, y: place.latitude })
   })
 }
 
 fn Polygon.winds_around(self, spot: Corner) -> Bool {
+  claim if any edge in @edges { lies_on(spot, edge) } { result }
+
   var windings = 0
   for edge in @edges {
     if spot.y < edge.south() or spot.y > edge.north() { continue }
@@ -110,6 +153,8 @@ fn Edge.turn_to(self, spot: Corner) -> i128 {
 
 // An edge's end belongs to the edge after it, so that neighbors don't meet just by being joined.
 fn Edge.meets(self, other: Edge) -> Bool {
+  claim result == clash(self, other)
+
   if other.west() > @east() or other.east() < @west() { return false }
   @passes(other.start)
     or other.passes(@start)
@@ -133,3 +178,78 @@ fn Edge.west(self) -> Easting { min(@start.x, @end.x) }
 fn Edge.east(self) -> Easting { max(@start.x, @end.x) }
 fn Edge.width(self) -> Int { @east() - @west() }
 fn Edge.height(self) -> Int { @north() - @south() }
+
+// What the claims above mean, written apart from the code that they check.
+
+// Positive if going from a to b to c turns left, negative if it turns right, and 0 on a line.
+spec fn bend(a: Corner, b: Corner, c: Corner) -> Int {
+  (b.x - a.x) * (c.y - a.y) - (b.y - a.y) * (c.x - a.x)
+}
+
+spec fn lies_on(spot: Corner, edge: Edge) -> Bool {
+  bend(edge.start, edge.end, spot) == 0
+    and min(edge.start.x, edge.end.x) <= spot.x <= max(edge.start.x, edge.end.x)
+    and min(edge.start.y, edge.end.y) <= spot.y <= max(edge.start.y, edge.end.y)
+}
+
+// Whether the ends of `a` are on opposite sides of the line through `b`.
+spec fn straddles(a: Edge, b: Edge) -> Bool {
+  (first, second) = (bend(b.start, b.end, a.start), bend(b.start, b.end, a.end))
+  first < 0 < second or second < 0 < first
+}
+
+spec fn starts_on(a: Edge, b: Edge) -> Bool { lies_on(a.start, b) and a.start != b.end }
+
+// Whether two edges of a ring touch or cross, other than where one leads into the other.
+spec fn clash(a: Edge, b: Edge) -> Bool {
+  starts_on(a, b) or starts_on(b, a) or (straddles(a, b) and straddles(b, a))
+}
+
+spec fn is_simple(edges: [Edge]) -> Bool {
+  every i, a in edges {
+    every j, b in edges { i == j or not clash(a, b) }
+  }
+}
+
+spec fn sides_of(edges: [Edge]) -> [Edge] { edges.filter(edge => edge.start != edge.end) }
+
+spec fn is_at(corner: Corner, point: Point) -> Bool {
+  corner.y == point.latitude
+    and (corner.x == point.longitude or corner.x == point.longitude + full_turn)
+}
+
+// Whether the edges join each point of the ring to the next.
+spec fn follows(edges: [Edge], ring: [Point]) -> Bool {
+  edges.size == max(ring.size - 1, 0)
+    and every i, edge in edges { is_at(edge.start, ring[i]) and is_at(edge.end, ring[i + 1]) }
+}
+
+// Edges that clash have a point in common, so neither is wholly north or east of the other.
+proof fn clashing_edges_overlap(a: Edge, b: Edge) {
+  require clash(a, b)
+
+  claim b.west() <= a.east() and b.south() <= a.north()
+
+  if straddles(a, b) and straddles(b, a) {
+    (p, q) = (bend(b.start, b.end, a.start), bend(b.start, b.end, a.end))
+    (r, s) = (bend(a.start, a.end, b.start), bend(a.start, a.end, b.end))
+    if p > 0 {
+      means_overlap(a.start.x, a.end.x, -q, p, b.start.x, b.end.x, s, -r)
+      means_overlap(a.start.y, a.end.y, -q, p, b.start.y, b.end.y, s, -r)
+    } else {
+      means_overlap(a.start.x, a.end.x, q, -p, b.start.x, b.end.x, -s, r)
+      means_overlap(a.start.y, a.end.y, q, -p, b.start.y, b.end.y, -s, r)
+    }
+  }
+}
+
+// If a weighted mean of a and b is also one of c and d, the two ranges overlap.
+proof fn means_overlap(a: Int, b: Int, wa: Int, wb: Int, c: Int, d: Int, wc: Int, wd: Int) {
+  require wa > 0, wb > 0, wc > 0, wd > 0, wa + wb == wc + wd
+  require a * wa + b * wb == c * wc + d * wd
+
+  claim min(c, d) <= max(a, b)
+
+  prove a * wa + b * wb <= max(a, b) * (wa + wb)
+  prove c * wc + d * wd >= min(c, d) * (wa + wb)
+}

@@ -136,7 +136,7 @@ fn overlap(a: Cell, b: Cell, c: Cell, d: Cell) -> Overlap {
 }
 
 // Each side shares one point with the sides next to it, and nothing with any other.
-fn is_simple(cells: [Cell]) -> Bool {
+fn is_simple_ring(cells: [Cell]) -> Bool {
   var ring = cells + [cells[0]]
   ring.dedup()
   sides = ring.size - 1
@@ -180,7 +180,7 @@ test "every ring of five corners on a small grid has a flaw unless it's simple" 
   first = cells[each(0..9)]
   for choice in 0..9.pow(4) {
     ring = [first] + [1, 9, 81, 729].map(digit => cells[choice / digit % 9])
-    expect (polygon_of(ring, 0).flaw is none) == is_simple(ring)
+    expect (polygon_of(ring, 0).flaw is none) == is_simple_ring(ring)
   }
 }
 
@@ -194,9 +194,9 @@ test "larger rings agree with a model, on their flaws and on what they cover" (s
     var larger = copy ring
     larger.insert(rng.below(ring.size), cells[rng.below(cells.size)])
     shape = polygon_of(larger, meridian)
-    expect (shape.flaw is none) == is_simple(larger)
+    expect (shape.flaw is none) == is_simple_ring(larger)
     spot = cells[rng.below(cells.size)]
     expect shape.covers(spot.around(meridian)) == is_within(larger, spot)
-    if is_simple(larger) { ring = larger }
+    if is_simple_ring(larger) { ring = larger }
   }
 }
