@@ -40,7 +40,8 @@ Time and references
 
 Areas
 - A shelter on a shape's edge is inside it. Coordinates are read to nine decimal places.
-- A polygon's edges are straight lines of latitude against longitude.
+- A polygon's edges are straight lines of latitude against longitude. One that reaches a pole covers
+  it, whatever longitude the pole is written with.
 - A circle is measured on the WGS 84 ellipsoid, erring outward: by up to 3 cm at a radius of 100 km,
   25 m at 1,000 km, and about 5% for one that nearly covers the earth.
 - These can't be placed: an alert with no info or no area, an area with geocodes or with no shape, a

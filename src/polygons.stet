@@ -126,6 +126,10 @@ pub fn Polygon.covers(self, place: Point) -> Bool {
     }
   }
 
+  // Every longitude meets at a pole.
+  is_pole = place.latitude.abs() == quarter_turn
+  if is_pole and @edges.any(edge => edge.start.y == place.latitude) { return true }
+
   [0, full_turn, -full_turn].any(shift => {
     @winds_around(Corner { x: place.longitude + shift, y: place.latitude })
   })

@@ -35,6 +35,14 @@ test "180 east and 180 west are the same meridian" {
   expect polygon("0,-170 0,-180 5,-180 5,-170 0,-170").covers(point("2,180"))
 }
 
+test "a pole is one place, whatever longitude it's written with" {
+  wedge = polygon(each("-90,10 -80,10 -80,20 -90,20 -90,10", "-90,10 -80,10 -80,20 -90,10"))
+  expect wedge.flaw is none
+  expect wedge.covers(point(each("-90,0", "-90,10", "-90,-139")))
+  expect not wedge.covers(point(each("90,10", "-89.999,0")))
+  expect polygon("90,10 80,10 80,20 90,10").covers(point("90,0"))
+}
+
 test "a polygon that can't be trusted has a flaw" {
   expect polygon("80,0 80,120 80,-120 80,0").flaw == :ambiguous
   expect polygon("0,-100 0,100 9,100 9,-100 0,-100").flaw == :ambiguous
