@@ -1,3 +1,5 @@
+import arrays
+
 fn circle(latitude: Str, longitude: Str, km: Str) -> Circle {
   radius = decimals.billionths(km) else panic("a test's radius is a number")
   Circle { center: Point.parse(latitude, longitude), radius }
@@ -33,4 +35,53 @@ test "a circle covers its center, and one as large as the earth covers everythin
 ) {
   expect Circle { center, radius: 0 }.covers(center)
   expect Circle { center, radius: 20_004 * billion }.covers(place)
+}
+
+// The model walks over the ellipsoid in short steps, by the equations of a geodesic. Its angles are
+// latitude, longitude and bearing, in radians. It has its own copy of WGS 84's two defining
+// numbers.
+type Course = [F64; 3]
+
+fn change_per_km(course: Course) -> Course {
+  (north, bearing) = (course[0], course[2])
+  flattening = 1.0 / 298.257_223_563
+  squash = 1.0 - flattening * (2.0 - flattening) * north.sin().powi(2)
+  east_west_km = 6378.137 / squash.sqrt()
+  north_south_km = east_west_km * (1.0 - flattening).powi(2) / squash
+  eastward = bearing.sin() / (east_west_km * north.cos())
+  [bearing.cos() / north_south_km, eastward, eastward * north.sin()]
+}
+
+fn moved(course: Course, change: Course, km: F64) -> Course {
+  [course[0] + change[0] * km, course[1] + change[1] * km, course[2] + change[2] * km]
+}
+
+fn walk(start: Point, bearing: Int, km: F64) -> Point {
+  degrees = [F64(start.latitude) / 1e9, F64(start.longitude) / 1e9, F64(bearing)]
+  var course = arrays.map(degrees, angle => angle.to_radians())
+  step = km / 2000.0
+  for _ in 0..2000 {
+    halfway = moved(course, change_per_km(course), step / 2.0)
+    course = moved(course, change_per_km(halfway), step)
+  }
+
+  east = (course[1].sin()).atan2(course[1].cos())
+  Point.parse(course[0].to_degrees().to_fixed(9), east.to_degrees().to_fixed(9))
+}
+
+// A walk from here stays clear of the poles, where its equations break down.
+type Temperate = Int where -75 <= it <= 75
+type Bearing = Int where 0 <= it < 360
+
+test "a circle reaches its rim in every direction, and little further" (
+  north: Temperate,
+  longitude: Longitude,
+  bearing: Bearing,
+) {
+  // These are the margins in NOTES.md, plus the millimeter that's allowed for rounding.
+  (km, margin_km) = each((1, 0.000_002), (100, 0.000_031), (1000, 0.025))
+  center = Point { latitude: north * billion, longitude }
+  disc = Circle { center, radius: km * billion }
+  expect disc.covers(walk(center, bearing, F64(km)))
+  expect not disc.covers(walk(center, bearing, F64(km) + margin_km))
 }
