@@ -51,8 +51,9 @@ fn from_utf16(bytes: [u8], is_big_endian: Bool) -> Text {
 
   // Decoding replaces half of a surrogate pair, so that's where a round trip differs.
   text = Text.from_utf16(units)
-  for at, unit in text.to_utf16() {
-    if unit != units[at] { fail fault_after(units[..at], "this character isn't UTF-16") }
+  encoded = text.to_utf16()
+  for at, unit in units {
+    if encoded.get(at) != unit { fail fault_after(units[..at], "this character isn't UTF-16") }
   }
 
   text

@@ -4,11 +4,17 @@ import ./faults { Fault }
 import ./lifecycle
 import ./messages { Message }
 import ./situation { Situation, Warning, agree, describes }
+import ./xml
 
 pub type Contents = valid(Message) | invalid(List<Fault>) | unreadable(Text)
 pub data Entry { file: Text, contents: Contents }
 
 pub fn validate(bytes: [u8]) -> Contents {
+  // No file can crash or hang the reader, and so stop the others from being read. The XML reader's
+  // depth limit bounds the recursion, and no file has enough lines to overflow a position.
+  claim never panics except ["deep recursion", xml.Reader.current_position, cap.read]
+  claim terminates
+
   claim (result is :valid(_)) == (cap.read(bytes) returns _)
   claim if result is :valid(message) { cap.read(bytes) == message }
 

@@ -30,8 +30,12 @@ fn is_name_part(part: Str) -> Bool {
 }
 
 fn Bindings.resolve(edit self, edit element: Element) {
+  claim every prefix: Text { not (old @by_prefix).has(prefix) or @by_prefix.has(prefix) }
+
   var declared = List<Text>()
   for attribute in element.attributes {
+    invariant every prefix in declared { @by_prefix.has(prefix) }
+
     if declared_prefix(attribute) is some(prefix) {
       @bind(prefix, attribute.value)
       declared.push(prefix)
@@ -48,8 +52,17 @@ fn Bindings.resolve(edit self, edit element: Element) {
     }
   }
 
-  for edit child in element.children { @resolve(edit child) }
-  for prefix in declared { _ = @by_prefix[prefix].pop() }
+  for edit child in element.children {
+    invariant every prefix in declared { @by_prefix.has(prefix) }
+
+    @resolve(edit child)
+  }
+
+  for prefix in declared {
+    invariant every other in declared { @by_prefix.has(other) }
+
+    _ = @by_prefix[prefix].pop()
+  }
 }
 
 // Returns a name's namespace, and the name without its prefix.

@@ -68,7 +68,14 @@ fn encloses_nothing(edges: [Edge]) -> Bool {
   if edges.all(edge => first.turn_to(edge.end) == 0) { return true }
 
   // No area isn't enough by itself, since the halves of an even bow tie cancel out.
-  if edges.sum(edge => edge.turn_to(first.start)) != 0 { return false }
+  var twice_the_area: i128 = 0
+  for i, edge in edges {
+    invariant twice_the_area.abs() <= i * 2 * (3 * full_turn) * half_turn
+
+    twice_the_area += edge.turn_to(first.start)
+  }
+
+  if twice_the_area != 0 { return false }
   drawn = Set.of(edges)
   edges.all(edge => drawn.has(Edge { start: edge.end, end: edge.start }))
 }

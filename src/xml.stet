@@ -115,6 +115,7 @@ fn Reader.check_characters(self) {
 
 fn Reader.element(edit self) -> Element {
   max_depth 256  // CAP's own elements go 5 deep.
+  claim if succeeds { @input.rest.size < old @input.rest.size }
 
   position = @current_position()
   if not @input.eat("<") { fail @fault("expected an XML element") }
@@ -124,6 +125,9 @@ fn Reader.element(edit self) -> Element {
   @consume(">")
 
   while not @input.rest.starts_with("</") {
+    invariant @input.rest.size < old @input.rest.size
+    decreases @input.rest.size
+
     if @input.is_at_end() {
       fail @fault("the file ends inside <{name}>, which starts on line {position.line}")
     }
@@ -155,8 +159,13 @@ fn Reader.name(edit self) -> Text {
 }
 
 fn Reader.attributes(edit self) -> List<Attribute> {
+  claim @input.rest.size <= old @input.rest.size
+
   var attributes = List<Attribute>(), names = Set<Text>()
   while not @input.eat_while(spaces).is_empty() and @input.peek() is not some('>' | '/' | '?') {
+    invariant @input.rest.size <= old @input.rest.size
+    decreases @input.rest.size
+
     start = @input.offset()
     name = @name()
     if not names.add(name) { fail @fault_at(start, "the attribute {name} is given twice") }
@@ -170,6 +179,8 @@ fn Reader.attributes(edit self) -> List<Attribute> {
 }
 
 fn Reader.quoted_value(edit self) -> Text {
+  claim @input.rest.size <= old @input.rest.size
+
   start = @input.offset()
   quote = @input.next()
   if quote is not some('"' | '\'') { fail @fault_at(start, "expected a value in quotes") }
