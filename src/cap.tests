@@ -107,7 +107,42 @@ test "every element that has a form is checked" {
     "altitude",
     "ceiling",
   )
-  expect faults_in(changed(name, "no good")).contains(": <{name}> is wrong: ")
+  before = full.cut_text("<{name}>").0.lines()
+  place = "{before.size}:{before[before.size - 1].size + 1}"
+  expect faults_in(changed(name, "no good")).starts_with("{place}: <{name}> is wrong: ")
+}
+
+// The element that a line of the sample holds, if it holds all of one.
+fn element_on(line: Str) -> Str? {
+  name = (try line.trim().strip_prefix("<")).split_in(ascii_set("/> ")).first() else ""
+  if line.ends_with("</{name}>") or line.ends_with("<{name}/>") { name } else { none }
+}
+
+// These are written from CAP's schema, and not from our copy of it.
+const needed = """
+  identifier sender sent status msgType scope category event urgency severity certainty areaDesc
+  altitude
+  """
+
+const repeatable =
+  "code category responseType eventCode parameter resource polygon circle geocode Signature"
+
+test "each element may be left out, repeated or moved only as the schema allows" {
+  lines = full.lines()
+  i = each(0..lines.size)
+  name = element_on(lines[i]) else return
+  (before, after) = (lines[..i], lines[i + 1..])
+  without = faults_in((before + after).join("\n"))
+  expect without.is_empty() == not needed.words().has(name)
+
+  twice = faults_in((before + [lines[i], lines[i]] + after).join("\n"))
+  again = "{i + 2}:{lines[i].skip(0, " ") + 1}: <{name}> may appear only once"
+  expect twice == if repeatable.words().has(name) { "" } else { again }
+
+  if element_on(after[0]) is some(next) and next != name {
+    swapped = faults_in((before + [after[0], lines[i]] + after[1..]).join("\n"))
+    expect swapped.starts_with("{i + 2}:") and swapped.ends_with("must come before <{next}>")
+  }
 }
 
 test "all the faults are listed in order, with their places" {

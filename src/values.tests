@@ -52,6 +52,11 @@ test "a circle is a center and a radius" {
   }
 }
 
+test "a fault quotes only the start of a long value" {
+  expect bad("é".repeat(80), "is odd").reason == "\"{"é".repeat(80)}\" is odd"
+  expect bad("é".repeat(81), "is odd").reason == "\"{"é".repeat(80)}…\" is odd"
+}
+
 test "a language is a tag" {
   expect language(" es-419 ") == "es-419"
   expect language(each("en_US", "en-", "1n", "überall", "toolongatag")) fails BadValue { .. }

@@ -16,6 +16,10 @@ test "text is joined across references, CDATA and comments" {
   expect root.text == "R&D <&]é🌊" and root.children.is_empty()
 }
 
+test "XML's five named characters are read" {
+  expect parse("<a>&lt;&gt;&amp;&quot;&apos;</a>").text == `<>&"'`
+}
+
 test fault_in {
   ""                   => "1:1: expected an XML element"
   "<a>\n  <b></a>"     => "2:6: found </a>, but <b> from line 2 is still open"

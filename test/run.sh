@@ -32,6 +32,21 @@ expect_exit 1 report 2027-01-06T10:00:00-08:00 "$example"/*.xml missing.xml fold
 expect_text out '1 ALERT, 2 REVIEW, 0 CLEAR'
 expect_text out 'missing.xml: no such file or folder'
 
+# The reader's stack isn't covered by its proof, so this nests as deep as is allowed, and deeper.
+nested() { yes '<a>' | head -n "$1"; yes '</a>' | head -n "$1"; }
+nested 256 > deep.xml
+nested 100000 > deeper.xml
+expect_exit 1 report 2027-01-06T10:00:00-08:00 deep.xml deeper.xml "$example"/*.xml
+expect_text out '1 ALERT, 2 REVIEW, 0 CLEAR'
+expect_text out "deep.xml:1:1: <a> isn't a CAP message"
+expect_text out 'elements are nested too deeply'
+
+if [ -w /dev/full ]; then
+  to_full_disk() { report "$@" > /dev/full; }
+  expect_exit 3 to_full_disk 2027-01-06T10:00:00-08:00 "$example"/*.xml
+  expect_text err 'the report is incomplete'
+fi
+
 expect_exit 2 report noon "$example"/*.xml
 expect_text err 'UTC offset'
 
