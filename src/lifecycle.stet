@@ -186,8 +186,6 @@ pub proof fn only_real_messages_matter(a: [Message], b: [Message], now: Moment) 
 
   claim every message: Message { stands(message, a, now) == stands(message, b, now) }
   claim every message: Message { is_lost(message, a, now) == is_lost(message, b, now) }
-
-  prove every group: Set<MessageId> { is_tangle(group, a, now) == is_tangle(group, b, now) }
 }
 
 // Only messages from the same second can make a loop, so an ordinary feed never has one.

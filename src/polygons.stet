@@ -86,8 +86,6 @@ fn meets_itself(edges: [Edge]) -> Bool {
   claim result == not is_simple(edges)
 
   northward = edges.sorted_by(edge => (edge.south(), edge.west()))
-  proof permutation_all_pairs(northward, edges, (a, b) => not clash(a, b))
-  proof permutation_all_pairs(edges, northward, (a, b) => not clash(a, b))
   for i, edge in northward {
     invariant every k in 0..i {
       every j in k + 1..northward.size { not clash(northward[k], northward[j]) }
@@ -260,7 +258,4 @@ proof fn means_overlap(a: Int, b: Int, wa: Int, wb: Int, c: Int, d: Int, wc: Int
   require a * wa + b * wb == c * wc + d * wd
 
   claim min(c, d) <= max(a, b)
-
-  prove a * wa + b * wb <= max(a, b) * (wa + wb)
-  prove c * wc + d * wd >= min(c, d) * (wa + wb)
 }

@@ -158,12 +158,8 @@ pub fn Situation.new(feed: [Message], rejected_files: Size, now: Moment) -> Situ
 
   prove every id: MessageId { found.blank.has(id) == is_blank(id, feed, now) }
   prove every id: MessageId { found.looped.has(id) == is_looped(id, feed, now) }
-  prove found.blank.size == 0 or is_blank(found.blank[0], feed, now)
   prove found.looped.size == 0 or is_looped(found.looped[0], feed, now)
   prove found.needs_review() == (rejected_files > 0 or is_in_doubt(feed, now))
-  prove every place: Point {
-    (found.verdict(place) is :alert) == is_warned(place, feed, now)
-  }
 
   found
 }
@@ -256,6 +252,4 @@ pub proof fn same_messages_same_answer(
   prove every warning: Warning { is_in_force(warning, a, now) == is_in_force(warning, b, now) }
   prove every id: MessageId { is_blank(id, a, now) == is_blank(id, b, now) }
   prove every id: MessageId { is_looped(id, a, now) == is_looped(id, b, now) }
-  prove is_in_doubt(a, now) == is_in_doubt(b, now)
-  prove every place: Point { is_warned(place, a, now) == is_warned(place, b, now) }
 }

@@ -163,7 +163,6 @@ fn Reader.attributes(edit self) -> List<Attribute> {
 
   var attributes = List<Attribute>(), names = Set<Text>()
   while not @input.eat_while(spaces).is_empty() and @input.peek() is not some('>' | '/' | '?') {
-    invariant @input.rest.size <= old @input.rest.size
     decreases @input.rest.size
 
     start = @input.offset()
