@@ -26,7 +26,7 @@ The report begins:
 | Label | Meaning |
 |-|-|
 | ALERT | An active alert covers the shelter. The worst is listed first. |
-| REVIEW | None is known to, but an alert can't be placed on the map, or a file was rejected. Try the example at 12:00. |
+| REVIEW | None is known to, but an alert can't be placed on the map, messages end each other in a loop, or a file was rejected. Try the example at 12:00. |
 | CLEAR | Every file was valid, and every active alert is somewhere else. |
 
 After the shelters come what needs review, each fault with its file, line and column, and what
@@ -43,25 +43,47 @@ It's 2 for a bad option or shelter list, and 3 if the report couldn't be written
   other than UTF-8, UTF-16, ISO-8859-1 and US-ASCII.
 
 ## What's proved
-These hold for any set of messages, once they've been read:
-- The warnings in force are exactly the info blocks that are in effect, from real alerts and updates
-  that have been sent and that no real update or cancellation has ended.
-- Reordering or repeating messages doesn't change which ones stand. Nor does adding tests,
-  exercises, drafts or system messages.
-- Once a message has ended, no later time and no further message brings it back.
-- Only the files that passed validation count as messages, and any other file calls for review.
-- A shelter's verdict is ALERT exactly when a shape of a warning in force covers it.
-- Its verdict is CLEAR only if no file was rejected, and every warning in force has areas that are
-  all placed on the map and all miss it.
+For any files, and any time:
+- **Warnings.** Those in force are exactly the info blocks that are in effect, from valid, real
+  alerts and updates that have been sent and that no valid, real update or cancellation has named.
+  So once a message has ended, no later time and no further file brings it back.
+- **Verdicts.** A shelter is ALERT exactly when a shape of a warning in force covers it. Otherwise
+  it's REVIEW exactly when a file was rejected, a warning in force can't be placed, a standing
+  message has no info, or one that would still matter was lost in a loop. Otherwise it's CLEAR.
+- **Loops.** A warning is lost exactly when it's in a group of messages that have all ended, and
+  only by each other. That never happens if every reference is to an earlier second.
+- **Order and drills.** Reordering, renaming or repeating files changes no verdict, no warning, and
+  none of the messages that need review. Nor does adding valid tests, exercises, drafts or system
+  messages. A rejected file never adds a warning or takes one away.
+- **The command.** It assesses one entry for each file that's named, at the time that it read from
+  `--at`. An entry is either what validating that file's bytes gave, or marked unreadable. The
+  shelters' lines are made from that assessment, and each shelter has a heading with its verdict.
+  Once the report is printed, the exit code is 1 exactly when something needs review.
+- **Polygons.** One that counts as placed joins the given points in order, and never touches or
+  crosses itself. One that's flagged for that really does. A place on an edge is covered, unless
+  the polygon could go either way around the globe.
+- **Bad files.** Validating a file always ends, and no index or sum in it goes out of range. The
+  exceptions are under "What's checked at run time".
 
-## What's only tested
-- Reading XML and CSV, and validating CAP, including on damaged files.
-- Whether one polygon or circle covers a point, and whether a polygon can be trusted. The proofs
-  take those answers as given.
-- Spotting updates that end each other, and that REVIEW isn't given without cause.
-- The printed report. The whole command is compared with a simple model on generated feeds, and must
-  print the same bytes when the files are shuffled.
-- Size: 11,000 messages for 2,000 shelters take under 2 seconds and about 100 MB.
+## Where the proofs stop, and what's only tested
+- **Reading.** The proofs take the validator's answer as given. That XML, CAP, CSV and times are
+  read correctly, that a good file is accepted, and that a fault has the right place are tested,
+  including on damaged files.
+- **Geometry.** The verdicts' proofs take it as given whether one shape covers a place. A polygon's
+  inside is compared with a model on small grids, as is which ones are flagged. Flagging one that
+  encloses nothing, or could go either way around the globe, is only tested. Circles are compared
+  with a walk over the ellipsoid, up to 1,000 km, and with a few known distances.
+- **The printed report.** Its wording, the warnings listed under each heading, the sections after
+  the shelters and the writing of the bytes are tested. The whole command is compared with a model
+  on generated feeds of five messages, with up to three infos of three areas each, and with loops.
+  It must print the same bytes when the files are shuffled.
+- **Size.** No limit on time or memory is proved. A script runs 11,000 messages for 2,000 shelters,
+  which took 2 to 3 seconds and about 100 MB when measured by hand.
 
-Arithmetic and indexes that aren't proved safe are checked at run time. The program can only read
-the files that it's given.
+## What's checked at run time
+If one of these checks fails, the program stops with exit code 101.
+- The validator checks that a required value is only missing if it recorded a fault, and that a line
+  or column number fits in 64 bits. Its stack use is only tested, with XML nested to the limit.
+- Outside the validator, any arithmetic, index or lookup that isn't proved safe is checked.
+
+The runtime also lets the program read only the files that it's given.
