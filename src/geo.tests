@@ -1,5 +1,3 @@
-import arrays
-
 fn circle(latitude: Str, longitude: Str, km: Str) -> Circle {
   radius = decimals.billionths(km) else panic("a test's radius is a number")
   Circle { center: Point.parse(latitude, longitude), radius }
@@ -57,8 +55,12 @@ fn moved(course: Course, change: Course, km: F64) -> Course {
 }
 
 fn walk(start: Point, bearing: Int, km: F64) -> Point {
-  degrees = [F64(start.latitude) / 1e9, F64(start.longitude) / 1e9, F64(bearing)]
-  var course = arrays.map(degrees, angle => angle.to_radians())
+  var course: Course = [
+    (F64(start.latitude) / 1e9).to_radians(),
+    (F64(start.longitude) / 1e9).to_radians(),
+    F64(bearing).to_radians(),
+  ]
+
   step = km / 2000.0
   for _ in 0..2000 {
     halfway = moved(course, change_per_km(course), step / 2.0)
