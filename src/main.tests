@@ -60,6 +60,18 @@ test "a bad file neither warns nor cancels, and leaves no shelter clear" with sc
   })
 }
 
+test "an update that expired before it was sent is a slip, and leaves no shelter clear"
+    with scenarios {
+  with_tool(() => {
+    slip = example("flood-update.xml").replace("<expires>2027", "<expires>2026")
+    write_file("slip.xml", slip)
+    result = run_at("10:00", "flood.xml slip.xml")
+    expect summary(result) == "ALERT ALERT ALERT 1"
+    expect result.stdout.contains("slip.xml:10:3: <info> has an <expires> that's before <sent>")
+    expect summary(run_at("10:00", "slip.xml")) == "REVIEW REVIEW REVIEW 1"
+  })
+}
+
 test "a polygon that crosses itself at a corner leaves no shelter clear" with scenarios {
   with_tool(() => {
     (before, some(rest)) = example("flood.xml").cut_text("<polygon>") else panic("it has one")
