@@ -13,6 +13,11 @@ import ./xml { Element }
 pub data Invalid { faults: List<Fault> }
 
 pub fn read(bytes: [u8]) -> Message fails Invalid {
+  // Such a warning would never be shown, yet as an update it would end the one before it.
+  claim if succeeds and result.kind.warns {
+    every info in result.infos { not ends_before_it_starts(info) }
+  }
+
   root = read_alert(bytes) catch fault { fail Invalid { faults: [fault] } }
   var reader = Reader {}
   schema.check(root, edit reader.faults)
@@ -23,6 +28,10 @@ pub fn read(bytes: [u8]) -> Message fails Invalid {
   }
 
   message else panic("a required value is only missing if a fault was recorded")
+}
+
+spec fn ends_before_it_starts(info: Info) -> Bool {
+  info.expires is some(end) and end < info.effective
 }
 
 fn read_alert(bytes: [u8]) -> Element {

@@ -89,7 +89,7 @@ fn document(number: Int, posts: [Post]) -> Text {
 }
 
 fn is_invalid(post: Post) -> Bool {
-  is_backward = post.parts().any(part => (part.end else 9) < (part.start else 0))
+  is_backward = post.parts().any(part => (part.end else 9) < (part.start else post.name.sent))
   post.truth is :broken or (post.purpose is :alert | :update and is_backward)
 }
 
