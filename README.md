@@ -62,6 +62,7 @@ For any files, and any time:
 - **Polygons.** One that counts as placed joins the given points in order, and never touches or
   crosses itself. One that's flagged for that really does. A place on an edge is covered, unless
   the polygon could go either way around the globe.
+- **Backward times.** An alert or update is never valid if one of its infos ends before it starts.
 - **Bad files.** Validating a file always ends, and no index or sum in it goes out of range. The
   exceptions are under "What's checked at run time".
 

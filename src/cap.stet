@@ -50,8 +50,13 @@ fn read_alert(bytes: [u8]) -> Element {
 
 // Each method reads all of its element before it gives up, so that every fault is recorded.
 type Reader { faults: List<Fault> = [] }
+  claim every method { @faults.size >= old @faults.size }
 
 fn Reader.message(edit self, alert: Element) -> Message? {
+  claim if @faults.is_empty() and result is some(message) and message.kind.warns {
+    every info in message.infos { not ends_before_it_starts(info) }
+  }
+
   identifier = @one(alert, "identifier", values.name)
   sender = @one(alert, "sender", values.name)
   sent = @one(alert, "sent", values.moment)
@@ -97,19 +102,23 @@ const categories: List<Text> = [
 ]
 
 fn Reader.info(edit self, info: Element, sent: Moment?, warns: Bool) -> Info? {
+  claim if warns and result is some(found) and ends_before_it_starts(found) { @faults.size > 0 }
+
   language = @all_but_blank(info, "language", values.language).first()
   _ = @all(info, "category", text => choice(text, categories, option => option))
   responses = @all(info, "responseType", text => choice(text, Response.all, option => option.word))
   urgency = @one(info, "urgency", text => choice(text, Urgency.all, option => option.word))
   severity = @one(info, "severity", text => choice(text, Severity.all, option => option.word))
   certainty = @one(info, "certainty", read_certainty)
-  effective = @one(info, "effective", values.moment)
+  has_effective = child(info, "effective") is not none
+  effective = if has_effective { @one(info, "effective", values.moment) } else { sent }
   _ = @one(info, "onset", values.moment)
   expires = @one(info, "expires", values.moment)
 
   // Such a warning could never be in force, so one of its times is probably a slip.
   if warns and effective is some(start) and expires is some(end) and end < start {
-    @faults.push(info.fault("has an <expires> that's before its <effective>"))
+    source = if has_effective { "its <effective>" } else { "<sent>, and no <effective>" }
+    @faults.push(info.fault("has an <expires> that's before {source}"))
   }
 
   areas = children(info, "area").map(area => @area(area))
@@ -120,7 +129,7 @@ fn Reader.info(edit self, info: Element, sent: Moment?, warns: Bool) -> Info? {
     urgency: try urgency,
     severity: try severity,
     certainty: try certainty,
-    effective: try (effective else sent),
+    effective: try effective,
     expires,
     headline: prose(info, "headline"),
     instruction: prose(info, "instruction"),

@@ -179,6 +179,21 @@ test "a warning can't expire before it starts, but a cancellation's times don't 
   expect faults_in(changed("msgType", "Cancel", backward)) == ""
 }
 
+test "a warning with no effective time can't expire before it's sent" {
+  plain = changed("effective", none)
+  backward = changed("expires", "2027-01-06T08:59:59-08:00", plain)
+  expect faults_in(backward)
+    == "18:3: <info> has an <expires> that's before <sent>, and no <effective>"
+  expect faults_in(changed("msgType", "Cancel", backward)) == ""
+  expect faults_in(changed("expires", "2027-01-06T09:00:00-08:00", plain)) == ""
+}
+
+test "an expiry is only compared with the sent time if there's no effective time" {
+  past = changed("expires", "2027-01-06T08:00:00-08:00")
+  expect faults_in(changed("effective", "2027-01-06T07:00:00-08:00", past)) == ""
+  expect not faults_in(changed("effective", "soon", past)).contains("<expires>")
+}
+
 test "other documents are refused" {
   expect faults_in("<feed/>") == "1:1: <feed> isn't a CAP message, which starts with <alert>"
   expect faults_in(full.replace("cap:1.2", "cap:1.1")).starts_with("2:1: <alert> isn't CAP 1.2")

@@ -66,7 +66,7 @@ test "an update that expired before it was sent is a slip, and leaves no shelter
     slip = example("flood-update.xml").replace("<expires>2027", "<expires>2026")
     write_file("slip.xml", slip)
     result = run_at("10:00", "flood.xml slip.xml")
-    expect summary(result) == "ALERT ALERT ALERT 1"
+    expect summary(result) == "ALERT REVIEW ALERT 1"
     expect result.stdout.contains("slip.xml:10:3: <info> has an <expires> that's before <sent>")
     expect summary(run_at("10:00", "slip.xml")) == "REVIEW REVIEW REVIEW 1"
   })
