@@ -79,7 +79,8 @@ For any files, and any time:
   on generated feeds of five messages, with up to three infos of three areas each, and with loops.
   It must print the same bytes when the files are shuffled.
 - **Size.** No limit on time or memory is proved. A script runs 11,000 messages for 2,000 shelters,
-  which took 2 to 3 seconds and about 100 MB when measured by hand.
+  which took 2 to 3 seconds and about 100 MB when measured by hand. A test checks that reading
+  and assessing a message doesn't copy a long name or text for each of its many parts.
 
 ## What's checked at run time
 If one of these checks fails, the program stops with exit code 101.

@@ -41,8 +41,10 @@ fn read_alert(bytes: [u8]) -> Element {
     fail root.fault("isn't a CAP message, which starts with <alert>")
   }
 
-  if root.namespace != cap_namespace {
-    fail root.fault("isn't CAP 1.2: its namespace is \"{root.namespace}\", and not {cap_namespace}")
+  if root.namespace.value != cap_namespace {
+    fail root.fault(
+      "isn't CAP 1.2: its namespace is \"{root.namespace.value}\", and not {cap_namespace}"
+    )
   }
 
   root

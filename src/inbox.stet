@@ -10,8 +10,8 @@ pub type Contents = valid(Message) | invalid(List<Fault>) | unreadable(Text)
 pub data Entry { file: Text, contents: Contents }
 
 pub fn validate(bytes: [u8]) -> Contents {
-  // No file can crash or hang the reader, and so stop the others from being read. The XML reader's
-  // depth limit bounds the recursion, and no file has enough lines to overflow a position.
+  // No file can make the reader panic or run forever. The XML reader's depth limit bounds the
+  // recursion, and no file has enough lines to overflow a position. Memory is only tested.
   claim never panics except ["deep recursion", xml.Reader.current_position, cap.read]
   claim terminates
 
@@ -92,5 +92,7 @@ pub proof fn nothing_comes_back(entries: [Entry], revision: Message, now: Moment
   require any entry in entries { entry.contents == :valid(revision) }
   require revision.status is :actual, revision.kind is :update | :cancel, revision.id.sent <= now
 
-  claim every warning in assess(entries, now).warnings { not revision.references.has(warning.id) }
+  claim every warning in assess(entries, now).warnings {
+    not revision.references.has(warning.id.value)
+  }
 }

@@ -9,7 +9,7 @@ data Ending { kind: Kind, by: MessageId }
 type Ledger {
   as_of: AsOf,
   ended: Set<MessageId>,
-  endings: Map<MessageId, List<Ending>> = Map(),
+  first_endings: Map<MessageId, Frozen<Ending>> = Map(),
   versions: Map<MessageId, Set<Message>> = Map(),  // Only real messages.
 }
 
@@ -25,15 +25,22 @@ pub fn lines(entries: [Entry], as_of: AsOf) -> List<Text> {
 
 fn Ledger.new(feed: [Message], as_of: AsOf) -> Ledger {
   var ledger = Ledger { as_of, ended: lifecycle.ended_ids(feed, as_of.now) }
+  var revisions = List<read Message>()
   for message in feed {
+    if is_revision(message, as_of.now) { revisions.push(message) }
     if message.status is :actual {
       ledger.versions.get_or_insert(message.id, Set()).add(message)
     }
+  }
 
-    if not is_revision(message, as_of.now) { continue }
-    for id in message.references {
-      ledger.endings.get_or_insert(id, []).push(Ending { kind: message.kind, by: message.id })
-    }
+  // Names break the ties, so that the order of the files can't.
+  revisions.sort_by(message => {
+    (message.id.sent, message.id.sender[..], message.id.identifier[..], Int(message.kind))
+  })
+
+  for message in revisions {
+    ending = Frozen.of(Ending { kind: message.kind, by: message.id })
+    for id in message.references { _ = ledger.first_endings.get_or_insert(id, ending) }
   }
 
   ledger
@@ -55,10 +62,7 @@ fn Ledger.fate(self, message: Message) -> Text {
 }
 
 fn Ledger.first_ending(self, id: MessageId) -> Text {
-  first = @endings[id].min_by(ending => {
-    (ending.by.sent, ending.by.sender[..], ending.by.identifier[..], Int(ending.kind))
-  }) else panic("an ended message is named by a revision")
-
+  first = @first_endings.get(id) else panic("an ended message is named by a revision")
   "{if first.kind is :cancel { "Cancelled" } else { "Replaced" }} by {@as_of.name(first.by)}."
 }
 

@@ -1,10 +1,10 @@
 // XML namespaces, so that <alert xmlns="…"> and <cap:alert xmlns:cap="…"> read the same.
 import scan
 import ./faults { Fault }
-import ./xml { Element }
+import ./xml { Element, Namespace }
 
 // What each prefix is bound to, with the innermost binding last. "" is the default's prefix.
-type Bindings { by_prefix: Map<Text, List<Text>> = Map() }
+type Bindings { by_prefix: Map<Text, List<Namespace>> = Map() }
 
 // Replaces the prefix of each name with its namespace, and removes the xmlns attributes.
 pub fn resolve(edit root: Element) fails Fault {
@@ -15,7 +15,7 @@ pub fn resolve(edit root: Element) fails Fault {
 }
 
 fn Bindings.bind(edit self, prefix: Str, namespace: Str) {
-  @by_prefix.get_or_insert(prefix, []).push(namespace)
+  @by_prefix.get_or_insert(prefix, []).push(Frozen.of("{namespace}"))
 }
 
 fn declared_prefix(attribute: xml.Attribute) -> Text? {
@@ -66,14 +66,14 @@ fn Bindings.resolve(edit self, edit element: Element) {
 }
 
 // Returns a name's namespace, and the name without its prefix.
-fn Bindings.expand(self, name: Str, position: scan.Position) -> (Text, Text) {
+fn Bindings.expand(self, name: Str, position: scan.Position) -> (Namespace, Text) {
   (prefix, local) = match name.split(':').list() {
     [plain] => ("", plain)
     [before, after] if is_name_part(before) and is_name_part(after) => (before, after)
     else => fail Fault { position, message: "the name {name} has a misplaced colon" }
   }
 
-  if @by_prefix.get(prefix)?.last() is some(namespace) and (prefix == "" or namespace != "") {
+  if @by_prefix.get(prefix)?.last() is some(namespace) and (prefix == "" or namespace.value != "") {
     return (namespace, local)
   }
 

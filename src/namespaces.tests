@@ -1,7 +1,7 @@
 fn describe(element: Element) -> Text {
-  attributes = element.attributes.map(attribute => " @{attribute.namespace}|{attribute.name}")
+  attributes = element.attributes.map(attribute => " @{attribute.namespace.value}|{attribute.name}")
   children = element.children.map(child => " {describe(child)}")
-  "({element.namespace}|{element.name}{attributes.join("")}{children.join("")})"
+  "({element.namespace.value}|{element.name}{attributes.join("")}{children.join("")})"
 }
 
 fn resolved(document: Str) -> Text {

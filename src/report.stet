@@ -124,7 +124,7 @@ fn describe(warning: Warning, about_areas: [Text], as_of: AsOf) -> Item {
   if info.instruction != "" { details.push("Instruction: {info.instruction}") }
   if info.language is some(tag) { details.push("Language: {tag}") }
   if warning.scope is not :public { details.push("Not for the public: {warning.scope.word}") }
-  details.push("Message: {as_of.name(warning.id)}")
+  details.push("Message: {as_of.name(warning.id.value)}")
 
   title: List<Text> = ["  [{info.severity.word}] {info.event}, {until}"]
   Item { severity: info.severity, lines: title + details.map(detail => "    {detail}") }

@@ -55,13 +55,13 @@ fn slots_of(name: Str) -> [Slot] {
 }
 
 pub fn is_cap(element: Element, name: Str) -> Bool {
-  element.name == name and element.namespace == cap_namespace
+  element.name == name and element.namespace.value == cap_namespace
 }
 
 pub fn check(element: Element, edit faults: List<Fault>) {
   expected = slots_of(element.name)
   for attribute in element.attributes {
-    if attribute.namespace != schema_hints_namespace {
+    if attribute.namespace.value != schema_hints_namespace {
       faults.push(element.fault("can't have the attribute {attribute.name}"))
     }
   }
@@ -73,7 +73,12 @@ pub fn check(element: Element, edit faults: List<Fault>) {
   var filled = Set<Int>(), previous = 0
   for child in element.children {
     at = expected.find_where(slot => fits(child, slot)) else {
-      foreign = if child.namespace == cap_namespace { "" } else { ", and isn't in CAP's namespace" }
+      foreign = if child.namespace.value == cap_namespace {
+        ""
+      } else {
+        ", and isn't in CAP's namespace"
+      }
+
       faults.push(child.fault("doesn't belong in <{element.name}>{foreign}"))
       continue
     }
@@ -96,6 +101,6 @@ pub fn check(element: Element, edit faults: List<Fault>) {
 }
 
 fn fits(element: Element, slot: Slot) -> Bool {
-  if slot.name == signature { return element.namespace == signature_namespace }
+  if slot.name == signature { return element.namespace.value == signature_namespace }
   is_cap(element, slot.name)
 }

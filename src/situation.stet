@@ -4,8 +4,9 @@ import ./lifecycle { have_same_real_messages, is_in_effect, is_lost, stands }
 import ./messages { Area, Info, Message, MessageId, Scope }
 import ./polygons { Flaw }
 
-// One info block that's in force, with the message that it came in.
-pub data Warning { id: MessageId, scope: Scope, info: Info }
+// One info block that's in force, with the message that it came in. A message's warnings share
+// its name.
+pub data Warning { id: Frozen<MessageId>, scope: Scope, info: Info }
 
 // Why an area may reach places that its shapes don't cover.
 pub type Doubt = no_shape | geocodes | no_radius | bad_polygon(Flaw)
@@ -74,7 +75,9 @@ pub spec fn is_in_force(warning: Warning, feed: [Message], now: Moment) -> Bool 
 }
 
 spec fn comes_from(warning: Warning, message: Message) -> Bool {
-  message.id == warning.id and message.scope == warning.scope and message.infos.has(warning.info)
+  message.id == warning.id.value
+    and message.scope == warning.scope
+    and message.infos.has(warning.info)
 }
 
 spec fn is_warned(place: Point, feed: [Message], now: Moment) -> Bool {
@@ -168,7 +171,7 @@ pub fn Situation.new(feed: [Message], rejected_files: Size, now: Moment) -> Situ
 spec fn has_all_of(warnings: [Warning], message: Message, now: Moment) -> Bool {
   every info in message.infos {
     if is_in_effect(info, now) {
-      warnings.has(Warning { id: message.id, scope: message.scope, info })
+      warnings.has(Warning { id: Frozen.of(message.id), scope: message.scope, info })
     }
   }
 }
@@ -181,10 +184,9 @@ fn warnings_in(current: [Message], now: Moment) -> List<Warning> {
 
   var warnings = List<Warning>()
   for message in current {
+    id = Frozen.of(message.id)
     for info in message.infos {
-      if is_in_effect(info, now) {
-        warnings.push(Warning { id: message.id, scope: message.scope, info })
-      }
+      if is_in_effect(info, now) { warnings.push(Warning { id, scope: message.scope, info }) }
     }
   }
 

@@ -3,20 +3,23 @@
 import scan { Position, Scanner }
 import ./faults { Fault, fault_at }
 
+// One declaration can apply to any number of names, so they share its text.
+pub type Namespace = Frozen<Text>
+
 pub data Element {
   name: Text,
   position: Position,
   attributes: List<Attribute>,
   text: Text,  // All the text that's directly inside it.
   children: List<Element>,
-  namespace: Text = "",  // Empty until `namespaces.resolve` has run.
+  namespace: Namespace = Frozen.of(""),  // Empty until `namespaces.resolve` has run.
 }
 
 pub fn Element.fault(self, complaint: Str) -> Fault {
   Fault { position: @position, message: "<{@name}> {complaint}" }
 }
 
-pub data Attribute { name: Text, value: Text, namespace: Text = "" }
+pub data Attribute { name: Text, value: Text, namespace: Namespace = Frozen.of("") }
 
 // `position` is that of the offset `counted`, so that each line is only counted once.
 type Reader {
