@@ -60,6 +60,13 @@ test "a bad file neither warns nor cancels, and leaves no shelter clear" with sc
   })
 }
 
+test "a cancellation that breaks the rules of XML namespaces cancels nothing" with scenarios {
+  with_tool(() => {
+    write_file("odd.xml", example("fire-cancel.xml").replace("<scope>", "<scope xmlns:p=''>"))
+    expect summary(run_at("10:00", "fire.xml odd.xml")) == "REVIEW ALERT REVIEW 1"
+  })
+}
+
 test "an update that expired before it was sent is a slip, and leaves no shelter clear"
     with scenarios {
   with_tool(() => {
