@@ -60,3 +60,15 @@ test "a declaration must be complete, and come first" {
   settings = each("", "version='2.0'", "encoding='a' version='1.0'", "version='1.0' standalone='1'")
   expect fault_in("<?xml {settings}?><a/>").starts_with("1:1: expected a declaration such as")
 }
+
+test "a processing instruction's name has no colon, wherever it stands" {
+  name = each("a", "a-b", "a:b", ":a", "a:")
+  document = each("@<a/>", "<a>@</a>", "<a/>@").replace("@", "<?{name} x:y?>")
+  expect (fault_in(document) == "no fault") == not name.has(':')
+}
+
+test "no character of a declaration can be written as a reference" {
+  line = "<?xml version='1.0' encoding='UTF-8' standalone='no'?>"
+  at = each(0..line.size)
+  expect fault_in("{line[..at]}&#{line[at]};{line[at + 1..]}<a/>") != "no fault"
+}
