@@ -58,5 +58,6 @@ Validation
   later message, a Restricted scope with no restriction, a Private one with no addresses, a ceiling
   with no altitude, and a warning whose `expires` is before its `effective`, or else its `sent`.
 - Any rejected file calls for review, even one that looks like a test or is long out of date.
+- XML that breaks the rules of namespaces is broken, even in a declaration that nothing uses.
 - Broken XML, or XML nested over 256 deep, gets one fault. Otherwise all the faults are listed.
 - One bad row, or no rows, makes the shelter list an error. Its header is optional.

@@ -3,6 +3,9 @@ import scan
 import ./faults { Fault }
 import ./xml { Element, Namespace }
 
+const xml_namespace = "http://www.w3.org/XML/1998/namespace"
+const xmlns_namespace = "http://www.w3.org/2000/xmlns/"
+
 // What each prefix is bound to, with the innermost binding last. "" is the default's prefix.
 type Bindings { by_prefix: Map<Text, List<Namespace>> = Map() }
 
@@ -10,7 +13,7 @@ type Bindings { by_prefix: Map<Text, List<Namespace>> = Map() }
 pub fn resolve(edit root: Element) fails Fault {
   var bindings = Bindings {}
   bindings.bind("", "")
-  bindings.bind("xml", "http://www.w3.org/XML/1998/namespace")
+  bindings.bind("xml", xml_namespace)
   bindings.resolve(edit root)
 }
 
@@ -22,6 +25,13 @@ fn declared_prefix(attribute: xml.Attribute) -> Text? {
   if attribute.name == "xmlns" { return "" }
   prefix = try attribute.name.strip_prefix("xmlns:")
   if is_name_part(prefix) { prefix } else { none }
+}
+
+// XML reserves two prefixes and their namespaces, and only the default can be left empty.
+fn can_bind(prefix: Str, namespace: Str) -> Bool {
+  if prefix == "xmlns" or namespace == xmlns_namespace { return false }
+  if (prefix == "xml") != (namespace == xml_namespace) { return false }
+  prefix == "" or namespace != ""
 }
 
 // A prefix, or what follows one, has to be a name by itself.
@@ -37,6 +47,10 @@ fn Bindings.resolve(edit self, edit element: Element) {
     invariant every prefix in declared { @by_prefix.has(prefix) }
 
     if declared_prefix(attribute) is some(prefix) {
+      if not can_bind(prefix, attribute.value) {
+        fail element.fault("can't have {attribute.name}=\"{attribute.value}\"")
+      }
+
       @bind(prefix, attribute.value)
       declared.push(prefix)
     }
@@ -52,6 +66,7 @@ fn Bindings.resolve(edit self, edit element: Element) {
     }
   }
 
+  check_attributes_differ(element)
   for edit child in element.children {
     invariant every prefix in declared { @by_prefix.has(prefix) }
 
@@ -65,6 +80,16 @@ fn Bindings.resolve(edit self, edit element: Element) {
   }
 }
 
+// Two prefixes can stand for one namespace, and so hide a repeat from the XML reader.
+fn check_attributes_differ(element: Element) {
+  var names =
+    element.attributes.map(attribute => (attribute.name[..], attribute.namespace.value[..]))
+  names.sort()
+  for i in 1..names.size {
+    if names[i - 1] == names[i] { fail element.fault("has the attribute {names[i].0} twice") }
+  }
+}
+
 // Returns a name's namespace, and the name without its prefix.
 fn Bindings.expand(self, name: Str, position: scan.Position) -> (Namespace, Text) {
   (prefix, local) = match name.split(':').list() {
@@ -73,9 +98,7 @@ fn Bindings.expand(self, name: Str, position: scan.Position) -> (Namespace, Text
     else => fail Fault { position, message: "the name {name} has a misplaced colon" }
   }
 
-  if @by_prefix.get(prefix)?.last() is some(namespace) and (prefix == "" or namespace.value != "") {
-    return (namespace, local)
-  }
+  if @by_prefix.get(prefix)?.last() is some(namespace) { return (namespace, local) }
 
   fail Fault { position, message: "the prefix of {name} isn't declared" }
 }

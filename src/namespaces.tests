@@ -16,7 +16,7 @@ test resolved {
   "<p:a p:x='1' xmlns:p='N'><b/></p:a>" => "(N|a @N|x (|b))"
   "<a xmlns='N'><b xmlns=''/><c/></a>"  => "(N|a (|b) (N|c))"
   "<a><p:b xmlns:p='N'/><p:c/></a>"     => "1:22: the prefix of p:c isn't declared"
-  "<p:a xmlns:p=''/>"                   => "1:1: the prefix of p:a isn't declared"
+  "<p:a xmlns:p=''/>"                   => `1:1: <p:a> can't have xmlns:p=""`
   "<a xmlns:='N'/>"                     => "1:1: the name xmlns: has a misplaced colon"
   "<a xmlns:p='N' p:1='x'/>"            => "1:1: the name p:1 has a misplaced colon"
   "<p:q:a xmlns:p='N'/>"                => "1:1: the name p:q:a has a misplaced colon"

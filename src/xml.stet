@@ -67,7 +67,8 @@ fn Reader.declaration(edit self) -> Text? {
 
   names = settings.map(setting => setting.name).join(" ")
   if names.trim_suffix(" standalone").trim_suffix(" encoding") != "version"
-      or not settings.all(is_valid_setting) {
+      or not settings.all(is_valid_setting)
+      or @input.text_since(0).has('&') {
     fail @fault_at(0, `expected a declaration such as <?xml version="1.0" encoding="UTF-8"?>`)
   }
 
@@ -261,7 +262,12 @@ fn Reader.skip_remark(edit self) -> Bool {
     if @input.is_at_end() { fail @fault_at(start, "this comment is never closed") }
     if not @input.eat("-->") { fail @fault("a comment can't contain --") }
   } else if @input.eat("<?") {
-    if @name().equals_no_case_ascii("xml") {
+    target = @name()
+    if target.has(':') {
+      fail @fault_at(start, "the name {target} has a misplaced colon")
+    }
+
+    if target.equals_no_case_ascii("xml") {
       fail @fault_at(
         start,
         "an XML declaration must be <?xml version=… ?>, at the file's very start",
