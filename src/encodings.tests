@@ -33,3 +33,7 @@ test "a wrong or unknown encoding is refused" {
   expect outcome(little_endian(declaring("UTF-8")))
     == "1:1: the file declares UTF-8, but is in UTF-16"
 }
+
+test "a bad byte is pinpointed in a file whose lines end with CR" {
+  expect outcome(concat(["<a>\r<b>\rFl", [0xE9]])) == "3:3: this byte isn't UTF-8"
+}
