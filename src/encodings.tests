@@ -37,3 +37,31 @@ test "a wrong or unknown encoding is refused" {
 test "a bad byte is pinpointed in a file whose lines end with CR" {
   expect outcome(concat(["<a>\r<b>\rFl", [0xE9]])) == "3:3: this byte isn't UTF-8"
 }
+
+fn place_of_fault(bytes: [u8]) -> Text {
+  _ = xml.parse(decode(bytes)) catch fault {
+    return "{fault.position.line}:{fault.position.column}"
+  }
+
+  "no fault"
+}
+
+test "each kind of fault has the same place, however the lines end and the text is encoded" {
+  (first_end, second_end) = (each("\n", "\r\n", "\r"), each("\n", "\r\n", "\r"))
+  before = "<a>{first_end}é{second_end}é🌊"
+  in_ascii = "<?xml version='1.0'{first_end}encoding='US-ASCII'?>{second_end}  "
+  in_declaration = "<?xml{first_end}version='1.0'{second_end}éé?>"
+  files = [
+    concat([before, "&"]),
+    concat([before, [0xE9]]),
+    concat(["\u{FEFF}", before, [0xE9]]),
+    concat([in_ascii, [0xE9]]),
+    concat([in_declaration]),
+    little_endian(in_declaration),
+    little_endian(before + "&"),
+    concat([little_endian(before), [0x00, 0xD8]]),
+    concat([little_endian(before), [0x00]]),
+  ]
+
+  expect files.map(bytes => place_of_fault(bytes)) == List.filled(files.size, "3:3")
+}
