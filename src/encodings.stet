@@ -13,14 +13,14 @@ pub fn decode(bytes: [u8]) -> Text fails Fault {
 
 fn decode_unmarked(bytes: [u8]) -> Text {
   // A declaration is in ASCII, so it reads the same in each of these encodings.
-  latin1 = Text.from_latin1(bytes)
-  encoding = xml.declared_encoding(latin1) else "UTF-8"
+  encoding = xml.declared_encoding(bytes.utf8_lossy()) else "UTF-8"
   match encoding.upper_ascii() {
     "UTF-8" => from_utf8(bytes)
-    "ISO-8859-1" => latin1
+    "ISO-8859-1" => Text.from_latin1(bytes)
     "US-ASCII" => {
-      at = bytes.find_where(byte => byte > 127) else return latin1
-      fail fault_at(latin1, at, "this byte isn't ASCII")
+      text = Text.from_latin1(bytes)
+      at = bytes.find_where(byte => byte > 127) else return text
+      fail fault_at(text, at, "this byte isn't ASCII")
     }
     "UTF-16" => fail fault_at("", 0, "the file declares UTF-16, but has no byte-order mark")
     else => fail fault_at("", 0, "the encoding {encoding} isn't supported")

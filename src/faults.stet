@@ -9,5 +9,9 @@ pub Fault is Shown {
 
 // This counts lines from the start of the text, so it's for a fault that ends the reading.
 pub fn fault_at(text: Str, offset: Size, message: Str) -> Fault {
-  Fault { position: scan.position(text, offset), message }
+  before = with_plain_line_ends(text.first_bytes(offset))
+  Fault { position: scan.position(before, before.size), message }
 }
+
+// In XML, a line can end with LF, CR LF or CR.
+pub fn with_plain_line_ends(text: Str) -> Text { text.replace("\r\n", "\n").replace("\r", "\n") }

@@ -1,7 +1,7 @@
 // Reads a well-formed XML 1.0 document into a tree, and stops at the first fault. It refuses a
 // DOCTYPE, which CAP has no use for, so no entity can expand or name a file.
 import scan { Position, Scanner }
-import ./faults { Fault, fault_at }
+import ./faults { Fault, fault_at, with_plain_line_ends }
 
 // One declaration can apply to any number of names, so they share its text.
 pub type Namespace = Frozen<Text>
@@ -55,8 +55,6 @@ pub fn declared_encoding(document: Str) -> Text? fails Fault {
   var reader = Reader { input: scan.new(text) }
   reader.declaration()
 }
-
-fn with_plain_line_ends(text: Str) -> Text { text.replace("\r\n", "\n").replace("\r", "\n") }
 
 fn Reader.declaration(edit self) -> Text? {
   rest = try @input.rest.strip_prefix("<?xml")
