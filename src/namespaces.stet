@@ -6,8 +6,11 @@ import ./xml { Element, Namespace }
 const xml_namespace = "http://www.w3.org/XML/1998/namespace"
 const xmlns_namespace = "http://www.w3.org/2000/xmlns/"
 
+// Equal namespaces have the same number, so that long ones are quick to compare.
+data Binding { namespace: Namespace, number: Int }
+
 // What each prefix is bound to, with the innermost binding last. "" is the default's prefix.
-type Bindings { by_prefix: Map<Text, List<Namespace>> = Map() }
+type Bindings { by_prefix: Map<Text, List<Binding>> = Map(), numbers: Map<Text, Int> = Map() }
 
 // Replaces the prefix of each name with its namespace, and removes the xmlns attributes.
 pub fn resolve(edit root: Element) fails Fault {
@@ -18,7 +21,9 @@ pub fn resolve(edit root: Element) fails Fault {
 }
 
 fn Bindings.bind(edit self, prefix: Str, namespace: Str) {
-  @by_prefix.get_or_insert(prefix, []).push(Frozen.of("{namespace}"))
+  next = @numbers.size
+  number = @numbers.get_or_insert(namespace, next)
+  @by_prefix.get_or_insert(prefix, []).push(Binding { namespace: Frozen.of("{namespace}"), number })
 }
 
 fn declared_prefix(attribute: xml.Attribute) -> Text? {
@@ -57,16 +62,9 @@ fn Bindings.resolve(edit self, edit element: Element) {
   }
 
   element.attributes.retain(attribute => declared_prefix(attribute) is none)
-  position = element.position
-  (element.namespace, element.name) = @expand(element.name, position)
-  for edit attribute in element.attributes {
-    // The default namespace doesn't apply to attributes.
-    if attribute.name.has(':') {
-      (attribute.namespace, attribute.name) = @expand(attribute.name, position)
-    }
-  }
-
-  check_attributes_differ(element)
+  (binding, name) = @expand(element.name, element.position)
+  (element.namespace, element.name) = (binding.namespace, name)
+  @resolve_attributes(edit element)
   for edit child in element.children {
     invariant every prefix in declared { @by_prefix.has(prefix) }
 
@@ -81,24 +79,30 @@ fn Bindings.resolve(edit self, edit element: Element) {
 }
 
 // Two prefixes can stand for one namespace, and so hide a repeat from the XML reader.
-fn check_attributes_differ(element: Element) {
-  var names =
-    element.attributes.map(attribute => (attribute.name[..], attribute.namespace.value[..]))
-  names.sort()
-  for i in 1..names.size {
-    if names[i - 1] == names[i] { fail element.fault("has the attribute {names[i].0} twice") }
+fn Bindings.resolve_attributes(self, edit element: Element) {
+  position = element.position
+  var seen = Set<(Int, Text)>()
+  for edit attribute in element.attributes {
+    // The default namespace doesn't apply to attributes.
+    if not attribute.name.has(':') { continue }
+    (binding, name) = @expand(attribute.name, position)
+    if not seen.add((binding.number, name)) {
+      fail Fault { position, message: "the attribute {attribute.name} is given twice" }
+    }
+
+    (attribute.namespace, attribute.name) = (binding.namespace, name)
   }
 }
 
-// Returns a name's namespace, and the name without its prefix.
-fn Bindings.expand(self, name: Str, position: scan.Position) -> (Namespace, Text) {
+// Returns a name's binding, and the name without its prefix.
+fn Bindings.expand(self, name: Str, position: scan.Position) -> (Binding, Text) {
   (prefix, local) = match name.split(':').list() {
     [plain] => ("", plain)
     [before, after] if is_name_part(before) and is_name_part(after) => (before, after)
     else => fail Fault { position, message: "the name {name} has a misplaced colon" }
   }
 
-  if @by_prefix.get(prefix)?.last() is some(namespace) { return (namespace, local) }
+  if @by_prefix.get(prefix)?.last() is some(binding) { return (binding, local) }
 
   fail Fault { position, message: "the prefix of {name} isn't declared" }
 }

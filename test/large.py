@@ -72,3 +72,10 @@ check("a straight border", [border], 0, "0 ALERT, 0 REVIEW, 2000 CLEAR")
 faulty = write("faulty", shape="<circle>x</circle>" * 200_000)
 report = check("200,000 faults on one line", [faulty], 1, "0 ALERT, 2000 REVIEW, 0 CLEAR")
 assert report.count("<circle> is wrong") == 200_000
+
+# Comparing these namespaces once for each element would take minutes.
+long = "x" * 4_000_000
+pairs = '<a p:x="" q:x=""/>' * 300_000
+twins = write("twins", shape=f'<a xmlns:p="{long}p" xmlns:q="{long}q">{pairs}</a>')
+report = check("two long namespaces", [twins], 1, "0 ALERT, 2000 REVIEW, 0 CLEAR")
+assert "<a> doesn't belong in <area>" in report
