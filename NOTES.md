@@ -5,17 +5,32 @@
    of them all, and also that the shapes should describe the same place as the geocodes. We take the
    safer reading and flag it. On a feed that always gives both, shelters are seldom called clear.
 2. **May one sender update or cancel another's alert?** CAP doesn't forbid it, and without
-   signatures a sender's name proves nothing, so it's allowed. The report names who did it.
+   signatures a sender's name proves nothing, so it's allowed. The report names who did it. A
+   private or restricted cancellation ends a public alert too.
 3. **Does cancelling an alert also cancel its updates?** We end only the messages that are named, so
    an update stays in force until it's named too, or expires.
 4. **Should a message that was sent after the chosen time count,** if it says that it took effect
    earlier? We show what had been issued by then, so it neither warns nor cancels.
 5. **Which way around the globe does a polygon go?** CAP doesn't say. We take an edge that jumps
    more than 180° of longitude to cross the 180th meridian, and flag the polygon if any edge then
-   spans 90° or more. So a low band from 179°W to 179°E is read as 2° wide, and not 358°.
+   spans 90° or more. So a low band from 179°W to 179°E is read as 2° wide, and not 358°, and a
+   shelter in the rest of it is CLEAR. An edge of exactly 180° is taken not to cross. We could flag
+   every polygon that may cross, but then any alert across that meridian would need review.
 6. **Should a polygon that only touches itself need review?** A touch is within rounding of a
    crossing, and either can come from corners in the wrong order, so we flag both. That includes a
    spike with no width, and a hole that's joined to the outline by a doubled edge.
+7. **Should an alert last until its update takes effect?** We end it when the update is sent, so a
+   shelter is CLEAR from then until the update's `effective`. We could keep it, or flag the gap.
+8. **Is a warning that ends before it starts a slip?** CAP doesn't forbid it. We reject it, so a
+   sender who ends an alert by an update that has already expired leaves that alert listed, and
+   needing review. One that ends just as it starts is valid, and is never shown.
+9. **Should shelters with the same name be told apart?** The report has only their names, in the
+   list's order, so it can say both "ALERT Gym" and "CLEAR Gym". We could add their coordinates.
+10. **Should there be a limit on size?** The spec gives none, so we have none. If an enormous file
+    or report uses up the memory, no shelter gets an answer. With a limit, that file would need
+    review.
+11. **Should an `<area>` inside a `<resource>` need review?** Resources are skipped whole, so it's
+    ignored, and a shelter there is CLEAR if the info's other areas are elsewhere.
 
 ## Rules that must always hold
 1. Every real warning that's in force over my shelter is listed, and no other.
@@ -30,7 +45,6 @@
 Time and references
 - An info is in force from `effective`, or else `sent`, up to but not including `expires`. With no
   expiry it lasts until its message is ended. `onset` doesn't delay it.
-- An update ends what it names when it's sent, even if its own infos take effect later.
 - A reference matches a sent time by its instant, whatever UTC offset each is written with.
 - An update or a cancellation that names nothing, or a message that isn't there, is still valid.
 - Acknowledgements and errors change nothing, and a cancellation's infos aren't warnings.
@@ -58,6 +72,9 @@ Validation
   later message, a Restricted scope with no restriction, a Private one with no addresses, a ceiling
   with no altitude, and a warning whose `expires` is before its `effective`, or else its `sent`.
 - Any rejected file calls for review, even one that looks like a test or is long out of date.
-- XML that breaks the rules of namespaces is broken, even in a declaration that nothing uses.
+- XML that breaks the rules of namespaces counts as broken, even over a prefix that nothing uses.
 - Broken XML, or XML nested over 256 deep, gets one fault. Otherwise all the faults are listed.
 - One bad row, or no rows, makes the shelter list an error. Its header is optional.
+
+The report
+- Control characters and direction marks are shown as �, as is a line break in a shelter's name.

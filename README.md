@@ -33,7 +33,8 @@ After the shelters come what needs review, each fault with its file, line and co
 became of each valid message. [NOTES.md](NOTES.md) has the finer rules and the open questions.
 
 The exit code is 0 for a complete answer, with or without alerts, and 1 if anything needs review.
-It's 2 for a bad option or shelter list, and 3 if the report couldn't be written.
+It's 2 for a bad option or shelter list, 3 if the report couldn't be written, 102 if memory ran out,
+and 141 if the output's pipe was closed.
 
 ## What's left out
 - **Digital signatures** are skipped, and not verified. Only give it files from sources you trust.
@@ -62,25 +63,28 @@ For any files, and any time:
 - **Polygons.** One that counts as placed joins the given points in order, and never touches or
   crosses itself. One that's flagged for that really does. A place on an edge is covered, unless
   the polygon could go either way around the globe.
-- **Backward times.** An alert or update is never valid if one of its infos ends before it starts.
-- **Bad files.** Validating a file always ends, and no index or sum in it goes out of range. The
-  exceptions are under "What's checked at run time".
+- **Backward times.** No info that's read from a valid alert or update ends before it starts.
+- **Bad files.** Given enough memory, validating a file always ends, and no index or sum in it goes
+  out of range. The exceptions are under "What's checked at run time".
 
 ## Where the proofs stop, and what's only tested
 - **Reading.** The proofs take the validator's answer as given. That XML, CAP, CSV and times are
-  read correctly, that a good file is accepted, and that a fault has the right place are tested,
-  including on damaged files.
+  read correctly and in full, that a good file is accepted and a bad one isn't, and that a fault has
+  the right place are tested, including on damaged files.
 - **Geometry.** The verdicts' proofs take it as given whether one shape covers a place. A polygon's
-  inside is compared with a model on small grids, as is which ones are flagged. Flagging one that
-  encloses nothing, or could go either way around the globe, is only tested. Circles are compared
-  with a walk over the ellipsoid, up to 1,000 km, and with a few known distances.
+  inside is compared with a model on small grids, as is which ones are flagged. Which way one goes
+  around the globe is only tested, and so is flagging one that could go either way or encloses
+  nothing. Circles are compared with a walk over the ellipsoid, up to 1,000 km, and with known
+  distances.
 - **The printed report.** Its wording, the warnings listed under each heading, the sections after
   the shelters and the writing of the bytes are tested. The whole command is compared with a model
   on generated feeds of five messages, with up to three infos of three areas each, and with loops.
   It must print the same bytes when the files are shuffled.
 - **Size.** No limit on time or memory is proved. A script runs 11,000 messages for 2,000 shelters,
-  which took 2 to 3 seconds and about 100 MB when measured by hand. A test checks that reading
-  and assessing a message doesn't copy a long name or text for each of its many parts.
+  which took 2 to 3 seconds and about 100 MB when measured by hand. A test checks that reading and
+  assessing a message doesn't copy a long name or text for each of its many parts. But each file,
+  and each section of the report, is held in memory whole. A jagged polygon takes time by the square
+  of its corners: about 5 seconds for 80,000.
 
 ## What's checked at run time
 If one of these checks fails, the program stops with exit code 101.
