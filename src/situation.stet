@@ -1,6 +1,6 @@
 // What a feed means for a place: it's under a warning, it needs review, or it's clear.
 import ./geo { Point }
-import ./lifecycle { have_same_real_messages, is_in_effect, is_lost, stands }
+import ./lifecycle { ends, have_same_real_messages, is_in_effect, is_lost, is_real_warning, stands }
 import ./messages { Area, Info, Message, MessageId, Scope }
 import ./polygons { Flaw }
 
@@ -219,6 +219,30 @@ pub proof fn clear_is_safe(feed: [Message], rejected_files: Size, now: Moment, p
       if stands(message, feed, now) {
         message.infos.size > 0 and every info in message.infos {
           not is_in_effect(info, now) or is_elsewhere(info, place)
+        }
+      }
+    }
+  }
+}
+
+// Nor does a warning just vanish. If it may be over a shelter that's called clear, then it was
+// cancelled, or replaced by an update that has fully taken effect.
+pub proof fn clear_means_withdrawn(
+  feed: [Message],
+  rejected_files: Size,
+  now: Moment,
+  place: Point,
+) {
+  claim if Situation(feed, rejected_files, now).verdict(place) is :clear {
+    every message in feed {
+      every info in message.infos {
+        if is_real_warning(message, now)
+            and is_in_effect(info, now)
+            and not is_elsewhere(info, place) {
+          any other in feed {
+            ends(other, message.id, now)
+              and (other.kind is :cancel or every next in other.infos { next.effective <= now })
+          }
         }
       }
     }
