@@ -19,8 +19,6 @@
 6. **Should a polygon that only touches itself need review?** A touch is within rounding of a
    crossing, and either can come from corners in the wrong order, so we flag both. That includes a
    spike with no width, and a hole that's joined to the outline by a doubled edge.
-7. **Should an alert last until its update takes effect?** We end it when the update is sent, so a
-   shelter is CLEAR from then until the update's `effective`. We could keep it, or flag the gap.
 8. **Is a warning that ends before it starts a slip?** CAP doesn't forbid it. We reject it, so a
    sender who ends an alert by an update that has already expired leaves that alert listed, and
    needing review. One that ends just as it starts is valid, and is never shown.
@@ -40,6 +38,11 @@
 5. My shelter is never called clear while a warning can't be placed on the map, or a file was
    rejected.
 6. A bad file is reported with the place of its fault, and doesn't stop the others from being read.
+7. My shelter is never CLEAR while a warning over it has been ended only by updates that haven't
+   fully taken effect.
+8. An ended warning never makes a shelter ALERT, and no later time or further file unsettles a
+   settled ending.
+9. Tests, exercises and invalid messages never settle an ending or put one in doubt.
 
 ## Other rules
 Time and references

@@ -60,6 +60,44 @@ pub fn is_in_effect(info: Info, now: Moment) -> Bool {
   if info.expires is some(end) { info.effective <= now < end } else { info.effective <= now }
 }
 
+// Whether `revision` puts an ending beyond doubt. It too may have expired or ended since.
+pub spec fn settles(revision: Message, id: MessageId, now: Moment) -> Bool {
+  ends(revision, id, now)
+    and (revision.kind is :cancel or not any info in revision.infos { info.effective > now })
+}
+
+pub spec fn is_unsettled(message: Message, feed: [Message], now: Moment) -> Bool {
+  is_real_warning(message, now)
+    and (any other in feed { ends(other, message.id, now) })
+    and not any other in feed { settles(other, message.id, now) }
+}
+
+fn settled_ids(feed: [Message], now: Moment) -> Set<MessageId> {
+  claim every id: MessageId {
+    result.has(id) == any message in feed { settles(message, id, now) }
+  }
+
+  var settled = Set<MessageId>()
+  for message in feed {
+    is_complete = message.kind is :cancel or message.infos.all(info => info.effective <= now)
+    if is_revision(message, now) and is_complete { settled.extend(message.references) }
+  }
+
+  settled
+}
+
+// The warnings that have ended, but may still apply.
+pub fn unsettled_messages(feed: [Message], now: Moment) -> List<Message> {
+  claim every message in result { feed.has(message) and is_unsettled(message, feed, now) }
+  claim every message in feed {
+    if is_unsettled(message, feed, now) { result.has(message) }
+  }
+
+  ended = ended_ids(feed, now)
+  settled = settled_ids(feed, now)
+  feed.filter(message => standing(message, ended, now) is :ended and not settled.has(message.id))
+}
+
 // Messages that were sent in the same second can name each other in a loop, so that they all end
 // and nothing takes their place. A tangle is a group that have all ended, and only by each other.
 pub spec fn is_tangle(group: Set<MessageId>, feed: [Message], now: Moment) -> Bool {
@@ -167,6 +205,16 @@ pub proof fn ended_stays_ended(feed: [Message], more: [Message], now: Moment, la
   claim every message in current_messages(more, later) { not ended_ids(feed, now).has(message.id) }
 }
 
+// Nor can they put a settled ending back in doubt.
+pub proof fn settled_stays_settled(feed: [Message], more: [Message], now: Moment, later: Moment) {
+  require now <= later
+  require every message in feed { more.has(message) }
+
+  claim every message in unsettled_messages(more, later) {
+    not settled_ids(feed, now).has(message.id)
+  }
+}
+
 // Adding or removing messages that aren't real changes nothing.
 pub proof fn drills_change_nothing(a: [Message], b: [Message], now: Moment) {
   require every message in a { message.status is not :actual or b.has(message) }
@@ -186,6 +234,9 @@ pub proof fn only_real_messages_matter(a: [Message], b: [Message], now: Moment) 
 
   claim every message: Message { stands(message, a, now) == stands(message, b, now) }
   claim every message: Message { is_lost(message, a, now) == is_lost(message, b, now) }
+  claim every message: Message {
+    is_unsettled(message, a, now) == is_unsettled(message, b, now)
+  }
 }
 
 // Only messages from the same second can make a loop, so an ordinary feed never has one.

@@ -9,6 +9,7 @@ import ./inbox { Entry }
 import ./ledger
 import ./report
 import ./shelters { Shelter }
+import ./situation { Situation }
 import ./wording { AsOf }
 
 // Validates CAP 1.2 messages, and lists the active alerts that cover each shelter.
@@ -51,6 +52,13 @@ fn print(lines: [Text]) {
   }
 }
 
+// Whether the report has a "Needs review" section, or a shelter where a warning may still apply.
+spec fn has_doubts(listed: [Shelter], found: Situation) -> Bool {
+  found.needs_review() or any shelter in listed {
+    any warning in found.lingering { warning.covers(shelter.place) }
+  }
+}
+
 fn run(options: Options) -> u8 {
   // Every file is assessed, at the time that was asked about.
   claim before inbox.assess(entries, now) {
@@ -77,7 +85,9 @@ fn run(options: Options) -> u8 {
   }
 
   claim if succeeds {
-    last inbox.assess(_, _) returned found and result == if found.needs_review() { 1 } else { 0 }
+    last inbox.assess(_, _) returned found
+      and last read_shelters(_) returned listed
+      and result == if has_doubts(listed, found) { 1 } else { 0 }
   }
 
   as_of = AsOf.parse(options.at) else fail Failure.bad_input(
@@ -90,7 +100,7 @@ fn run(options: Options) -> u8 {
   print(report.review_lines(entries, found, as_of))
   print(report.fault_lines(entries))
   print(ledger.lines(entries, as_of))
-  if found.needs_review() { 1 } else { 0 }
+  if found.needs_review() or listed.any(shelter => found.lingers_at(shelter.place)) { 1 } else { 0 }
 }
 
 fn report_error(exit_code: u8, message: Str) -> u8 {

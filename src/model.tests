@@ -44,6 +44,10 @@ type Posts = [Post; 5]
 
 fn stamp(hour: Int) -> Text { "2027-01-06T0{hour}:00:00-00:00" }
 
+fn shown(name: Name) -> Text {
+  "{name.identifier} from {name.sender}, sent 2027-01-06T0{name.sent}:00:00Z"
+}
+
 // A post names every other one that was sent by then, except those that it spares.
 fn named_by(post: Post, posts: [Post]) -> List<Name> {
   var names = List<Name>()
@@ -145,11 +149,37 @@ fn World.alerts_at(self, shelter: Str) -> List<Text> {
   lines
 }
 
-fn World.doubts(self, with_bad_files: Bool) -> List<Text> {
-  var others = List<Text>()
+fn World.is_settled(self, post: Post) -> Bool {
+  @enders_of(post).any(other => {
+    is_early = other.parts().any(part => @now < (part.start else other.name.sent))
+    other.purpose is :cancel or not is_early
+  })
+}
+
+// The line of each info that may still apply, if its places are wanted.
+fn World.leftovers(self, is_wanted: fn([Where]) -> Bool) -> List<Text> {
+  var lines = List<Text>()
   for number, post in @posts {
-    name =
-      "{post.name.identifier} from {post.name.sender}, sent 2027-01-06T0{post.name.sent}:00:00Z"
+    if not @warns(post) or @stands(post) or @is_settled(post) { continue }
+    reason = "its update hasn't fully taken effect"
+    for i, part in post.parts() {
+      if @is_due(post, part) and is_wanted(part.places()) {
+        lines.push("May still apply: event-{number}-{i} ({shown(post.name)}), as {reason}.")
+      }
+    }
+  }
+
+  lines
+}
+
+fn is_unplaced(places: [Where]) -> Bool {
+  places.is_empty() or places.any(place => not place.is_placed)
+}
+
+fn World.doubts(self, with_bad_files: Bool) -> List<Text> {
+  var others = @leftovers(is_unplaced)
+  for number, post in @posts {
+    name = shown(post.name)
     if with_bad_files and is_invalid(post) {
       others.push_unique("File {number}.xml was rejected, and may hold a warning.")
     }
@@ -165,7 +195,7 @@ fn World.doubts(self, with_bad_files: Bool) -> List<Text> {
   }
 
   unplaced: List<Text> = @active().filter_map(((event, places)) => {
-    if places.is_empty() or places.any(place => not place.is_placed) { event } else { none }
+    if is_unplaced(places) { event } else { none }
   })
 
   unplaced + others.sorted()
@@ -174,18 +204,23 @@ fn World.doubts(self, with_bad_files: Bool) -> List<Text> {
 // Each shelter's heading with its events and their areas, what needs review, and the exit code.
 fn World.outline(self, with_bad_files: Bool) -> List<Text> {
   doubts = @doubts(with_bad_files)
-  var outline = List<Text>()
+  var outline = List<Text>(), exit_code = 0
   for shelter in ["West", "East"] {
     alerts = @alerts_at(shelter)
-    label = if alerts.size > 0 { "ALERT " } else if doubts.size > 0 { "REVIEW" } else { "CLEAR " }
+    leftovers = @leftovers(places => places.any(place => place.reaches.contains(shelter)))
+    is_doubtful = doubts.size + leftovers.size > 0
+    if is_doubtful { exit_code = 1 }
+    label = if alerts.size > 0 { "ALERT " } else if is_doubtful { "REVIEW" } else { "CLEAR " }
     outline.push("{label}  {shelter}")
     outline.append(alerts)
+    outline.append(leftovers)
     if label == "ALERT " and doubts.size > 0 { outline.push("Other alerts may apply") }
+    if label == "REVIEW" and doubts.size > 0 { outline.push("No alert is known") }
   }
 
   if doubts.size > 0 { outline.push("Needs review") }
   outline.append(doubts)
-  outline.push("exit {min(doubts.size, 1)}")
+  outline.push("exit {exit_code}")
   outline
 }
 
@@ -193,8 +228,9 @@ fn outline_of(result: CommandResult) -> List<Text> {
   var outline = result.stdout.lines().filter_map(line => {
     if line.strip_prefix("  [Minor] ") is some(rest) { return "{rest.cut(',').0}" }
     if line.starts_with("  Other alerts may apply") { return "Other alerts may apply" }
+    if line.starts_with("  No alert is known") { return "No alert is known" }
     if line.starts_with("Needs review") { return "Needs review" }
-    is_kept = ["ALERT", "REVIEW", "CLEAR", "    Area: ", "  Message ", "  File "].any(
+    is_kept = ["ALERT", "REVIEW", "CLEAR", "    Area: ", "  May ", "  Message ", "  File "].any(
       start => line.starts_with(start)
     )
     if is_kept { "{line.trim()}" } else { none }

@@ -19,11 +19,7 @@ pub fn shelter_lines(shelters: [Shelter], found: Situation, as_of: AsOf) -> List
   for i, shelter in shelters {
     lines.push("")
     lines.push(title_of(shelter, verdicts[i]))
-    match verdicts[i] {
-      :alert => lines.append(alerts_at(shelter, found, as_of))
-      :review => lines.push("  No alert is known to cover it, but see \"Needs review\".")
-      :clear => lines.push("  No active alerts.")
-    }
+    lines.append(lines_under(shelter, verdicts[i], found, as_of))
   }
 
   lines
@@ -39,8 +35,23 @@ table label(verdict: Verdict) -> Str {
   :clear  => "CLEAR"
 }
 
+fn lines_under(shelter: Shelter, verdict: Verdict, found: Situation, as_of: AsOf) -> List<Text> {
+  if verdict is :clear { return ["  No active alerts."] }
+  var lines = List<Text>()
+  if verdict is :alert { lines.append(alerts_at(shelter, found, as_of)) }
+  lines.append(lingering_at(shelter, found, as_of))
+  if found.needs_review() {
+    lines.push(match verdict {
+      :alert => "  Other alerts may apply: see \"Needs review\"."
+      else => "  No alert is known to cover it, but see \"Needs review\"."
+    })
+  }
+
+  lines
+}
+
 fn alerts_at(shelter: Shelter, found: Situation, as_of: AsOf) -> List<Text> {
-  var lines = worst_first(found.warnings.filter_map(warning => {
+  worst_first(found.warnings.filter_map(warning => {
     if not warning.covers(shelter.place) { return none }
     areas = warning.info.areas.filter_map(area => {
       if covers(area, shelter.place) { "Area: {area.description}" } else { none }
@@ -48,12 +59,21 @@ fn alerts_at(shelter: Shelter, found: Situation, as_of: AsOf) -> List<Text> {
 
     describe(warning, areas, as_of)
   }))
+}
 
-  if found.needs_review() {
-    lines.push("  Other alerts may apply: see \"Needs review\".")
-  }
+fn lingering_at(shelter: Shelter, found: Situation, as_of: AsOf) -> List<Text> {
+  var lines = found.lingering.filter_map(warning => {
+    if warning.covers(shelter.place) { lingering_line(warning, as_of) } else { none }
+  })
 
+  lines.sort()
+  lines.dedup()
   lines
+}
+
+fn lingering_line(warning: Warning, as_of: AsOf) -> Text {
+  reason = "its update hasn't fully taken effect"
+  "  May still apply: {warning.info.event} ({as_of.name(warning.id.value)}), as {reason}."
 }
 
 pub fn review_lines(entries: [Entry], found: Situation, as_of: AsOf) -> List<Text> {
@@ -68,6 +88,7 @@ pub fn review_lines(entries: [Entry], found: Situation, as_of: AsOf) -> List<Tex
     others.push("  Message {as_of.name(id)}, was ended by messages that end each other.")
   }
 
+  for warning in found.lingering_unplaced { others.push(lingering_line(warning, as_of)) }
   for entry in entries {
     if entry.contents is not :valid(_) {
       others.push("  File {entry.file} was rejected, and may hold a warning.")

@@ -1,10 +1,12 @@
 // What a feed means for a place: it's under a warning, it needs review, or it's clear.
 import ./geo { Point }
-import ./lifecycle { ends, have_same_real_messages, is_in_effect, is_lost, is_real_warning, stands }
+import ./lifecycle {
+  ends, have_same_real_messages, is_in_effect, is_lost, is_real_warning, is_unsettled, stands,
+}
 import ./messages { Area, Info, Message, MessageId, Scope }
 import ./polygons { Flaw }
 
-// One info block that's in force, with the message that it came in. A message's warnings share
+// One info block that's in effect, with the message that it came in. A message's warnings share
 // its name.
 pub data Warning { id: Frozen<MessageId>, scope: Scope, info: Info }
 
@@ -61,6 +63,9 @@ pub fn Warning.is_on_the_map(self) -> Bool {
 pub type Situation {
   pub readonly warnings: List<Warning>,
   pub readonly unplaced: List<Warning>,
+  // Warnings that have ended but may still apply, as their ending isn't settled.
+  pub readonly lingering: List<Warning>,
+  pub readonly lingering_unplaced: List<Warning>,
   // Messages that stand but have no info, and so don't say where they apply.
   pub readonly blank: List<MessageId>,
   // Messages that would still matter, had they not ended in a loop of references.
@@ -72,6 +77,13 @@ pub type Situation {
 pub spec fn is_in_force(warning: Warning, feed: [Message], now: Moment) -> Bool {
   is_in_effect(warning.info, now)
     and any message in feed { stands(message, feed, now) and comes_from(warning, message) }
+}
+
+// The same, from a message whose ending isn't settled.
+pub spec fn may_still_apply(warning: Warning, feed: [Message], now: Moment) -> Bool {
+  is_in_effect(warning.info, now) and any message in feed {
+    is_unsettled(message, feed, now) and comes_from(warning, message)
+  }
 }
 
 spec fn comes_from(warning: Warning, message: Message) -> Bool {
@@ -86,11 +98,18 @@ spec fn is_warned(place: Point, feed: [Message], now: Moment) -> Bool {
   }
 }
 
+spec fn may_still_be_warned(place: Point, feed: [Message], now: Moment) -> Bool {
+  any warning: Warning {
+    may_still_apply(warning, feed, now) and any area in warning.info.areas { reaches(area, place) }
+  }
+}
+
 // Whether some message may apply to places that we can't name.
 spec fn is_in_doubt(feed: [Message], now: Moment) -> Bool {
   (any id: MessageId { is_blank(id, feed, now) or is_looped(id, feed, now) })
     or any warning: Warning {
-      is_in_force(warning, feed, now) and not is_mapped(warning.info)
+      (is_in_force(warning, feed, now) or may_still_apply(warning, feed, now))
+        and not is_mapped(warning.info)
     }
 }
 
@@ -118,6 +137,13 @@ pub spec fn describes(found: Situation, feed: [Message], any_rejected: Bool, now
     and (every warning: Warning {
       found.unplaced.has(warning) == (found.warnings.has(warning) and not is_mapped(warning.info))
     })
+    and (every warning: Warning {
+      found.lingering.has(warning) == may_still_apply(warning, feed, now)
+    })
+    and (every warning: Warning {
+      found.lingering_unplaced.has(warning)
+        == (found.lingering.has(warning) and not is_mapped(warning.info))
+    })
     and (every id: MessageId { found.blank.has(id) == is_blank(id, feed, now) })
     and (every id: MessageId { found.looped.has(id) == is_looped(id, feed, now) })
     and found.needs_review() == (any_rejected or is_in_doubt(feed, now))
@@ -128,6 +154,7 @@ pub spec fn describes(found: Situation, feed: [Message], any_rejected: Bool, now
 
 spec fn right_verdict(place: Point, feed: [Message], any_rejected: Bool, now: Moment) -> Verdict {
   if is_warned(place, feed, now) { return :alert }
+  if may_still_be_warned(place, feed, now) { return :review }
   if any_rejected or is_in_doubt(feed, now) { :review } else { :clear }
 }
 
@@ -140,8 +167,13 @@ pub fn Situation.new(feed: [Message], rejected_files: Size, now: Moment) -> Situ
     if stands(message, feed, now) { has_all_of(result.warnings, message, now) }
   }
 
+  claim every message in feed {
+    if is_unsettled(message, feed, now) { has_all_of(result.lingering, message, now) }
+  }
+
   current = lifecycle.current_messages(feed, now)
   warnings = warnings_in(current, now)
+  lingering = warnings_in(lifecycle.unsettled_messages(feed, now), now)
   looped = lifecycle.lost_in_loops(feed, now).filter(message => {
     message.infos.is_empty() or message.infos.any(info => is_in_effect(info, now))
   })
@@ -149,6 +181,8 @@ pub fn Situation.new(feed: [Message], rejected_files: Size, now: Moment) -> Situ
   found = Situation {
     unplaced: warnings.filter(warning => not warning.is_on_the_map()),
     warnings,
+    lingering_unplaced: lingering.filter(warning => not warning.is_on_the_map()),
+    lingering,
     blank: current.filter(message => message.infos.is_empty()).map(message => message.id),
     looped: looped.map(message => message.id),
     rejected_files,
@@ -157,6 +191,10 @@ pub fn Situation.new(feed: [Message], rejected_files: Size, now: Moment) -> Situ
   // The lists are tied to the feed one at a time, which keeps the proof quick.
   prove every warning: Warning {
     found.warnings.has(warning) == is_in_force(warning, feed, now)
+  }
+
+  prove every warning: Warning {
+    found.lingering.has(warning) == may_still_apply(warning, feed, now)
   }
 
   prove every id: MessageId { found.blank.has(id) == is_blank(id, feed, now) }
@@ -176,14 +214,14 @@ spec fn has_all_of(warnings: [Warning], message: Message, now: Moment) -> Bool {
   }
 }
 
-fn warnings_in(current: [Message], now: Moment) -> List<Warning> {
-  claim every message in current { has_all_of(result, message, now) }
+fn warnings_in(chosen: [Message], now: Moment) -> List<Warning> {
+  claim every message in chosen { has_all_of(result, message, now) }
   claim every warning in result {
-    is_in_effect(warning.info, now) and any message in current { comes_from(warning, message) }
+    is_in_effect(warning.info, now) and any message in chosen { comes_from(warning, message) }
   }
 
   var warnings = List<Warning>()
-  for message in current {
+  for message in chosen {
     id = Frozen.of(message.id)
     for info in message.infos {
       if is_in_effect(info, now) { warnings.push(Warning { id, scope: message.scope, info }) }
@@ -193,18 +231,27 @@ fn warnings_in(current: [Message], now: Moment) -> List<Warning> {
   warnings
 }
 
+// Whether there's a doubt about every place.
 pub fn Situation.needs_review(self) -> Bool {
-  @rejected_files > 0 or @unplaced.size > 0 or @blank.size > 0 or @looped.size > 0
+  @rejected_files > 0
+    or @unplaced.size > 0
+    or @lingering_unplaced.size > 0
+    or @blank.size > 0
+    or @looped.size > 0
+}
+
+pub fn Situation.lingers_at(self, place: Point) -> Bool {
+  @lingering.any(warning => warning.covers(place))
 }
 
 pub type Verdict = alert | review | clear
 
 pub fn Situation.verdict(self, place: Point) -> Verdict {
   claim (result is :alert) == any warning in @warnings { warning.covers(place) }
-  claim result is :alert or (result is :review) == @needs_review()
+  claim result is :alert or (result is :review) == (@needs_review() or @lingers_at(place))
 
   if @warnings.any(warning => warning.covers(place)) { return :alert }
-  if @needs_review() { :review } else { :clear }
+  if @needs_review() or @lingers_at(place) { :review } else { :clear }
 }
 
 spec fn is_elsewhere(info: Info, place: Point) -> Bool {
@@ -254,6 +301,10 @@ pub spec fn agree(a: Situation, b: Situation) -> Bool {
   (every place: Point { a.verdict(place) == b.verdict(place) })
     and (every warning: Warning { a.warnings.has(warning) == b.warnings.has(warning) })
     and (every warning: Warning { a.unplaced.has(warning) == b.unplaced.has(warning) })
+    and (every warning: Warning { a.lingering.has(warning) == b.lingering.has(warning) })
+    and (every warning: Warning {
+      a.lingering_unplaced.has(warning) == b.lingering_unplaced.has(warning)
+    })
     and (every id: MessageId { a.blank.has(id) == b.blank.has(id) })
     and (every id: MessageId { a.looped.has(id) == b.looped.has(id) })
     and a.needs_review() == b.needs_review()
@@ -276,6 +327,10 @@ pub proof fn same_messages_same_answer(
 
   lifecycle.only_real_messages_matter(a, b, now)
   prove every warning: Warning { is_in_force(warning, a, now) == is_in_force(warning, b, now) }
+  prove every warning: Warning {
+    may_still_apply(warning, a, now) == may_still_apply(warning, b, now)
+  }
+
   prove every id: MessageId { is_blank(id, a, now) == is_blank(id, b, now) }
   prove every id: MessageId { is_looped(id, a, now) == is_looped(id, b, now) }
 }

@@ -54,6 +54,22 @@ test "an expired update doesn't bring back its alert" {
   expect verdicts([update, message(:alert, id("a", 1))]) == (:clear, :clear)
 }
 
+test "an update settles an ending once its last info takes effect, even if it has itself ended" {
+  alert = message(:alert, id("a", 1))
+  infos: List<Info> = [flood(hour(2)), flood(hour(7))]
+  update = Message { ..message(:update, id("u", 2), [alert.id]), infos }
+  feed = [alert, update, message(:cancel, id("c", 3), [update.id])]
+  expect [2, 3, 6, 7].map(now => verdicts(feed, now).0) == [:alert, :review, :review, :clear]
+}
+
+test "one cancellation settles an ending, whatever its scope and its infos" {
+  alert = message(:alert, id("a", 1))
+  early = Message { ..message(:update, id("u", 2), [alert.id]), infos: [flood(hour(1_000_000))] }
+  cancel = Message { ..early, id: id("c", each(1, 3)), kind: :cancel, scope: each(Scope.all) }
+  expect verdicts([alert, early]) == (:review, :clear)
+  expect verdicts([alert, early, cancel]) == (:clear, :clear)
+}
+
 test "a rejected file leaves no place clear" {
   expect Situation([], 1, hour(5)).verdict(town) == :review
 }
