@@ -98,3 +98,116 @@ test "an update settles an ending at the moment that it takes effect" with scena
         In force.
     """)
 }
+
+const city_cancel = document("Cancel", "stop-1", "city", 8)
+const county_cancel = document("Cancel", "flood-3", "county", 9)
+
+test "neither another sender nor an exercise settles an ending" with scenarios {
+  drill = county_cancel.replace("Actual", "Exercise")
+  expect_report([warning, city_cancel, drill], hour: 10, exit_code: 1, stdout: """
+    Shelters at 2027-01-06T10:00:00-08:00: 0 ALERT, 1 REVIEW, 1 CLEAR
+
+    REVIEW  Riverside Gym
+      May still apply: Flood Warning (flood-1 from county@example.org, sent 2027-01-06T06:00:00-08:00), as only another sender ended it.
+
+    CLEAR   Hilltop Church
+      No active alerts.
+
+    Valid messages
+      a.xml: Alert flood-1 from county@example.org, sent 2027-01-06T06:00:00-08:00
+        Cancelled by stop-1 from city@example.org, sent 2027-01-06T08:00:00-08:00.
+      b.xml: Cancel stop-1 from city@example.org, sent 2027-01-06T08:00:00-08:00
+        Applied.
+      c.xml: Cancel flood-3 from county@example.org, sent 2027-01-06T09:00:00-08:00
+        Ignored, as its status is Exercise.
+    """)
+}
+
+test "its own sender settles an ending that another began" with scenarios {
+  expect_report([warning, city_cancel, county_cancel], hour: 10, exit_code: 0, stdout: """
+    Shelters at 2027-01-06T10:00:00-08:00: 0 ALERT, 0 REVIEW, 2 CLEAR
+
+    CLEAR   Riverside Gym
+      No active alerts.
+
+    CLEAR   Hilltop Church
+      No active alerts.
+
+    Valid messages
+      a.xml: Alert flood-1 from county@example.org, sent 2027-01-06T06:00:00-08:00
+        Cancelled by stop-1 from city@example.org, sent 2027-01-06T08:00:00-08:00.
+      b.xml: Cancel stop-1 from city@example.org, sent 2027-01-06T08:00:00-08:00
+        Applied.
+      c.xml: Cancel flood-3 from county@example.org, sent 2027-01-06T09:00:00-08:00
+        Applied.
+    """)
+}
+
+test "a warning that another sender updated comes after the alerts" with scenarios {
+  advisory = document("Update", "advice-1", "city", 8, info("Flood Advisory", "Minor"))
+  expect_report([warning, advisory], hour: 10, exit_code: 1, stdout: """
+    Shelters at 2027-01-06T10:00:00-08:00: 1 ALERT, 0 REVIEW, 1 CLEAR
+
+    ALERT   Riverside Gym
+      [Minor] Flood Advisory, until 2027-01-06T18:00:00-08:00
+        Area: The north bank
+        Urgency: Immediate. Certainty: Observed.
+        Message: advice-1 from city@example.org, sent 2027-01-06T08:00:00-08:00
+      May still apply: Flood Warning (flood-1 from county@example.org, sent 2027-01-06T06:00:00-08:00), as only another sender ended it.
+
+    CLEAR   Hilltop Church
+      No active alerts.
+
+    Valid messages
+      a.xml: Alert flood-1 from county@example.org, sent 2027-01-06T06:00:00-08:00
+        Replaced by advice-1 from city@example.org, sent 2027-01-06T08:00:00-08:00.
+      b.xml: Update advice-1 from city@example.org, sent 2027-01-06T08:00:00-08:00
+        In force.
+    """)
+}
+
+test "no shelter is clear if what may still apply can't be placed" with scenarios {
+  geocode = "<geocode><valueName>SAME</valueName><value>006113</value></geocode>"
+  areas = "{north_bank}<area><areaDesc>Yolo County</areaDesc>{geocode}</area>"
+  vague = flood_alert(info("Flood Warning", "Severe", areas: areas))
+  expect_report([vague, city_cancel], hour: 10, exit_code: 1, stdout: """
+    Shelters at 2027-01-06T10:00:00-08:00: 0 ALERT, 2 REVIEW, 0 CLEAR
+
+    REVIEW  Riverside Gym
+      May still apply: Flood Warning (flood-1 from county@example.org, sent 2027-01-06T06:00:00-08:00), as only another sender ended it.
+      No alert is known to cover it, but see "Needs review".
+
+    REVIEW  Hilltop Church
+      No alert is known to cover it, but see "Needs review".
+
+    Needs review (each of these may apply to any shelter)
+      May still apply: Flood Warning (flood-1 from county@example.org, sent 2027-01-06T06:00:00-08:00), as only another sender ended it.
+
+    Valid messages
+      a.xml: Alert flood-1 from county@example.org, sent 2027-01-06T06:00:00-08:00
+        Cancelled by stop-1 from city@example.org, sent 2027-01-06T08:00:00-08:00.
+      b.xml: Cancel stop-1 from city@example.org, sent 2027-01-06T08:00:00-08:00
+        Applied.
+    """)
+}
+
+test "an unsettled info changes nothing if it has expired or covers no shelter" with scenarios {
+  coast = "<area><areaDesc>The coast</areaDesc><circle>38.0,-123.0 5</circle></area>"
+  expired = info("Flood Warning", "Severe", expires: 10)
+  harmless = flood_alert(expired + info("Coastal Flood Warning", "Severe", areas: coast))
+  expect_report([harmless, city_cancel], hour: 10, exit_code: 0, stdout: """
+    Shelters at 2027-01-06T10:00:00-08:00: 0 ALERT, 0 REVIEW, 2 CLEAR
+
+    CLEAR   Riverside Gym
+      No active alerts.
+
+    CLEAR   Hilltop Church
+      No active alerts.
+
+    Valid messages
+      a.xml: Alert flood-1 from county@example.org, sent 2027-01-06T06:00:00-08:00
+        Cancelled by stop-1 from city@example.org, sent 2027-01-06T08:00:00-08:00.
+      b.xml: Cancel stop-1 from city@example.org, sent 2027-01-06T08:00:00-08:00
+        Applied.
+    """)
+}
