@@ -272,8 +272,8 @@ pub proof fn clear_is_safe(feed: [Message], rejected_files: Size, now: Moment, p
   }
 }
 
-// Nor does a warning just vanish. If it may be over a shelter that's called clear, then it was
-// cancelled, or replaced by an update that has fully taken effect.
+// Nor does a warning just vanish. If it may be over a shelter that's called clear, then its own
+// sender cancelled it, or replaced it by an update that has fully taken effect.
 pub proof fn clear_means_withdrawn(
   feed: [Message],
   rejected_files: Size,
@@ -288,6 +288,7 @@ pub proof fn clear_means_withdrawn(
             and not is_elsewhere(info, place) {
           any other in feed {
             ends(other, message.id, now)
+              and other.id.sender == message.id.sender
               and (other.kind is :cancel or every next in other.infos { next.effective <= now })
           }
         }
