@@ -4,9 +4,6 @@
 1. **Should an area with both shapes and geocodes need review?** CAP says that an area is the union
    of them all, and also that the shapes should describe the same place as the geocodes. We take the
    safer reading and flag it. On a feed that always gives both, shelters are seldom called clear.
-2. **May one sender update or cancel another's alert?** CAP doesn't forbid it, and without
-   signatures a sender's name proves nothing, so it's allowed. The report names who did it. A
-   private or restricted cancellation ends a public alert too.
 3. **Does cancelling an alert also cancel its updates?** We end only the messages that are named, so
    an update stays in force until it's named too, or expires.
 4. **Should a message that was sent after the chosen time count,** if it says that it took effect
@@ -38,8 +35,8 @@
 5. My shelter is never called clear while a warning can't be placed on the map, or a file was
    rejected.
 6. A bad file is reported with the place of its fault, and doesn't stop the others from being read.
-7. My shelter is never CLEAR while a warning over it has been ended only by updates that haven't
-   fully taken effect.
+7. My shelter is never CLEAR while a warning over it has been ended only by other senders, or by
+   updates that haven't fully taken effect.
 8. An ended warning never makes a shelter ALERT, and no later time or further file unsettles a
    settled ending.
 9. Tests, exercises and invalid messages never settle an ending or put one in doubt.
@@ -50,6 +47,8 @@ Time and references
   expiry it lasts until its message is ended. `onset` doesn't delay it.
 - A reference matches a sent time by its instant, whatever UTC offset each is written with.
 - An update or a cancellation that names nothing, or a message that isn't there, is still valid.
+- Scope doesn't limit a cancellation or an update: a sender's own private or restricted one ends a
+  public alert, and settles that ending as a public one would.
 - Acknowledgements and errors change nothing, and a cancellation's infos aren't warnings.
 - Copies of a message are shown once. Different messages with the same name all count.
 - Warnings that end each other in a loop need review, for as long as they'd have been in force.

@@ -75,12 +75,17 @@ pub proof fn same_files_same_answer(a: [Entry], b: [Entry], now: Moment) {
   )
 }
 
-// A rejected file calls for review, but it never adds a warning or takes one away.
+// A rejected file calls for review, but it never adds a warning or takes one away, and never
+// settles an ending or puts one in doubt.
 pub proof fn bad_files_neither_warn_nor_cancel(a: [Entry], b: [Entry], now: Moment) {
   require real_ones_are_in(a, b), real_ones_are_in(b, a)
 
   claim every warning: Warning {
     assess(a, now).warnings.has(warning) == assess(b, now).warnings.has(warning)
+  }
+
+  claim every warning: Warning {
+    assess(a, now).lingering.has(warning) == assess(b, now).lingering.has(warning)
   }
 
   lifecycle.only_real_messages_matter(valid_messages(a), valid_messages(b), now)

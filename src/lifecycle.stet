@@ -63,13 +63,33 @@ pub fn is_in_effect(info: Info, now: Moment) -> Bool {
 // Whether `revision` puts an ending beyond doubt. It too may have expired or ended since.
 pub spec fn settles(revision: Message, id: MessageId, now: Moment) -> Bool {
   ends(revision, id, now)
+    and revision.id.sender == id.sender
     and (revision.kind is :cancel or not any info in revision.infos { info.effective > now })
+}
+
+pub spec fn is_ended_by_own_sender(id: MessageId, feed: [Message], now: Moment) -> Bool {
+  any other in feed { ends(other, id, now) and other.id.sender == id.sender }
 }
 
 pub spec fn is_unsettled(message: Message, feed: [Message], now: Moment) -> Bool {
   is_real_warning(message, now)
     and (any other in feed { ends(other, message.id, now) })
     and not any other in feed { settles(other, message.id, now) }
+}
+
+fn own_references(message: Message) -> List<MessageId> {
+  message.references.filter(id => id.sender == message.id.sender)
+}
+
+pub fn ids_ended_by_own_sender(feed: [Message], now: Moment) -> Set<MessageId> {
+  claim every id: MessageId { result.has(id) == is_ended_by_own_sender(id, feed, now) }
+
+  var ended = Set<MessageId>()
+  for message in feed {
+    if is_revision(message, now) { ended.extend(own_references(message)) }
+  }
+
+  ended
 }
 
 fn settled_ids(feed: [Message], now: Moment) -> Set<MessageId> {
@@ -80,7 +100,7 @@ fn settled_ids(feed: [Message], now: Moment) -> Set<MessageId> {
   var settled = Set<MessageId>()
   for message in feed {
     is_complete = message.kind is :cancel or message.infos.all(info => info.effective <= now)
-    if is_revision(message, now) and is_complete { settled.extend(message.references) }
+    if is_revision(message, now) and is_complete { settled.extend(own_references(message)) }
   }
 
   settled

@@ -1,5 +1,6 @@
 // Runs the real command on generated feeds, and compares it with a model that's written from the
 // spec and calls none of the program's rules.
+import arrays
 import random
 import server/scenarios { CommandResult, run_command, write_file }
 import ./main as program
@@ -149,8 +150,12 @@ fn World.alerts_at(self, shelter: Str) -> List<Text> {
   lines
 }
 
+fn World.own_enders_of(self, post: Post) -> List<Post> {
+  @enders_of(post).filter(other => other.name.sender == post.name.sender)
+}
+
 fn World.is_settled(self, post: Post) -> Bool {
-  @enders_of(post).any(other => {
+  @own_enders_of(post).any(other => {
     is_early = other.parts().any(part => @now < (part.start else other.name.sent))
     other.purpose is :cancel or not is_early
   })
@@ -161,7 +166,12 @@ fn World.leftovers(self, is_wanted: fn([Where]) -> Bool) -> List<Text> {
   var lines = List<Text>()
   for number, post in @posts {
     if not @warns(post) or @stands(post) or @is_settled(post) { continue }
-    reason = "its update hasn't fully taken effect"
+    reason = if @own_enders_of(post).is_empty() {
+      "only another sender ended it"
+    } else {
+      "its update hasn't fully taken effect"
+    }
+
     for i, part in post.parts() {
       if @is_due(post, part) and is_wanted(part.places()) {
         lines.push("May still apply: event-{number}-{i} ({shown(post.name)}), as {reason}.")
@@ -282,4 +292,18 @@ test "so does a burst of updates and cancellations" (posts: Posts, seed: u64) wi
   })
 
   check_feed(burst, seed)
+}
+
+// To leave more endings in doubt, each message here is real and valid, and the first is an alert
+// that all the others can name.
+test "so do the endings of an alert that never expires" (posts: Posts, seed: u64) with scenarios {
+  var story = posts.map(post => Post {
+    ..post,
+    truth: :real,
+    slots: arrays.map(post.slots, slot => slot.map(part => Part { ..part, end: none })),
+  })
+
+  story[0].purpose = :alert
+  story[0].name.sent = 0
+  check_feed(story, seed)
 }

@@ -63,7 +63,7 @@ fn alerts_at(shelter: Shelter, found: Situation, as_of: AsOf) -> List<Text> {
 
 fn lingering_at(shelter: Shelter, found: Situation, as_of: AsOf) -> List<Text> {
   var lines = found.lingering.filter_map(warning => {
-    if warning.covers(shelter.place) { lingering_line(warning, as_of) } else { none }
+    if warning.covers(shelter.place) { lingering_line(warning, found, as_of) } else { none }
   })
 
   lines.sort()
@@ -71,8 +71,13 @@ fn lingering_at(shelter: Shelter, found: Situation, as_of: AsOf) -> List<Text> {
   lines
 }
 
-fn lingering_line(warning: Warning, as_of: AsOf) -> Text {
-  reason = "its update hasn't fully taken effect"
+fn lingering_line(warning: Warning, found: Situation, as_of: AsOf) -> Text {
+  reason = if found.ended_by_own_sender.has(warning.id.value) {
+    "its update hasn't fully taken effect"
+  } else {
+    "only another sender ended it"
+  }
+
   "  May still apply: {warning.info.event} ({as_of.name(warning.id.value)}), as {reason}."
 }
 
@@ -88,7 +93,7 @@ pub fn review_lines(entries: [Entry], found: Situation, as_of: AsOf) -> List<Tex
     others.push("  Message {as_of.name(id)}, was ended by messages that end each other.")
   }
 
-  for warning in found.lingering_unplaced { others.push(lingering_line(warning, as_of)) }
+  for warning in found.lingering_unplaced { others.push(lingering_line(warning, found, as_of)) }
   for entry in entries {
     if entry.contents is not :valid(_) {
       others.push("  File {entry.file} was rejected, and may hold a warning.")

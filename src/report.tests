@@ -1,5 +1,5 @@
 import ./geo { Point }
-import ./messages { Info, Message }
+import ./messages { Info, Message, MessageId }
 import ./polygons
 import ./samples { around_town, flood, hour, id, message, town }
 
@@ -78,6 +78,34 @@ test "what can't be placed is listed once, with the reason" {
         Message: a from county, sent 1970-01-01T02:00:00+01:00
       Message b from county, sent 1970-01-01T02:00:00+01:00, doesn't say what or where.
       Message c from county, sent 1970-01-01T02:00:00+01:00, was ended by messages that end each other.
+    """
+}
+
+test "what may still apply is sorted, is shown once, and comes before the pointer" {
+  fire = Info { ..flood(hour(1)), event: "Fire", severity: :minor }
+  wind = Info { ..flood(hour(1)), event: "Wind", areas: [] }
+  infos: List<Info> = [wind, flood(hour(1)), fire, flood(hour(2)), wind]
+  ended = Message { ..message(:alert, id("a", 1)), infos }
+  update = message(:update, MessageId { ..id("u", 2), sender: "city" }, [ended.id])
+  blank = Message { ..message(:alert, id("b", 1)), infos: [] }
+  expect report_on([blank, ended, update, ended]) == """
+    Shelters at 1970-01-01T06:00:00+01:00: 1 ALERT, 1 REVIEW, 0 CLEAR
+
+    ALERT   Gym
+      [Severe] Flood, with no expiry
+        Area: Town
+        Urgency: Immediate. Certainty: Likely.
+        Message: u from city, sent 1970-01-01T03:00:00+01:00
+      May still apply: Fire (a from county, sent 1970-01-01T02:00:00+01:00), as only another sender ended it.
+      May still apply: Flood (a from county, sent 1970-01-01T02:00:00+01:00), as only another sender ended it.
+      Other alerts may apply: see "Needs review".
+
+    REVIEW  Barn
+      No alert is known to cover it, but see "Needs review".
+
+    Needs review (each of these may apply to any shelter)
+      May still apply: Wind (a from county, sent 1970-01-01T02:00:00+01:00), as only another sender ended it.
+      Message b from county, sent 1970-01-01T02:00:00+01:00, doesn't say what or where.
     """
 }
 

@@ -66,6 +66,7 @@ pub type Situation {
   // Warnings that have ended but may still apply, as their ending isn't settled.
   pub readonly lingering: List<Warning>,
   pub readonly lingering_unplaced: List<Warning>,
+  pub readonly ended_by_own_sender: Set<MessageId>,
   // Messages that stand but have no info, and so don't say where they apply.
   pub readonly blank: List<MessageId>,
   // Messages that would still matter, had they not ended in a loop of references.
@@ -144,6 +145,9 @@ pub spec fn describes(found: Situation, feed: [Message], any_rejected: Bool, now
       found.lingering_unplaced.has(warning)
         == (found.lingering.has(warning) and not is_mapped(warning.info))
     })
+    and (every id: MessageId {
+      found.ended_by_own_sender.has(id) == lifecycle.is_ended_by_own_sender(id, feed, now)
+    })
     and (every id: MessageId { found.blank.has(id) == is_blank(id, feed, now) })
     and (every id: MessageId { found.looped.has(id) == is_looped(id, feed, now) })
     and found.needs_review() == (any_rejected or is_in_doubt(feed, now))
@@ -183,6 +187,7 @@ pub fn Situation.new(feed: [Message], rejected_files: Size, now: Moment) -> Situ
     warnings,
     lingering_unplaced: lingering.filter(warning => not warning.is_on_the_map()),
     lingering,
+    ended_by_own_sender: lifecycle.ids_ended_by_own_sender(feed, now),
     blank: current.filter(message => message.infos.is_empty()).map(message => message.id),
     looped: looped.map(message => message.id),
     rejected_files,
@@ -305,6 +310,9 @@ pub spec fn agree(a: Situation, b: Situation) -> Bool {
     and (every warning: Warning { a.lingering.has(warning) == b.lingering.has(warning) })
     and (every warning: Warning {
       a.lingering_unplaced.has(warning) == b.lingering_unplaced.has(warning)
+    })
+    and (every id: MessageId {
+      a.ended_by_own_sender.has(id) == b.ended_by_own_sender.has(id)
     })
     and (every id: MessageId { a.blank.has(id) == b.blank.has(id) })
     and (every id: MessageId { a.looped.has(id) == b.looped.has(id) })

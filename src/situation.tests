@@ -70,6 +70,18 @@ test "one cancellation settles an ending, whatever its scope and its infos" {
   expect verdicts([alert, early, cancel]) == (:clear, :clear)
 }
 
+test "only exactly the same sender settles an ending" {
+  alert = message(:alert, id("a", 1))
+  stranger = MessageId { ..id("c", 2), sender: each("city", "County", "county.") }
+  expect verdicts([alert, message(:cancel, stranger, [alert.id])]) == (:review, :clear)
+}
+
+test "a message with no info has nothing that may still apply" {
+  blank = Message { ..message(:alert, id("a", 1)), infos: [] }
+  cancel = message(:cancel, MessageId { ..id("c", 2), sender: "city" }, [blank.id])
+  expect verdicts([blank, cancel]) == (:clear, :clear)
+}
+
 test "a rejected file leaves no place clear" {
   expect Situation([], 1, hour(5)).verdict(town) == :review
 }
