@@ -122,3 +122,36 @@ test "each kind of doubt is explained" {
   nowhere = Message { ..message(:alert, id("a", 1)), infos: [Info { ..flood(hour(1)), areas: [] }] }
   expect report_on([nowhere]).contains("\n    It names no area.\n")
 }
+
+table NameCell | cell: Str    | shown: Str {
+  plain        | "Gym"        | "Gym"
+  spaced       | " Gym "      | "Gym"
+  quoted       | `"Gym"`      | "Gym"
+  lower_case   | "gym"        | "gym"
+  longer       | `"Gym, old"` | "Gym, old"
+}
+
+table AngleCell | cell: Str      | shown: Str {
+  plain         | "1.5"          | "1.5"
+  padded        | "+01.50"       | "+01.50"
+  spaced        | " -2.\t"       | "-2."
+  quoted        | `" .3 "`       | ".3"
+  too_fine      | "1.5000000001" | "1.5000000001"
+}
+
+data Row { name: NameCell, north: AngleCell, east: AngleCell }
+
+test "a heading says which row it's about" (first: Row, more: List<Row>) {
+  rows = more + [first]
+  list = rows.map(row => "{row.name.cell},{row.north.cell},{row.east.cell}").join("\n")
+  lines = shelter_lines(shelters.parse(list), Situation([], 0, as_of.now), as_of)
+  headings = lines.filter_map(line => line.strip_prefix("CLEAR   "))
+  expect headings.size == rows.size
+  for i, row in rows {
+    if rows.count(other => other.name.shown == row.name.shown) == 1 {
+      expect headings[i] == row.name.shown
+    } else {
+      expect headings[i] == "{row.name.shown} ({row.north.shown}, {row.east.shown})"
+    }
+  }
+}
