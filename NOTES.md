@@ -19,8 +19,6 @@
 8. **Is a warning that ends before it starts a slip?** CAP doesn't forbid it. We reject it, so a
    sender who ends an alert by an update that has already expired leaves that alert listed, and
    needing review. One that ends just as it starts is valid, and is never shown.
-9. **Should shelters with the same name be told apart?** The report has only their names, in the
-   list's order, so it can say both "ALERT Gym" and "CLEAR Gym". We could add their coordinates.
 10. **Should there be a limit on size?** The spec gives none, so we have none. If an enormous file
     or report uses up the memory, no shelter gets an answer. With a limit, that file would need
     review.
@@ -80,3 +78,5 @@ Validation
 
 The report
 - Control characters and direction marks are shown as �, as is a line break in a shelter's name.
+- Shelters' names are compared without their CSV quotes and surrounding spaces, and capitals count.
+  A row that's repeated whole is listed twice, each time with its coordinates.

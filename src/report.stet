@@ -10,23 +10,41 @@ import ./wording { AsOf }
 data Item { severity: Severity, lines: List<Text> }
 
 pub fn shelter_lines(shelters: [Shelter], found: Situation, as_of: AsOf) -> List<Text> {
-  // Each shelter is listed under its own verdict.
-  claim every shelter in shelters { result.has(title_of(shelter, found.verdict(shelter.place))) }
+  // Each shelter is listed under its own verdict, with its coordinates if its name is shared.
+  claim every shelter in shelters {
+    result.has(title_of(shelter, found.verdict(shelter.place), shares_name(shelter, shelters)))
+  }
 
+  name_counts = count_names(shelters)
   verdicts = shelters.map(shelter => found.verdict(shelter.place))
   tally = Verdict.all.map(kind => "{verdicts.count(verdict => verdict == kind)} {label(kind)}")
   var lines: List<Text> = ["Shelters at {as_of.show(as_of.now)}: {tally.join(", ")}"]
   for i, shelter in shelters {
     lines.push("")
-    lines.push(title_of(shelter, verdicts[i]))
+    lines.push(title_of(shelter, verdicts[i], name_counts[shelter.name] > 1))
     lines.append(lines_under(shelter, verdicts[i], found, as_of))
   }
 
   lines
 }
 
-fn title_of(shelter: Shelter, verdict: Verdict) -> Text {
-  "{label(verdict).pad_end(6)}  {shelter.name}"
+spec fn shares_name(shelter: Shelter, shelters: [Shelter]) -> Bool {
+  shelters.count(other => other.name == shelter.name) > 1
+}
+
+fn count_names(shelters: [Shelter]) -> Map<Text, Int> {
+  claim every name: Text {
+    (result.get(name) else 0) == shelters.count(other => other.name == name)
+  }
+
+  var counts = Map<Text, Int>()
+  for shelter in shelters { counts.increment(shelter.name) }
+  counts
+}
+
+fn title_of(shelter: Shelter, verdict: Verdict, is_name_shared: Bool) -> Text {
+  title = "{label(verdict).pad_end(6)}  {shelter.name}"
+  if is_name_shared { "{title} ({shelter.coordinates})" } else { title }
 }
 
 table label(verdict: Verdict) -> Str {

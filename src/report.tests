@@ -7,8 +7,8 @@ const as_of = AsOf { now: hour(5), offset: 60 }
 
 fn report_on(feed: [Message]) -> Text {
   shelters = [
-    Shelter { name: "Gym", place: town },
-    Shelter { name: "Barn", place: Point.parse("40", "0") },
+    Shelter { name: "Gym", place: town, coordinates: "0, 0" },
+    Shelter { name: "Barn", place: Point.parse("40", "0"), coordinates: "40, 0" },
   ]
 
   found = Situation(feed, 0, as_of.now)

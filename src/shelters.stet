@@ -3,7 +3,8 @@ import csv
 import unicode
 import ./geo { Point }
 
-pub data Shelter { name: Text, place: Point }
+// `coordinates` is the place as the list spells it, such as "38.60, -121.5".
+pub data Shelter { name: Text, place: Point, coordinates: Text }
 pub data BadList { line: Int, reason: Text }
 
 // One bad row fails the whole list, since a shelter that's left out would get no warnings.
@@ -28,5 +29,5 @@ fn parse_row(cells: [Str], line: Int) -> Shelter {
     else fail BadList { line, reason: "expected name,latitude,longitude" }
   if name.is_empty() { fail BadList { line, reason: "the shelter has no name" } }
   place = Point.parse(latitude, longitude) catch e { fail BadList { line, reason: e.message } }
-  Shelter { name, place }
+  Shelter { name, place, coordinates: "{latitude}, {longitude}" }
 }

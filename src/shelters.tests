@@ -1,8 +1,8 @@
 test "shelters are read in order, with or without a header" {
   header = each("", "Name,Latitude,Longitude\r\n", "\u{FEFF}name,lat,lon\n")
   expect parse("{header}Gym, 38.5, -120\n\n\"Hall, east\",-1,2\n") == [
-    Shelter { name: "Gym", place: Point.parse("38.5", "-120") },
-    Shelter { name: "Hall, east", place: Point.parse("-1", "2") },
+    Shelter { name: "Gym", place: Point.parse("38.5", "-120"), coordinates: "38.5, -120" },
+    Shelter { name: "Hall, east", place: Point.parse("-1", "2"), coordinates: "-1, 2" },
   ]
 }
 
