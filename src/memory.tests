@@ -3,7 +3,7 @@ import tasks
 import ./inbox { Entry }
 import ./ledger
 import ./report
-import ./samples { hour }
+import ./samples { hour, id, message }
 import ./wording { AsOf }
 
 // No file here is much over 1 MB. A copy of `long` for each of `many` things would take 200 MB.
@@ -77,4 +77,15 @@ table short(part: Part, n: Int) -> Text {
 test "no long text is copied for each of a message's many parts" {
   part = each(Part.all)
   expect process(stretched(part)) == part.is_allowed
+}
+
+test "nor for each of its infos that may still apply" {
+  lingering = tasks.isolated(limits: limits, () => {
+    :valid(ended) = inbox.validate(stretched(:info)) else panic("it's valid")
+    feed = [ended, message(:cancel, id("c", 2), [ended.id])]
+    entries = feed.map(valid => Entry { file: "file", contents: :valid(valid) })
+    inbox.assess(entries, hour(5)).lingering.size
+  })
+
+  expect lingering == many + 1
 }

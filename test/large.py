@@ -8,12 +8,12 @@ import time
 SENT = "2027-01-06T00:00:00-00:00"
 
 
-def write(name, kind="Alert", references="", shape=""):
+def write(name, kind="Alert", references="", shape="", sender="s"):
     with open(f"{name}.xml", "w") as file:
         file.write(
             f'<alert xmlns="urn:oasis:names:tc:emergency:cap:1.2"><identifier>{name}</identifier>'
-            f"<sender>s</sender><sent>{SENT}</sent><status>Actual</status><msgType>{kind}</msgType>"
-            f"<scope>Public</scope><references>{references}</references><info>"
+            f"<sender>{sender}</sender><sent>{SENT}</sent><status>Actual</status>"
+            f"<msgType>{kind}</msgType><scope>Public</scope><references>{references}</references><info>"
             "<category>Met</category><event>Flood</event><urgency>Past</urgency>"
             "<severity>Minor</severity><certainty>Likely</certainty>"
             f"<area><areaDesc>Here</areaDesc>{shape}</area></info></alert>"
@@ -56,6 +56,12 @@ for i, (row, column) in enumerate(places):
 forward = check("11,000 messages", feed, 0, "1000 ALERT, 0 REVIEW, 1000 CLEAR")
 assert forward == check("in reverse", feed[::-1], 0, "1000 ALERT, 0 REVIEW, 1000 CLEAR")
 
+# Another sender cancels every warning, which leaves in doubt just those that stood.
+every_warning = " ".join(f"s,{i}-{step},{SENT}" for i in range(len(places)) for step in range(5))
+stranger = write("stranger", "Cancel", every_warning, sender="t")
+report = check("cancelled by a stranger", [stranger, *feed], 1, "0 ALERT, 1000 REVIEW, 1000 CLEAR")
+assert report.count("May still apply") == 1000
+
 coast = write("coast", shape=ring(20, 20, 1.2, 200_000))
 check("200,000 corners", [coast], 0, "5 ALERT, 0 REVIEW, 1995 CLEAR")
 
@@ -79,3 +85,10 @@ pairs = '<a p:x="" q:x=""/>' * 300_000
 twins = write("twins", shape=f'<a xmlns:p="{long}p" xmlns:q="{long}q">{pairs}</a>')
 report = check("two long namespaces", [twins], 1, "0 ALERT, 2000 REVIEW, 0 CLEAR")
 assert "<a> doesn't belong in <area>" in report
+
+# Looking through the whole list for each shelter's namesakes would take minutes.
+with open("shelters.csv", "w") as file:
+    file.writelines(f"shelter {i // 2},{i % 2},0\n" for i in range(400_001))
+spot = write("spot", shape="<circle>1,0 5</circle>")
+report = check("shared names", [spot], 0, "200000 ALERT, 0 REVIEW, 200001 CLEAR")
+assert report.count(" (0, 0)\n") == report.count(" (1, 0)\n") == 200_000
