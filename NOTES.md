@@ -4,29 +4,16 @@
 1. **Should an area with both shapes and geocodes need review?** CAP says that an area is the union
    of them all, and also that the shapes should describe the same place as the geocodes. We take the
    safer reading and flag it. On a feed that always gives both, shelters are seldom called clear.
-3. **Does cancelling an alert also cancel its updates?** We end only the messages that are named, so
-   an update stays in force until it's named too, or expires.
-4. **Should a message that was sent after the chosen time count,** if it says that it took effect
-   earlier? We show what had been issued by then, so it neither warns nor cancels.
-5. **Which way around the globe does a polygon go?** CAP doesn't say. We take an edge that jumps
-   more than 180° of longitude to cross the 180th meridian, and flag the polygon if any edge then
-   spans 90° or more. So a low band from 179°W to 179°E is read as 2° wide, and not 358°, and a
-   shelter in the rest of it is CLEAR. An edge of exactly 180° is taken not to cross. We could flag
-   every polygon that may cross, but then any alert across that meridian would need review.
-6. **Should a polygon that only touches itself need review?** A touch is within rounding of a
-   crossing, and either can come from corners in the wrong order, so we flag both. That includes a
-   spike with no width, and a hole that's joined to the outline by a doubled edge.
-8. **Is a warning that ends before it starts a slip?** CAP doesn't forbid it. We reject it, so a
-   sender who ends an alert by an update that has already expired leaves that alert listed, and
-   needing review. One that ends just as it starts is valid, and is never shown.
-10. **Should there be a limit on size?** The spec gives none, so we have none. If an enormous file
-    or report uses up the memory, no shelter gets an answer. With a limit, that file would need
-    review.
-11. **Should an `<area>` inside a `<resource>` need review?** Resources are skipped whole, so it's
-    ignored, and a shelter there is CLEAR if the info's other areas are elsewhere.
+   The owner has said that this stays as built until they ask for geocodes.
+2. **Should an alert with no `<info>` need review while its ending isn't settled?** It does while it
+   stands. But only infos "may still apply", so once it has ended, even by another sender or by an
+   update that's still to take effect, shelters can be CLEAR. Flagging it would need a new line.
+3. **Should names that only look alike be told apart?** Only equal names get coordinates. So two
+   headings can still read the same, if the names differ by an invisible character or by how an
+   accent is encoded, or if a shelter is itself called `Gym (38.60, -121.5)`.
 
 ## Rules that must always hold
-1. Every real warning that's in force over my shelter is listed, and no other.
+1. Every real warning that's in force over my shelter is listed as an alert, and no other.
 2. The same messages give me the same answer in any order.
 3. An alert that was updated or cancelled never comes back to life.
 4. A test, an exercise or an invalid message never shows as a real warning, and never ends one.
@@ -43,6 +30,14 @@
 Time and references
 - An info is in force from `effective`, or else `sent`, up to but not including `expires`. With no
   expiry it lasts until its message is ended. `onset` doesn't delay it.
+- A message that was sent after the chosen time neither warns nor ends anything, even if it says
+  that it took effect earlier.
+- Any sender's update or cancellation ends the messages that it names, as soon as it's sent, and no
+  others. So cancelling an alert leaves its update in force, until that's named too, or expires.
+- An info is still to take effect while its `effective` is after the chosen time, wherever its areas
+  are, and even if it ends just as it starts. An update with no info has none still to take effect.
+- An update that's cancelled before it takes effect still settles its sender's messages that it
+  names, at the time when it would have. Until then they may still apply.
 - A reference matches a sent time by its instant, whatever UTC offset each is written with.
 - An update or a cancellation that names nothing, or a message that isn't there, is still valid.
 - Scope doesn't limit a cancellation or an update: a sender's own private or restricted one ends a
@@ -54,8 +49,11 @@ Time and references
 
 Areas
 - A shelter on a shape's edge is inside it. Coordinates are read to nine decimal places.
-- A polygon's edges are straight lines of latitude against longitude. One that reaches a pole covers
-  it, whatever longitude the pole is written with.
+- A polygon's edges are straight lines of latitude against longitude, so a long one can miss a place
+  that a great circle would cover. One that reaches a pole covers it, whatever longitude the pole is
+  written with.
+- An edge that jumps more than 180° of longitude crosses the 180th meridian, and one of exactly 180°
+  doesn't. A polygon that crosses it can't be placed if any edge then spans 90° or more.
 - A circle is measured on the WGS 84 ellipsoid, erring outward: by up to 3 cm at a radius of 100 km,
   25 m at 1,000 km, and about 5% for one that nearly covers the earth.
 - These can't be placed: an alert with no info or no area, an area with geocodes or with no shape, a
@@ -67,16 +65,22 @@ Areas
 Validation
 - Element order, spelling and capitals follow CAP's schema. `Z` isn't a valid UTC offset in a
   message, though `--at` takes it. "Very Likely" is read as "Likely".
-- An empty polygon, circle, language or list of references counts as left out.
+- An empty polygon, circle, language or list of references counts as left out. So an empty polygon
+  beside a circle isn't flagged.
+- A `<resource>` is skipped whole, so an `<area>` inside one is ignored, and needs no review.
 - These make a message invalid too: a malformed or unclosed shape, a reference to itself or to a
   later message, a Restricted scope with no restriction, a Private one with no addresses, a ceiling
   with no altitude, and a warning whose `expires` is before its `effective`, or else its `sent`.
+- So an update that has already expired ends nothing: its alert stays listed, and the file needs
+  review. A warning that ends just as it starts is valid, and is never shown.
+- There's no limit on size. If a file or the report uses up the memory, no shelter gets an answer.
 - Any rejected file calls for review, even one that looks like a test or is long out of date.
 - XML that breaks the rules of namespaces counts as broken, even over a prefix that nothing uses.
 - Broken XML, or XML nested over 256 deep, gets one fault. Otherwise all the faults are listed.
 - One bad row, or no rows, makes the shelter list an error. Its header is optional.
 
 The report
-- Control characters and direction marks are shown as �, as is a line break in a shelter's name.
+- Control characters and direction marks are shown as �, even in Hebrew or Arabic text, as is a line
+  break in a shelter's name.
 - Shelters' names are compared without their CSV quotes and surrounding spaces, and capitals count.
   A row that's repeated whole is listed twice, each time with its coordinates.

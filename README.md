@@ -26,15 +26,34 @@ The report begins:
 | Label | Meaning |
 |-|-|
 | ALERT | An active alert covers the shelter. The worst is listed first. |
-| REVIEW | None is known to, but an alert can't be placed on the map, messages end each other in a loop, or a file was rejected. Try the example at 12:00. |
-| CLEAR | Every file was valid, and every active alert is somewhere else. |
+| REVIEW | None is known to, but an ended warning may still apply to it, an alert can't be placed on the map, messages end each other in a loop, or a file was rejected. Try the example at 12:00. |
+| CLEAR | Every file was valid, and every warning that's active or may still apply is somewhere else. |
+
+If several shelters have exactly the same name, each heading ends with that row's coordinates, as in
+`ALERT   Gym (38.60, -121.5)`.
 
 After the shelters come what needs review, each fault with its file, line and column, and what
 became of each valid message. [NOTES.md](NOTES.md) has the finer rules and the open questions.
 
-The exit code is 0 for a complete answer, with or without alerts, and 1 if anything needs review.
-It's 2 for a bad option or shelter list, 3 if the report couldn't be written, 102 if memory ran out,
-and 141 if the output's pipe was closed.
+The exit code is 0 for a complete answer, with or without alerts, and 1 if the report has a "Needs
+review" section or a "May still apply" line. It's 2 for a bad option or shelter list, 3 if the
+report couldn't be written, 102 if memory ran out, and 141 if the output's pipe was closed.
+
+## Warnings that may still apply
+A real update or cancellation ends the messages that it names as soon as it's sent, and they never
+make a shelter ALERT again. But an ending is only *settled* by one from exactly the same sender: a
+cancellation, or an update with no info still to take effect. Until then, each info that would
+otherwise be in force has a line under the shelters that it covers:
+
+    May still apply: EVENT (IDENTIFIER from SENDER, sent TIME), as REASON.
+
+REASON is "its update hasn't fully taken effect" if its own sender ended it, and otherwise "only
+another sender ended it". Those shelters are REVIEW, unless they're ALERT. If the info can't be
+placed on the map, the line is under "Needs review" too, and no shelter is CLEAR.
+
+## A limit on wide polygons
+An edge goes the short way around the globe. So a band from 179°W to 179°E is 2° wide, and not 358°,
+and **shelters outside those 2° are CLEAR.**
 
 ## What's left out
 - **Digital signatures** are skipped, and not verified. Only give it files from sources you trust.
@@ -48,18 +67,26 @@ For any files, and any time:
 - **Warnings.** Those in force are exactly the info blocks that are in effect, from valid, real
   alerts and updates that have been sent and that no valid, real update or cancellation has named.
   So once a message has ended, no later time and no further file brings it back.
+- **Endings.** The warnings that may still apply are exactly the info blocks that are in effect, from
+  real alerts and updates that have ended and aren't settled. No later time and no further file
+  unsettles an ending. A shelter is never CLEAR while a warning over it, or one that can't be
+  placed, has been ended only by other senders or by updates that haven't fully taken effect. That
+  says nothing of an ended message with no info (question 2 in NOTES.md).
 - **Verdicts.** A shelter is ALERT exactly when a shape of a warning in force covers it. Otherwise
-  it's REVIEW exactly when a file was rejected, a warning in force can't be placed, a standing
-  message has no info, or one that would still matter was lost in a loop. Otherwise it's CLEAR.
+  it's REVIEW exactly when a file was rejected, a warning that may still apply covers it, one that's
+  in force or may still apply can't be placed, a standing message has no info, or one that would
+  still matter was lost in a loop. Otherwise it's CLEAR.
 - **Loops.** A warning is lost exactly when it's in a group of messages that have all ended, and
   only by each other. That never happens if every reference is to an earlier second.
-- **Order and drills.** Reordering, renaming or repeating files changes no verdict, no warning, and
-  none of the messages that need review. Nor does adding valid tests, exercises, drafts or system
-  messages. A rejected file never adds a warning or takes one away.
+- **Order and drills.** Reordering, renaming or repeating files changes no verdict, no warning
+  that's in force or may still apply, and none of the messages that need review. Nor does adding
+  valid tests, exercises, drafts or system messages. A rejected file never adds a warning of either
+  kind or takes one away.
 - **The command.** It assesses one entry for each file that's named, at the time that it read from
   `--at`. An entry is either what validating that file's bytes gave, or marked unreadable. The
-  shelters' lines are made from that assessment, and each shelter has a heading with its verdict.
-  Once the report is printed, the exit code is 1 exactly when something needs review.
+  shelters' lines are made from that assessment, and each shelter has a heading that's made
+  from its verdict and from whether its name is shared. Once the report is printed, the exit code is
+  1 exactly when something needs review everywhere, or a warning may still apply to a listed shelter.
 - **Polygons.** One that counts as placed joins the given points in order, and never touches or
   crosses itself. One that's flagged for that really does. A place on an edge is covered, unless
   the polygon could go either way around the globe.
@@ -76,10 +103,11 @@ For any files, and any time:
   around the globe is only tested, and so is flagging one that could go either way or encloses
   nothing. Circles are compared with a walk over the ellipsoid, up to 1,000 km, and with known
   distances.
-- **The printed report.** Its wording, the warnings listed under each heading, the sections after
-  the shelters and the writing of the bytes are tested. The whole command is compared with a model
-  on generated feeds of five messages, with up to three infos of three areas each, and with loops.
-  It must print the same bytes when the files are shuffled.
+- **The printed report.** Its wording, the coordinates in a heading, the alerts and "May still
+  apply" lines under each heading, the sections after the shelters and the writing of the bytes are
+  tested. The whole command is compared with a model on generated feeds of five messages from two
+  senders, with up to three infos of three areas each, and with loops. It must print the same bytes
+  when the files are shuffled.
 - **Size.** No limit on time or memory is proved. A script runs 11,000 messages for 2,000 shelters,
   which took 2 to 3 seconds and about 100 MB when measured by hand. A test checks that reading and
   assessing a message doesn't copy a long name or text for each of its many parts. But each file,
