@@ -1,6 +1,5 @@
 // Runs the real command on generated feeds, and compares it with a model that's written from the
 // spec and calls none of the program's rules.
-import arrays
 import random
 import server/scenarios { CommandResult, run_command, write_file }
 import ./main as program
@@ -297,11 +296,12 @@ test "so does a burst of updates and cancellations" (posts: Posts, seed: u64) wi
 // To leave more endings in doubt, each message here is real and valid, and the first is an alert
 // that all the others can name.
 test "so do the endings of an alert that never expires" (posts: Posts, seed: u64) with scenarios {
-  var story = posts.map(post => Post {
-    ..post,
-    truth: :real,
-    slots: arrays.map(post.slots, slot => slot.map(part => Part { ..part, end: none })),
-  })
+  var story = posts.map(post => Post { ..post, truth: :real })
+  for edit post in story {
+    for edit slot in post.slots {
+      if edit slot is some(part) { part.end = none }
+    }
+  }
 
   story[0].purpose = :alert
   story[0].name.sent = 0
