@@ -71,8 +71,8 @@ Validation
 - These make a message invalid too: a malformed or unclosed shape, a reference to itself or to a
   later message, a Restricted scope with no restriction, a Private one with no addresses, a ceiling
   with no altitude, and a warning whose `expires` is before its `effective`, or else its `sent`.
-- So an update that has already expired ends nothing: its alert stays listed, and the file needs
-  review. A warning that ends just as it starts is valid, and is never shown.
+- So an update that expires before it starts ends nothing: its alert stays listed, and the file
+  needs review. A warning that ends just as it starts is valid, and is never shown.
 - There's no limit on size. If a file or the report uses up the memory, no shelter gets an answer.
 - Any rejected file calls for review, even one that looks like a test or is long out of date.
 - XML that breaks the rules of namespaces counts as broken, even over a prefix that nothing uses.
