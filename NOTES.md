@@ -1,16 +1,9 @@
 # Notes
 
 ## Open questions
-1. **Should an area with both shapes and geocodes need review?** CAP says that an area is the union
-   of them all, and also that the shapes should describe the same place as the geocodes. We take the
-   safer reading and flag it. On a feed that always gives both, shelters are seldom called clear.
-   The owner has said that this stays as built until they ask for geocodes.
-2. **Should an alert with no `<info>` need review while its ending isn't settled?** It does while it
-   stands. But only infos "may still apply", so once it has ended, even by another sender or by an
-   update that's still to take effect, shelters can be CLEAR. Flagging it would need a new line.
-3. **Should names that only look alike be told apart?** Only equal names get coordinates. So two
-   headings can still read the same, if the names differ by an invisible character or by how an
-   accent is encoded, or if a shelter is itself called `Gym (38.60, -121.5)`.
+1. **Should `SAME,*` in `--elsewhere` give a geocode whose value is blank?** It does, since `*` stands
+   for "any ending, or none". So an area with only that geocode counts as placed, and shelters with a
+   SAME code can be CLEAR, though it doesn't say where it is. Without that row, it needs review.
 
 ## Rules that must always hold
 1. Every real warning that's in force over my shelter is listed as an alert, and no other.
@@ -25,6 +18,10 @@
 8. An ended warning never makes a shelter ALERT, and no later time or further file unsettles a
    settled ending.
 9. Tests, exercises and invalid messages never settle an ending or put one in doubt.
+10. My shelter is never CLEAR while a warning that's in force, or may still apply, has a geocode that
+    names it, that's unknown, or whose scheme I left empty for it.
+11. Adding code columns or `--elsewhere` never takes an alert away from a shelter.
+12. The order of the files, rows, columns and values changes no label.
 
 ## Other rules
 Time and references
@@ -38,6 +35,7 @@ Time and references
   are, and even if it ends just as it starts. An update with no info has none still to take effect.
 - An update that's cancelled before it takes effect still settles its sender's messages that it
   names, at the time when it would have. Until then they may still apply.
+- A real alert or update with no info needs review until its ending is settled.
 - A reference matches a sent time by its instant, whatever UTC offset each is written with.
 - An update or a cancellation that names nothing, or a message that isn't there, is still valid.
 - Scope doesn't limit a cancellation or an update: a sender's own private or restricted one ends a
@@ -56,11 +54,20 @@ Areas
   doesn't. A polygon that crosses it can't be placed if any edge then spans 90° or more.
 - A circle is measured on the WGS 84 ellipsoid, erring outward: by up to 3 cm at a radius of 100 km,
   25 m at 1,000 km, and about 5% for one that nearly covers the earth.
-- These can't be placed: an alert with no info or no area, an area with geocodes or with no shape, a
-  circle of radius 0, and a polygon that touches or crosses itself or encloses nothing. A shelter
-  that one of the shapes does cover still gets the alert.
+- These can't be placed: an alert with no info or no area, an area with an unknown geocode or with
+  neither shapes nor geocodes, a circle of radius 0, and a polygon that touches or crosses itself or
+  encloses nothing. A shelter that such an area does cover still gets the alert.
+- A shape that can't be placed is still a shape, so its area covers no shelter by geocode.
 - A polygon may repeat a corner straight away, or have corners along a straight side.
 - Altitude and ceiling are validated, but never exclude a shelter.
+
+Codes
+- Any white space separates a cell's values, including tabs, line breaks and no-break spaces.
+- Spaces inside a scheme, a geocode's value or an `--elsewhere` value count, exactly as written. So an
+  `--elsewhere` row gives one value, and no cell can list a value that has a space in it.
+- A scheme can't have the name of another column, even one of the first three, whatever its capitals.
+- A list with code columns has its header once. A list of three columns may repeat it on any row.
+- `--elsewhere` may be given once, and its file may be empty or repeat a row.
 
 Validation
 - Element order, spelling and capitals follow CAP's schema. `Z` isn't a valid UTC offset in a
@@ -83,4 +90,5 @@ The report
 - Control characters and direction marks are shown as �, even in Hebrew or Arabic text, as is a line
   break in a shelter's name.
 - Shelters' names are compared without their CSV quotes and surrounding spaces, and capitals count.
+  Names that only look alike get no coordinates.
   A row that's repeated whole is listed twice, each time with its coordinates.
