@@ -193,7 +193,7 @@ fn World.doubts(self, with_bad_files: Bool) -> List<Text> {
       others.push_unique("File {number}.xml was rejected, and may hold a warning.")
     }
 
-    if @stands(post) and post.parts().is_empty() {
+    if @warns(post) and not @is_settled(post) and post.parts().is_empty() {
       others.push_unique("Message {name}, doesn't say what or where.")
     }
 

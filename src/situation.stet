@@ -67,7 +67,7 @@ pub type Situation {
   pub readonly lingering: List<Warning>,
   pub readonly lingering_unplaced: List<Warning>,
   pub readonly ended_by_own_sender: Set<MessageId>,
-  // Messages that stand but have no info, and so don't say where they apply.
+  // Messages that stand, or whose ending isn't settled, but have no info to say where they apply.
   pub readonly blank: List<MessageId>,
   // Messages that would still matter, had they not ended in a loop of references.
   pub readonly looped: List<MessageId>,
@@ -116,7 +116,9 @@ spec fn is_in_doubt(feed: [Message], now: Moment) -> Bool {
 
 spec fn is_blank(id: MessageId, feed: [Message], now: Moment) -> Bool {
   any message in feed {
-    message.id == id and stands(message, feed, now) and message.infos.size == 0
+    message.id == id
+      and (stands(message, feed, now) or is_unsettled(message, feed, now))
+      and message.infos.size == 0
   }
 }
 
@@ -177,7 +179,8 @@ pub fn Situation.new(feed: [Message], rejected_files: Size, now: Moment) -> Situ
 
   current = lifecycle.current_messages(feed, now)
   warnings = warnings_in(current, now)
-  lingering = warnings_in(lifecycle.unsettled_messages(feed, now), now)
+  unsettled = lifecycle.unsettled_messages(feed, now)
+  lingering = warnings_in(unsettled, now)
   looped = lifecycle.lost_in_loops(feed, now).filter(message => {
     message.infos.is_empty() or message.infos.any(info => is_in_effect(info, now))
   })
@@ -188,7 +191,7 @@ pub fn Situation.new(feed: [Message], rejected_files: Size, now: Moment) -> Situ
     lingering_unplaced: lingering.filter(warning => not warning.is_on_the_map()),
     lingering,
     ended_by_own_sender: lifecycle.ids_ended_by_own_sender(feed, now),
-    blank: current.filter(message => message.infos.is_empty()).map(message => message.id),
+    blank: blank_ids(current) + blank_ids(unsettled),
     looped: looped.map(message => message.id),
     rejected_files,
   }
@@ -236,6 +239,10 @@ fn warnings_in(chosen: [Message], now: Moment) -> List<Warning> {
   warnings
 }
 
+fn blank_ids(chosen: [Message]) -> List<MessageId> {
+  chosen.filter(message => message.infos.is_empty()).map(message => message.id)
+}
+
 // Whether there's a doubt about every place.
 pub fn Situation.needs_review(self) -> Bool {
   @rejected_files > 0
@@ -277,8 +284,17 @@ pub proof fn clear_is_safe(feed: [Message], rejected_files: Size, now: Moment, p
   }
 }
 
-// Nor does a warning just vanish. If it may be over a shelter that's called clear, then its own
-// sender cancelled it, or replaced it by an update that has fully taken effect.
+// Its own sender cancelled it, or replaced it by an update that has fully taken effect.
+spec fn is_withdrawn(message: Message, feed: [Message], now: Moment) -> Bool {
+  any other in feed {
+    ends(other, message.id, now)
+      and other.id.sender == message.id.sender
+      and (other.kind is :cancel or every next in other.infos { next.effective <= now })
+  }
+}
+
+// Nor does a warning just vanish. If it may be over a shelter that's called clear, it was
+// withdrawn.
 pub proof fn clear_means_withdrawn(
   feed: [Message],
   rejected_files: Size,
@@ -287,15 +303,9 @@ pub proof fn clear_means_withdrawn(
 ) {
   claim if Situation(feed, rejected_files, now).verdict(place) is :clear {
     every message in feed {
-      every info in message.infos {
-        if is_real_warning(message, now)
-            and is_in_effect(info, now)
-            and not is_elsewhere(info, place) {
-          any other in feed {
-            ends(other, message.id, now)
-              and other.id.sender == message.id.sender
-              and (other.kind is :cancel or every next in other.infos { next.effective <= now })
-          }
+      if is_real_warning(message, now) and not is_withdrawn(message, feed, now) {
+        message.infos.size > 0 and every info in message.infos {
+          not is_in_effect(info, now) or is_elsewhere(info, place)
         }
       }
     }

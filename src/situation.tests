@@ -76,10 +76,13 @@ test "only exactly the same sender settles an ending" {
   expect verdicts([alert, message(:cancel, stranger, [alert.id])]) == (:review, :clear)
 }
 
-test "a message with no info has nothing that may still apply" {
+test "a message with no info needs review until its ending is settled" {
   blank = Message { ..message(:alert, id("a", 1)), infos: [] }
   cancel = message(:cancel, MessageId { ..id("c", 2), sender: "city" }, [blank.id])
-  expect verdicts([blank, cancel]) == (:clear, :clear)
+  update = Message { ..message(:update, id("u", 2), [blank.id]), infos: [flood(hour(7))] }
+  expect verdicts([blank, each(cancel, update)]) == (:review, :review)
+  expect verdicts([blank, cancel, update], now: 7) == (:alert, :clear)
+  expect verdicts([blank, cancel, message(:cancel, id("c", 2), [blank.id])]) == (:clear, :clear)
 }
 
 test "a rejected file leaves no place clear" {

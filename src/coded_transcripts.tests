@@ -1,0 +1,67 @@
+// Whole reports from the real command, byte for byte, for warnings that shapes alone don't place.
+import server/scenarios { CommandResult, run_command, write_file }
+import ./main as program
+
+fn stamp(hour: Int) -> Text { "2027-01-06T{hour.zero_pad(2)}:00:00-08:00" }
+
+fn document(kind: Str, identifier: Str, sender: Str, sent: Int, rest: Str) -> Text {
+  """
+    <alert xmlns="urn:oasis:names:tc:emergency:cap:1.2">
+    <identifier>{identifier}</identifier><sender>{sender}@example.org</sender>
+    <sent>{stamp(sent)}</sent><status>Actual</status><msgType>{kind}</msgType><scope>Public</scope>
+    {rest}</alert>
+    """
+}
+
+fn alert(identifier: Str, infos: Str) -> Text { document("Alert", identifier, "county", 7, infos) }
+
+fn cancel(sender: Str, named: Str) -> Text {
+  references = "<references>county@example.org,{named},{stamp(7)}</references>"
+  document("Cancel", "{sender}-1", sender, 8, references)
+}
+
+// Each message is a file's name and its text. They're given both forward and backward.
+fn expect_result(shelters: Str, messages: [(Text, Text)], expected: CommandResult) {
+  scenarios.run(program.main, autostart: false, () => {
+    options = "--at {stamp(10)} --shelters shelters.csv"
+    write_file("shelters.csv", shelters)
+    for (file, text) in messages { write_file(file, text) }
+    files = messages.map(message => message.0)
+    for order in [files, files.reversed()] {
+      expect run_command("{options} {order.join(" ")}") == expected
+    }
+  })
+}
+
+fn report(exit_code: u8, stdout: Str) -> CommandResult {
+  CommandResult { exit_code, stdout: "{stdout}\n" }
+}
+
+test "only its own sender's cancellation settles an alert with no info" with scenarios {
+  messages: List<(Text, Text)> = [
+    ("a.xml", alert("blank-1", "")),
+    ("b.xml", alert("blank-2", "")),
+    ("city.xml", cancel("city", "blank-1")),
+    ("county.xml", cancel("county", "blank-2")),
+  ]
+
+  expect_result("Riverside Gym,38.6,-121.5\n", messages, report(1, """
+    Shelters at 2027-01-06T10:00:00-08:00: 0 ALERT, 1 REVIEW, 0 CLEAR
+
+    REVIEW  Riverside Gym
+      No alert is known to cover it, but see "Needs review".
+
+    Needs review (each of these may apply to any shelter)
+      Message blank-1 from county@example.org, sent 2027-01-06T07:00:00-08:00, doesn't say what or where.
+
+    Valid messages
+      a.xml: Alert blank-1 from county@example.org, sent 2027-01-06T07:00:00-08:00
+        Cancelled by city-1 from city@example.org, sent 2027-01-06T08:00:00-08:00.
+      b.xml: Alert blank-2 from county@example.org, sent 2027-01-06T07:00:00-08:00
+        Cancelled by county-1 from county@example.org, sent 2027-01-06T08:00:00-08:00.
+      city.xml: Cancel city-1 from city@example.org, sent 2027-01-06T08:00:00-08:00
+        Applied.
+      county.xml: Cancel county-1 from county@example.org, sent 2027-01-06T08:00:00-08:00
+        Applied.
+    """))
+}
