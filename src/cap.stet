@@ -1,7 +1,9 @@
 // Validates a CAP 1.2 file. It gives either a Message or all the faults, so an invalid message
 // can't reach the rules.
+import unicode
 import ./encodings
 import ./faults { Fault }
+import ./geocodes { Geocode, Scheme }
 import ./messages {
   Area, Certainty, Info, Kind, Message, MessageId, Response, Scope, Severity, Status, Urgency,
 }
@@ -152,8 +154,9 @@ fn Reader.area(edit self, area: Element) -> Area {
     description: prose(area, "areaDesc"),
     polygons: @all_but_blank(area, "polygon", values.polygon),
     circles: @all_but_blank(area, "circle", values.circle),
-    geocodes: children(area, "geocode")
-      .map(code => "{prose(code, "valueName")} {prose(code, "value")}"),
+    geocodes: children(area, "geocode").map(code => {
+      Geocode { scheme: Scheme(trimmed(code, "valueName")), value: trimmed(code, "value") }
+    }),
   }
 }
 
@@ -208,3 +211,5 @@ fn children(parent: Element, name: Str) -> List<read Element> {
 }
 
 fn prose(parent: Element, name: Str) -> Text { values.prose(child(parent, name)?.text else "") }
+
+fn trimmed(parent: Element, name: Str) -> Text { unicode.trim(child(parent, name)?.text else "") }

@@ -23,7 +23,7 @@ test "every part of a message is read" {
     description: "The valley",
     polygons: [values.polygon("38,-121 38,-120 39,-120 39,-121 38,-121")],
     circles: [values.circle("37,-120 5")],
-    geocodes: ["SAME 006109"],
+    geocodes: [Geocode { scheme: Scheme("SAME"), value: "006109" }],
   }
 
   info = Info {

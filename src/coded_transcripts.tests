@@ -20,6 +20,27 @@ fn cancel(sender: Str, named: Str) -> Text {
   document("Cancel", "{sender}-1", sender, 8, references)
 }
 
+fn info(event: Str, description: Str, places: Str) -> Text {
+  """
+    <info><category>Met</category><event>{event}</event><urgency>Immediate</urgency>
+    <severity>Severe</severity><certainty>Observed</certainty><expires>{stamp(18)}</expires>
+    <area><areaDesc>{description}</areaDesc>{places}</area></info>
+    """
+}
+
+fn code(scheme: Str, value: Str) -> Text {
+  "<geocode><valueName>{scheme}</valueName><value>{value}</value></geocode>"
+}
+
+const north_bank = "<polygon>38.5,-121.6 38.7,-121.6 38.7,-121.4 38.5,-121.4 38.5,-121.6</polygon>"
+  + code("UGC", "CAC113")
+  + code("SAME", "006113")
+
+const flood = alert("flood-1", info("Flash Flood", "The north bank", north_bank))
+
+const header = "name,latitude,longitude,SAME,UGC\n"
+const gym = "Riverside Gym,38.6,-121.5,006113,CAC113 CAZ017\n"
+
 // Each message is a file's name and its text. They're given both forward and backward.
 fn expect_result(shelters: Str, messages: [(Text, Text)], expected: CommandResult) {
   scenarios.run(program.main, autostart: false, () => {
@@ -64,4 +85,13 @@ test "only its own sender's cancellation settles an alert with no info" with sce
       county.xml: Cancel county-1 from county@example.org, sent 2027-01-06T08:00:00-08:00
         Applied.
     """))
+}
+
+fn refusal(message: Str) -> CommandResult {
+  CommandResult { exit_code: 2, stderr: "shelter-alerts: {message}\n" }
+}
+
+test "a row of the wrong width leaves no report" with scenarios {
+  expected = refusal("shelters.csv:3: expected name,latitude,longitude,SAME,UGC")
+  expect_result("{header}{gym}Fairground,38.68,-121.77,006113\n", [("flood.xml", flood)], expected)
 }

@@ -1,5 +1,6 @@
 // The parts of a valid CAP message that the report needs. Each `word` is CAP's own spelling.
 import ./geo { Circle }
+import ./geocodes { Geocode }
 import ./polygons { Polygon }
 
 // The three things by which one message names another.
@@ -32,7 +33,7 @@ pub data Area {
   description: Text,
   polygons: List<Polygon>,
   circles: List<Circle>,
-  geocodes: List<Text>,
+  geocodes: List<Geocode>,
 }
 
 pub table Status | word: Str {

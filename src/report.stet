@@ -4,6 +4,7 @@ import ./inbox { Entry }
 import ./messages { Area, Severity }
 import ./shelters { Shelter }
 import ./situation { Situation, Verdict, Warning, covers, doubt_about }
+import ./values { prose }
 import ./wording { AsOf }
 
 // The lines about one warning.
@@ -142,7 +143,7 @@ fn faults_of(entry: Entry) -> List<Text> {
 }
 
 fn why_unplaced(area: Area) -> Text? {
-  codes = area.geocodes.join(", ")
+  codes = area.geocodes.map(code => "{prose(code.scheme.spelling)} {prose(code.value)}").join(", ")
   reason = match try doubt_about(area) {
     :no_shape if area.geocodes.is_empty() => "has no polygon or circle"
     :no_shape => "has only geocodes ({codes})"

@@ -1,7 +1,7 @@
 import ./geo { Point }
 import ./messages { Info, Message, MessageId }
 import ./polygons
-import ./samples { around_town, flood, hour, id, message, town }
+import ./samples { around_town, flood, geocode, hour, id, message, town }
 
 const as_of = AsOf { now: hour(5), offset: 60 }
 
@@ -53,7 +53,13 @@ test "the worst alert comes first, and a repeated one is shown once" {
 }
 
 test "what can't be placed is listed once, with the reason" {
-  county = Area { description: "County", polygons: [], circles: [], geocodes: ["SAME 1", "UGC 2"] }
+  county = Area {
+    description: "County",
+    polygons: [],
+    circles: [],
+    geocodes: [geocode("SAME", "1"), geocode("UGC", "2")],
+  }
+
   info = Info { ..flood(hour(1)), areas: [around_town(), county] }
   vague = Message { ..message(:alert, id("a", 1)), infos: [info] }
   blank = Message { ..message(:alert, id("b", 1)), infos: [] }
@@ -113,7 +119,7 @@ test "each kind of doubt is explained" {
   bare = Area { ..around_town(), circles: [] }
   dot = Area { ..bare, circles: [geo.Circle { center: town, radius: 0 }] }
   flat = Area { ..bare, polygons: [polygons.Polygon([town, town])] }
-  coded = Area { ..around_town(), geocodes: ["SAME 1"] }
+  coded = Area { ..around_town(), geocodes: [geocode("SAME", "1")] }
   expect why_unplaced(bare) == `Area "Town" has no polygon or circle.`
   expect why_unplaced(dot) == `Area "Town" has a circle with no radius.`
   expect why_unplaced(flat) == `Area "Town" has a polygon that encloses nothing.`

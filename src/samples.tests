@@ -1,5 +1,6 @@
 // Small values for the tests of the rules.
 import ./geo { Circle, Point }
+import ./geocodes { Cell, Geocode, Scheme }
 import ./messages { Area, Info, Kind, Message, MessageId }
 
 pub fn hour(n: Int) -> Moment { Moment.from_seconds(n * 3600) }
@@ -35,4 +36,10 @@ pub fn flood(effective: Moment) -> Info {
 pub fn message(kind: Kind, own_id: MessageId, references: [MessageId] = []) -> Message {
   infos: List<Info> = [flood(own_id.sent)]
   Message { id: own_id, status: :actual, kind, scope: :public, references, infos }
+}
+
+pub fn geocode(scheme: Str, value: Str) -> Geocode { Geocode { scheme: Scheme(scheme), value } }
+
+pub fn cell(scheme: Str, values: [Text]) -> Cell {
+  Cell { scheme: Frozen.of(Scheme(scheme)), values: Set.of(values) }
 }

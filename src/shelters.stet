@@ -1,22 +1,36 @@
-// The list of shelters, which is CSV with the columns name, latitude and longitude.
+// The list of shelters, which is CSV with the columns name, latitude and longitude, and then one
+// for each scheme of geocodes.
 import csv
 import unicode
 import ./geo { Point }
+import ./geocodes { Cell, Scheme }
 
 // `coordinates` is the place as the list spells it, such as "38.60, -121.5".
-pub data Shelter { name: Text, place: Point, coordinates: Text }
+pub data Shelter { name: Text, place: Point, coordinates: Text, codes: List<Cell> = [] }
 pub data BadList { line: Int, reason: Text }
 
 // One bad row fails the whole list, since a shelter that's left out would get no warnings.
 pub fn parse(text: Str) -> List<Shelter> fails BadList {
-  var reader = csv.reader(text, ','), shelters = List<Shelter>()
-  while reader.next() catch e { fail BadList { line: e.line, reason: "{e.kind.message()}" } } {
-    cells = reader.row.map(cell => unicode.trim(cell))
-    if not is_header(cells) { shelters.push(parse_row(cells, reader.line)) }
-  }
+  var shelters = List<Shelter>(), schemes = List<Frozen<Scheme>>(), is_first = true
+  for_each_row(text, (cells, line) => {
+    if is_first and cells.size > 3 and is_header(cells[..3]) {
+      schemes = parse_header(cells, line)
+    } else if not (schemes.is_empty() and is_header(cells)) {
+      shelters.push(parse_row(cells, schemes, line))
+    }
+
+    is_first = false
+  })
 
   if shelters.is_empty() { fail BadList { line: 1, reason: "there are no shelters" } }
   shelters
+}
+
+fn for_each_row(text: Str, handle: fn([Str], Int) fails BadList) {
+  var reader = csv.reader(text, ',')
+  while reader.next() catch e { fail BadList { line: e.line, reason: "{e.kind.message()}" } } {
+    handle(reader.row.map(cell => unicode.trim(cell)), reader.line)
+  }
 }
 
 // A header is optional. Any other one is an error, as its columns may be in another order.
@@ -24,10 +38,30 @@ fn is_header(cells: [Str]) -> Bool {
   cells.join(",").lower_ascii() is "name,latitude,longitude" | "name,lat,lon"
 }
 
-fn parse_row(cells: [Str], line: Int) -> Shelter {
-  [name, latitude, longitude] = cells
-    else fail BadList { line, reason: "expected name,latitude,longitude" }
+fn parse_header(names: [Str], line: Int) -> List<Frozen<Scheme>> {
+  var seen = Set<Text>()
+  for name in names {
+    if name.is_empty() { fail BadList { line, reason: "a column has no name" } }
+    if not seen.add(name.lower_ascii()) {
+      fail BadList { line, reason: "the column {name} is repeated" }
+    }
+  }
+
+  names[3..].map(name => Frozen.of(Scheme(name)))
+}
+
+fn parse_row(cells: [Str], schemes: [Frozen<Scheme>], line: Int) -> Shelter {
+  if cells.size != 3 + schemes.size {
+    further = schemes.map(scheme => ",{scheme.spelling}").join("")
+    fail BadList { line, reason: "expected name,latitude,longitude{further}" }
+  }
+
+  (name, latitude, longitude) = (cells[0], cells[1], cells[2])
   if name.is_empty() { fail BadList { line, reason: "the shelter has no name" } }
   place = Point.parse(latitude, longitude) catch e { fail BadList { line, reason: e.message } }
-  Shelter { name, place, coordinates: "{latitude}, {longitude}" }
+  codes = List.filled_by(schemes.size, i => {
+    Cell { scheme: schemes[i], values: Set.of(unicode.words(cells[3 + i]).map(word => "{word}")) }
+  })
+
+  Shelter { name, place, coordinates: "{latitude}, {longitude}", codes }
 }

@@ -1,9 +1,21 @@
+import ./samples
+
 test "shelters are read in order, with or without a header" {
   header = each("", "Name,Latitude,Longitude\r\n", "\u{FEFF}name,lat,lon\n")
   expect parse("{header}Gym, 38.5, -120\n\n\"Hall, east\",-1,2\n") == [
     Shelter { name: "Gym", place: Point.parse("38.5", "-120"), coordinates: "38.5, -120" },
     Shelter { name: "Hall, east", place: Point.parse("-1", "2"), coordinates: "-1, 2" },
   ]
+}
+
+test "further columns hold each shelter's codes" {
+  listed = parse("\nname,lat,lon, Same ,UGC\nGym,1,2,006*, b  a\tc\u{A0}a \nHall,1,2, ,\"A\nB\"")
+  expect listed[0].codes == [samples.cell("Same", ["006*"]), samples.cell("UGC", ["a", "b", "c"])]
+  expect listed[1].codes == [samples.cell("Same", []), samples.cell("UGC", ["A", "B"])]
+}
+
+test "a list of three columns may repeat its header" {
+  expect parse("name,lat,lon\nGym,1,2\nname,lat,lon\nHall,1,2") == parse("Gym,1,2\nHall,1,2")
 }
 
 fn fault_in(text: Str) -> Text {
@@ -17,6 +29,15 @@ test fault_in {
   "Gym,1,2\n\nHall,1,181" => "3: the longitude must be a number from -180 to 180"
   "Gym,38,5,-120,1"       => "1: expected name,latitude,longitude"
   " ,1,2"                 => "1: the shelter has no name"
+}
+
+test "code columns have names of their own, in the first row, and every row has them all" {
+  expect fault_in("name,lat,lon,A, \nGym,1,2,,") == "1: a column has no name"
+  expect fault_in("\nname,lat,lon,A,B, a\nGym,1,2,,,") == "2: the column a is repeated"
+  expect fault_in("name,lat,lon,Name\nGym,1,2,") == "1: the column Name is repeated"
+  expect fault_in("Gym,1,2\nname,lat,lon,A") == "2: expected name,latitude,longitude"
+  expect fault_in("name,lat,lon,A\n{each("Gym,1,2", "Gym,1,2,3,4", "name,lat,lon")}")
+    == "2: expected name,latitude,longitude,A"
 }
 
 test "broken quoting is reported at its line" {

@@ -1,6 +1,6 @@
 import ./geo { Circle }
 import ./polygons { Polygon }
-import ./samples { around_town, flood, hour, id, message, town }
+import ./samples { around_town, flood, geocode, hour, id, message, town }
 
 const far_away = Point { latitude: 40_000_000_000, longitude: 0 }
 
@@ -14,7 +14,12 @@ fn alert_for(areas: [Area]) -> Message {
   Message { ..message(:alert, id("a", 1)), infos: [Info { ..flood(hour(1)), areas }] }
 }
 
-const county = Area { description: "County", polygons: [], circles: [], geocodes: ["SAME 006109"] }
+const county = Area {
+  description: "County",
+  polygons: [],
+  circles: [],
+  geocodes: [geocode("SAME", "006109")],
+}
 
 test "a placed alert leaves other places clear" {
   expect verdicts([]) == (:clear, :clear)
