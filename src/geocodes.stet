@@ -9,3 +9,26 @@ pub data Geocode { scheme: Scheme, value: Text }
 
 // A shelter's values in one column of the list. A column's cells share its scheme.
 pub data Cell { scheme: Frozen<Scheme>, values: Set<Text> }
+
+pub spec fn lists(cells: [Cell], code: Geocode) -> Bool {
+  any cell in cells {
+    cell.scheme.key == code.scheme.key and cell.values.has(code.value)
+  }
+}
+
+pub spec fn leaves_empty(cells: [Cell], scheme: Scheme) -> Bool {
+  any cell in cells { cell.scheme.key == scheme.key and cell.values.size == 0 }
+}
+
+pub fn lists_any(cells: [Cell], codes: [Geocode]) -> Bool {
+  claim result == any code in codes { lists(cells, code) }
+
+  cells.any(cell => {
+    codes.any(code => code.scheme.key == cell.scheme.key and cell.values.has(code.value))
+  })
+}
+
+// Whether the cell is empty, and one of these codes is in its scheme.
+pub fn Cell.is_missing_for(self, codes: [Geocode]) -> Bool {
+  @values.is_empty() and codes.any(code => code.scheme.key == @scheme.key)
+}

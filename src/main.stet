@@ -52,11 +52,9 @@ fn print(lines: [Text]) {
   }
 }
 
-// Whether the report has a "Needs review" section, or a shelter where a warning may still apply.
+// Whether the report has a "Needs review" section, or a "May apply" or "May still apply" line.
 spec fn has_doubts(listed: [Shelter], found: Situation) -> Bool {
-  found.needs_review() or any shelter in listed {
-    any warning in found.lingering { warning.covers(shelter.place) }
-  }
+  found.needs_review() or any shelter in listed { situation.is_doubtful_at(found, shelter) }
 }
 
 fn run(options: Options) -> u8 {
@@ -100,7 +98,7 @@ fn run(options: Options) -> u8 {
   print(report.review_lines(entries, found, as_of))
   print(report.fault_lines(entries))
   print(ledger.lines(entries, as_of))
-  if found.needs_review() or listed.any(shelter => found.lingers_at(shelter.place)) { 1 } else { 0 }
+  if found.needs_review() or listed.any(shelter => found.has_doubt_at(shelter)) { 1 } else { 0 }
 }
 
 fn report_error(exit_code: u8, message: Str) -> u8 {

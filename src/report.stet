@@ -3,7 +3,7 @@
 import ./inbox { Entry }
 import ./messages { Area, Severity }
 import ./shelters { Shelter }
-import ./situation { Situation, Verdict, Warning, covers, doubt_about }
+import ./situation { Situation, Verdict, Warning, covers, doubt_about, has_shapes }
 import ./values { prose }
 import ./wording { AsOf }
 
@@ -13,11 +13,11 @@ data Item { severity: Severity, lines: List<Text> }
 pub fn shelter_lines(shelters: [Shelter], found: Situation, as_of: AsOf) -> List<Text> {
   // Each shelter is listed under its own verdict, with its coordinates if its name is shared.
   claim every shelter in shelters {
-    result.has(title_of(shelter, found.verdict(shelter.place), shares_name(shelter, shelters)))
+    result.has(title_of(shelter, found.verdict(shelter), shares_name(shelter, shelters)))
   }
 
   name_counts = count_names(shelters)
-  verdicts = shelters.map(shelter => found.verdict(shelter.place))
+  verdicts = shelters.map(shelter => found.verdict(shelter))
   tally = Verdict.all.map(kind => "{verdicts.count(verdict => verdict == kind)} {label(kind)}")
   var lines: List<Text> = ["Shelters at {as_of.show(as_of.now)}: {tally.join(", ")}"]
   for i, shelter in shelters {
@@ -58,7 +58,7 @@ fn lines_under(shelter: Shelter, verdict: Verdict, found: Situation, as_of: AsOf
   if verdict is :clear { return ["  No active alerts."] }
   var lines = List<Text>()
   if verdict is :alert { lines.append(alerts_at(shelter, found, as_of)) }
-  lines.append(lingering_at(shelter, found, as_of))
+  lines.append(doubts_at(shelter, found, as_of))
   if found.needs_review() {
     lines.push(match verdict {
       :alert => "  Other alerts may apply: see \"Needs review\"."
@@ -71,23 +71,36 @@ fn lines_under(shelter: Shelter, verdict: Verdict, found: Situation, as_of: AsOf
 
 fn alerts_at(shelter: Shelter, found: Situation, as_of: AsOf) -> List<Text> {
   worst_first(found.warnings.filter_map(warning => {
-    if not warning.covers(shelter.place) { return none }
+    if not warning.covers(shelter) { return none }
     areas = warning.info.areas.filter_map(area => {
-      if covers(area, shelter.place) { "Area: {area.description}" } else { none }
+      if not covers(area, shelter) { return none }
+      "Area: {area.description}{if has_shapes(area) { "" } else { " (by geocode)" }}"
     })
 
     describe(warning, areas, as_of)
   }))
 }
 
-fn lingering_at(shelter: Shelter, found: Situation, as_of: AsOf) -> List<Text> {
-  var lines = found.lingering.filter_map(warning => {
-    if warning.covers(shelter.place) { lingering_line(warning, found, as_of) } else { none }
-  })
+fn doubts_at(shelter: Shelter, found: Situation, as_of: AsOf) -> List<Text> {
+  var lines = found.warnings.filter_map(warning => may_apply_line(warning, shelter, as_of))
+  for warning in found.lingering {
+    if warning.may_cover(shelter) { lines.push(lingering_line(warning, found, as_of)) }
+  }
 
   lines.sort()
   lines.dedup()
   lines
+}
+
+fn may_apply_line(warning: Warning, shelter: Shelter, as_of: AsOf) -> Text? {
+  suspicion = try warning.suspicion_at(shelter)
+  if warning.covers(shelter) { return none }
+  reason = match suspicion {
+    :named => "its geocodes name this shelter, though its shapes don't cover it"
+    :no_code(scheme) => "this shelter has no {scheme.spelling} code"
+  }
+
+  "  May apply: {warning.info.event} ({as_of.name(warning.id.value)}), as {reason}."
 }
 
 fn lingering_line(warning: Warning, found: Situation, as_of: AsOf) -> Text {

@@ -115,6 +115,24 @@ test "what may still apply is sorted, is shown once, and comes before the pointe
     """
 }
 
+test "a warning may apply to a shelter that it names, or that has no code in its scheme" {
+  coded = Area { ..around_town(), geocodes: [geocode("UGC", "Z"), geocode("SAME", "1")] }
+  county = Area { ..coded, description: "County", circles: [], geocodes: [geocode("SAME", "2")] }
+  info = Info { ..flood(hour(1)), areas: [coded, county] }
+  found = Situation([Message { ..message(:alert, id("a", 1)), infos: [info, info] }], 0, as_of.now)
+  [named, bare, half, inside, covered] = shelters.parse(
+    "name,lat,lon,Same,ugc\nA,9,9,,Z\nB,9,9,,\nC,9,9,3,\nD,0,0,,\nE,9,9,1 2,"
+  ) else panic("there are five")
+  start = "  May apply: Flood (a from county, sent 1970-01-01T02:00:00+01:00), as"
+  expect doubts_at(named, found, as_of)
+    == ["{start} its geocodes name this shelter, though its shapes don't cover it."]
+  expect doubts_at(bare, found, as_of) == ["{start} this shelter has no Same code."]
+  expect doubts_at(half, found, as_of) == ["{start} this shelter has no ugc code."]
+  expect doubts_at(each(inside, covered), found, as_of).is_empty()
+  expect alerts_at(covered, found, as_of).filter(line => line.contains("Area"))
+    == ["    Area: County (by geocode)"]
+}
+
 test "each kind of doubt is explained" {
   bare = Area { ..around_town(), circles: [] }
   dot = Area { ..bare, circles: [geo.Circle { center: town, radius: 0 }] }

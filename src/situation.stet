@@ -1,10 +1,11 @@
-// What a feed means for a place: it's under a warning, it needs review, or it's clear.
-import ./geo { Point }
+// What a feed means for a shelter: it's under a warning, it needs review, or it's clear.
+import ./geocodes { Scheme, leaves_empty, lists, lists_any }
 import ./lifecycle {
   ends, have_same_real_messages, is_in_effect, is_lost, is_real_warning, is_unsettled, stands,
 }
 import ./messages { Area, Info, Message, MessageId, Scope }
 import ./polygons { Flaw }
+import ./shelters { Shelter }
 
 // One info block that's in effect, with the message that it came in. A message's warnings share
 // its name.
@@ -24,15 +25,34 @@ spec fn is_mapped(info: Info) -> Bool {
   info.areas.size > 0 and every area in info.areas { is_placed(area) }
 }
 
-spec fn reaches(area: Area, place: Point) -> Bool {
-  (any polygon in area.polygons { polygon.covers(place) })
-    or (any circle in area.circles { circle.covers(place) })
+spec fn reaches(area: Area, shelter: Shelter) -> Bool {
+  (any polygon in area.polygons { polygon.covers(shelter.place) })
+    or (any circle in area.circles { circle.covers(shelter.place) })
+    or (area.polygons.size + area.circles.size == 0 and names(area, shelter))
 }
+
+spec fn names(area: Area, shelter: Shelter) -> Bool {
+  any code in area.geocodes { lists(shelter.codes, code) }
+}
+
+// Whether the area has a geocode in a scheme whose cell is empty for the shelter.
+spec fn might_name(area: Area, shelter: Shelter) -> Bool {
+  any code in area.geocodes { leaves_empty(shelter.codes, code.scheme) }
+}
+
+// Whether the info covers the shelter, or may apply to it.
+spec fn may_reach(info: Info, shelter: Shelter) -> Bool {
+  any area in info.areas {
+    reaches(area, shelter) or names(area, shelter) or might_name(area, shelter)
+  }
+}
+
+pub fn has_shapes(area: Area) -> Bool { not (area.polygons.is_empty() and area.circles.is_empty()) }
 
 pub fn doubt_about(area: Area) -> Doubt? {
   claim (result is none) == is_placed(area)
 
-  if area.polygons.is_empty() and area.circles.is_empty() { return :no_shape }
+  if not has_shapes(area) { return :no_shape }
   for polygon in area.polygons {
     if polygon.flaw is some(flaw) { return :bad_polygon(flaw) }
   }
@@ -41,17 +61,40 @@ pub fn doubt_about(area: Area) -> Doubt? {
   if area.geocodes.is_empty() { none } else { :geocodes }
 }
 
-pub fn covers(area: Area, place: Point) -> Bool {
-  claim result == reaches(area, place)
+pub fn covers(area: Area, shelter: Shelter) -> Bool {
+  claim result == reaches(area, shelter)
 
-  area.polygons.any(polygon => polygon.covers(place))
-    or area.circles.any(circle => circle.covers(place))
+  if not has_shapes(area) { return lists_any(shelter.codes, area.geocodes) }
+  area.polygons.any(polygon => polygon.covers(shelter.place))
+    or area.circles.any(circle => circle.covers(shelter.place))
 }
 
-pub fn Warning.covers(self, place: Point) -> Bool {
-  claim result == any area in @info.areas { reaches(area, place) }
+pub fn Warning.covers(self, shelter: Shelter) -> Bool {
+  claim result == any area in @info.areas { reaches(area, shelter) }
 
-  @info.areas.any(area => covers(area, place))
+  @info.areas.any(area => covers(area, shelter))
+}
+
+// Why a warning may apply to a shelter, even if it doesn't cover it.
+pub type Suspicion = named | no_code(Frozen<Scheme>)
+
+pub fn Warning.suspicion_at(self, shelter: Shelter) -> Suspicion? {
+  claim (result is some(:named)) == any area in @info.areas { names(area, shelter) }
+  claim (result is not none)
+    == any area in @info.areas { names(area, shelter) or might_name(area, shelter) }
+
+  if @info.areas.any(area => lists_any(shelter.codes, area.geocodes)) { return :named }
+  for cell in shelter.codes {
+    if @info.areas.any(area => cell.is_missing_for(area.geocodes)) { return :no_code(cell.scheme) }
+  }
+
+  none
+}
+
+pub fn Warning.may_cover(self, shelter: Shelter) -> Bool {
+  claim result == may_reach(@info, shelter)
+
+  @covers(shelter) or @suspicion_at(shelter) is not none
 }
 
 pub fn Warning.is_on_the_map(self) -> Bool {
@@ -93,15 +136,16 @@ spec fn comes_from(warning: Warning, message: Message) -> Bool {
     and message.infos.has(warning.info)
 }
 
-spec fn is_warned(place: Point, feed: [Message], now: Moment) -> Bool {
+spec fn is_warned(shelter: Shelter, feed: [Message], now: Moment) -> Bool {
   any warning: Warning {
-    is_in_force(warning, feed, now) and any area in warning.info.areas { reaches(area, place) }
+    is_in_force(warning, feed, now) and any area in warning.info.areas { reaches(area, shelter) }
   }
 }
 
-spec fn may_still_be_warned(place: Point, feed: [Message], now: Moment) -> Bool {
+spec fn may_be_warned(shelter: Shelter, feed: [Message], now: Moment) -> Bool {
   any warning: Warning {
-    may_still_apply(warning, feed, now) and any area in warning.info.areas { reaches(area, place) }
+    (is_in_force(warning, feed, now) or may_still_apply(warning, feed, now))
+      and may_reach(warning.info, shelter)
   }
 }
 
@@ -153,14 +197,19 @@ pub spec fn describes(found: Situation, feed: [Message], any_rejected: Bool, now
     and (every id: MessageId { found.blank.has(id) == is_blank(id, feed, now) })
     and (every id: MessageId { found.looped.has(id) == is_looped(id, feed, now) })
     and found.needs_review() == (any_rejected or is_in_doubt(feed, now))
-    and every place: Point {
-      found.verdict(place) == right_verdict(place, feed, any_rejected, now)
+    and every shelter: Shelter {
+      found.verdict(shelter) == right_verdict(shelter, feed, any_rejected, now)
     }
 }
 
-spec fn right_verdict(place: Point, feed: [Message], any_rejected: Bool, now: Moment) -> Verdict {
-  if is_warned(place, feed, now) { return :alert }
-  if may_still_be_warned(place, feed, now) { return :review }
+spec fn right_verdict(
+  shelter: Shelter,
+  feed: [Message],
+  any_rejected: Bool,
+  now: Moment,
+) -> Verdict {
+  if is_warned(shelter, feed, now) { return :alert }
+  if may_be_warned(shelter, feed, now) { return :review }
   if any_rejected or is_in_doubt(feed, now) { :review } else { :clear }
 }
 
@@ -252,32 +301,45 @@ pub fn Situation.needs_review(self) -> Bool {
     or @looped.size > 0
 }
 
-pub fn Situation.lingers_at(self, place: Point) -> Bool {
-  @lingering.any(warning => warning.covers(place))
+// Whether a warning may apply to the shelter, or may still apply.
+pub fn Situation.has_doubt_at(self, shelter: Shelter) -> Bool {
+  claim result == is_doubtful_at(self, shelter)
+
+  @lingering.any(warning => warning.may_cover(shelter)) or @warnings.any(warning => {
+    warning.suspicion_at(shelter) is not none and not warning.covers(shelter)
+  })
+}
+
+pub spec fn is_doubtful_at(found: Situation, shelter: Shelter) -> Bool {
+  (any warning in found.lingering { may_reach(warning.info, shelter) })
+    or any warning in found.warnings {
+      may_reach(warning.info, shelter)
+        and not any area in warning.info.areas { reaches(area, shelter) }
+    }
 }
 
 pub type Verdict = alert | review | clear
 
-pub fn Situation.verdict(self, place: Point) -> Verdict {
-  claim (result is :alert) == any warning in @warnings { warning.covers(place) }
-  claim result is :alert or (result is :review) == (@needs_review() or @lingers_at(place))
+pub fn Situation.verdict(self, shelter: Shelter) -> Verdict {
+  claim (result is :alert) == any warning in @warnings { warning.covers(shelter) }
+  claim result is :alert or (result is :review) == (@needs_review() or @has_doubt_at(shelter))
 
-  if @warnings.any(warning => warning.covers(place)) { return :alert }
-  if @needs_review() or @lingers_at(place) { :review } else { :clear }
+  if @warnings.any(warning => warning.covers(shelter)) { return :alert }
+  if @needs_review() or @has_doubt_at(shelter) { :review } else { :clear }
 }
 
-spec fn is_elsewhere(info: Info, place: Point) -> Bool {
-  info.areas.size > 0 and every area in info.areas { is_placed(area) and not reaches(area, place) }
+spec fn is_elsewhere(info: Info, shelter: Shelter) -> Bool {
+  is_mapped(info) and not may_reach(info, shelter)
 }
 
 // No shelter wrongly looks clear: every file was valid, and every warning that stands is known to
 // be for another time or another place.
-pub proof fn clear_is_safe(feed: [Message], rejected_files: Size, now: Moment, place: Point) {
-  claim if Situation(feed, rejected_files, now).verdict(place) is :clear {
+pub proof fn clear_is_safe(feed: [Message], rejected_files: Size, now: Moment, shelter: Shelter) {
+  claim if Situation(feed, rejected_files, now).verdict(shelter) is :clear {
     rejected_files == 0 and every message in feed {
       if stands(message, feed, now) {
         message.infos.size > 0 and every info in message.infos {
-          not is_in_effect(info, now) or is_elsewhere(info, place)
+          not is_in_effect(info, now) or is_elsewhere(info, shelter)
         }
       }
     }
@@ -299,22 +361,22 @@ pub proof fn clear_means_withdrawn(
   feed: [Message],
   rejected_files: Size,
   now: Moment,
-  place: Point,
+  shelter: Shelter,
 ) {
-  claim if Situation(feed, rejected_files, now).verdict(place) is :clear {
+  claim if Situation(feed, rejected_files, now).verdict(shelter) is :clear {
     every message in feed {
       if is_real_warning(message, now) and not is_withdrawn(message, feed, now) {
         message.infos.size > 0 and every info in message.infos {
-          not is_in_effect(info, now) or is_elsewhere(info, place)
+          not is_in_effect(info, now) or is_elsewhere(info, shelter)
         }
       }
     }
   }
 }
 
-// Whether both give every place the same verdict, from the same warnings and the same doubts.
+// Whether both give every shelter the same verdict, from the same warnings and the same doubts.
 pub spec fn agree(a: Situation, b: Situation) -> Bool {
-  (every place: Point { a.verdict(place) == b.verdict(place) })
+  (every shelter: Shelter { a.verdict(shelter) == b.verdict(shelter) })
     and (every warning: Warning { a.warnings.has(warning) == b.warnings.has(warning) })
     and (every warning: Warning { a.unplaced.has(warning) == b.unplaced.has(warning) })
     and (every warning: Warning { a.lingering.has(warning) == b.lingering.has(warning) })
