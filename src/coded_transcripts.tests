@@ -40,6 +40,8 @@ const flood = alert("flood-1", info("Flash Flood", "The north bank", north_bank)
 
 const header = "name,latitude,longitude,SAME,UGC\n"
 const gym = "Riverside Gym,38.6,-121.5,006113,CAC113 CAZ017\n"
+const fairground = "Fairground,38.68,-121.77,006113,CAC113 CAZ017\n"
+const church = "Hilltop Church,38.9,-121.07,006061,CAC061 CAZ067\n"
 
 // Each message is a file's name and its text. They're given both forward and backward.
 fn expect_result(shelters: Str, messages: [(Text, Text)], expected: CommandResult) {
@@ -94,4 +96,120 @@ fn refusal(message: Str) -> CommandResult {
 test "a row of the wrong width leaves no report" with scenarios {
   expected = refusal("shelters.csv:3: expected name,latitude,longitude,SAME,UGC")
   expect_result("{header}{gym}Fairground,38.68,-121.77,006113\n", [("flood.xml", flood)], expected)
+}
+
+test "a county-wide warning covers the shelters that it names, and a drill doesn't" with scenarios {
+  wind = info("High Wind", "Yolo County", code("same", "006113") + code("UGC", "CAZ017"))
+  fire = info("Wildfire", "Placer County", code("SAME", "006061") + code("SAME", "006017"))
+  messages: List<(Text, Text)> = [
+    ("wind.xml", alert("wind-1", wind)),
+    ("drill.xml", alert("drill-1", fire).replace("Actual", "Exercise")),
+  ]
+
+  expect_result("{header}{gym}{fairground}{church}", messages, report(0, """
+    Shelters at 2027-01-06T10:00:00-08:00: 2 ALERT, 0 REVIEW, 1 CLEAR
+
+    ALERT   Riverside Gym
+      [Severe] High Wind, until 2027-01-06T18:00:00-08:00
+        Area: Yolo County (by geocode)
+        Urgency: Immediate. Certainty: Observed.
+        Message: wind-1 from county@example.org, sent 2027-01-06T07:00:00-08:00
+
+    ALERT   Fairground
+      [Severe] High Wind, until 2027-01-06T18:00:00-08:00
+        Area: Yolo County (by geocode)
+        Urgency: Immediate. Certainty: Observed.
+        Message: wind-1 from county@example.org, sent 2027-01-06T07:00:00-08:00
+
+    CLEAR   Hilltop Church
+      No active alerts.
+
+    Valid messages
+      drill.xml: Alert drill-1 from county@example.org, sent 2027-01-06T07:00:00-08:00
+        Ignored, as its status is Exercise.
+      wind.xml: Alert wind-1 from county@example.org, sent 2027-01-06T07:00:00-08:00
+        In force.
+    """))
+}
+
+test "an area with shapes covers only what they cover, but may apply beyond them" with scenarios {
+  list = """
+    {header}{gym}{fairground}{church}Library,39.1,-121.6,,
+    Depot,39.2,-121.0,006057,
+    Boathouse,38.55,-121.55,,
+    Grange,38.8,-122.0,,CAC113
+    """
+  expect_result(list, [("flood.xml", flood)], report(1, """
+    Shelters at 2027-01-06T10:00:00-08:00: 2 ALERT, 4 REVIEW, 1 CLEAR
+
+    ALERT   Riverside Gym
+      [Severe] Flash Flood, until 2027-01-06T18:00:00-08:00
+        Area: The north bank
+        Urgency: Immediate. Certainty: Observed.
+        Message: flood-1 from county@example.org, sent 2027-01-06T07:00:00-08:00
+
+    REVIEW  Fairground
+      May apply: Flash Flood (flood-1 from county@example.org, sent 2027-01-06T07:00:00-08:00), as its geocodes name this shelter, though its shapes don't cover it.
+
+    CLEAR   Hilltop Church
+      No active alerts.
+
+    REVIEW  Library
+      May apply: Flash Flood (flood-1 from county@example.org, sent 2027-01-06T07:00:00-08:00), as this shelter has no SAME code.
+
+    REVIEW  Depot
+      May apply: Flash Flood (flood-1 from county@example.org, sent 2027-01-06T07:00:00-08:00), as this shelter has no UGC code.
+
+    ALERT   Boathouse
+      [Severe] Flash Flood, until 2027-01-06T18:00:00-08:00
+        Area: The north bank
+        Urgency: Immediate. Certainty: Observed.
+        Message: flood-1 from county@example.org, sent 2027-01-06T07:00:00-08:00
+
+    REVIEW  Grange
+      May apply: Flash Flood (flood-1 from county@example.org, sent 2027-01-06T07:00:00-08:00), as its geocodes name this shelter, though its shapes don't cover it.
+
+    Valid messages
+      flood.xml: Alert flood-1 from county@example.org, sent 2027-01-06T07:00:00-08:00
+        In force.
+    """))
+}
+
+test "an ended warning may still apply wherever it would cover or may apply" with scenarios {
+  list = "{header}{gym}{fairground}{church}Depot,39.2,-121.0,,CAC057\n"
+  messages: List<(Text, Text)> = [
+    ("dam.xml", alert("dam-1", info("Dam Failure", "Yolo County", code("SAME", "006113")))),
+    ("cancel.xml", cancel("city", "dam-1")),
+    ("flood.xml", flood),
+  ]
+
+  expect_result(list, messages, report(1, """
+    Shelters at 2027-01-06T10:00:00-08:00: 1 ALERT, 2 REVIEW, 1 CLEAR
+
+    ALERT   Riverside Gym
+      [Severe] Flash Flood, until 2027-01-06T18:00:00-08:00
+        Area: The north bank
+        Urgency: Immediate. Certainty: Observed.
+        Message: flood-1 from county@example.org, sent 2027-01-06T07:00:00-08:00
+      May still apply: Dam Failure (dam-1 from county@example.org, sent 2027-01-06T07:00:00-08:00), as only another sender ended it.
+
+    REVIEW  Fairground
+      May apply: Flash Flood (flood-1 from county@example.org, sent 2027-01-06T07:00:00-08:00), as its geocodes name this shelter, though its shapes don't cover it.
+      May still apply: Dam Failure (dam-1 from county@example.org, sent 2027-01-06T07:00:00-08:00), as only another sender ended it.
+
+    CLEAR   Hilltop Church
+      No active alerts.
+
+    REVIEW  Depot
+      May apply: Flash Flood (flood-1 from county@example.org, sent 2027-01-06T07:00:00-08:00), as this shelter has no SAME code.
+      May still apply: Dam Failure (dam-1 from county@example.org, sent 2027-01-06T07:00:00-08:00), as only another sender ended it.
+
+    Valid messages
+      cancel.xml: Cancel city-1 from city@example.org, sent 2027-01-06T08:00:00-08:00
+        Applied.
+      dam.xml: Alert dam-1 from county@example.org, sent 2027-01-06T07:00:00-08:00
+        Cancelled by city-1 from city@example.org, sent 2027-01-06T08:00:00-08:00.
+      flood.xml: Alert flood-1 from county@example.org, sent 2027-01-06T07:00:00-08:00
+        In force.
+    """))
 }

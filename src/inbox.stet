@@ -1,6 +1,7 @@
 // The files that were given, and what came of reading each.
 import ./cap
 import ./faults { Fault }
+import ./known_codes { KnownCodes }
 import ./lifecycle
 import ./messages { Message }
 import ./situation { Situation, Warning, agree, describes }
@@ -41,12 +42,12 @@ spec fn has_rejected(entries: [Entry]) -> Bool {
   any entry in entries { entry.contents is not :valid(_) }
 }
 
-pub fn assess(entries: [Entry], now: Moment) -> Situation {
-  claim describes(result, valid_messages(entries), has_rejected(entries), now)
+pub fn assess(entries: [Entry], now: Moment, known: KnownCodes) -> Situation {
+  claim describes(result, valid_messages(entries), has_rejected(entries), now, known)
   claim result.needs_review() or every entry in entries { entry.contents is :valid(_) }
 
   rejected_files = entries.count(entry => entry.contents is not :valid(_))
-  Situation(valid_messages(entries), rejected_files, now)
+  Situation(valid_messages(entries), rejected_files, now, known)
 }
 
 // Whether each real message in the files `a` is also in the files `b`, under any name.
@@ -59,33 +60,39 @@ spec fn real_ones_are_in(a: [Entry], b: [Entry]) -> Bool {
 }
 
 // Reordering, renaming or repeating files changes nothing, and nor does adding valid drills.
-pub proof fn same_files_same_answer(a: [Entry], b: [Entry], now: Moment) {
+pub proof fn same_files_same_answer(a: [Entry], b: [Entry], now: Moment, known: KnownCodes) {
   require real_ones_are_in(a, b), real_ones_are_in(b, a)
   require has_rejected(a) == has_rejected(b)
 
-  claim agree(assess(a, now), assess(b, now))
+  claim agree(assess(a, now, known), assess(b, now, known))
 
   situation.same_messages_same_answer(
-    assess(a, now),
+    assess(a, now, known),
     valid_messages(a),
-    assess(b, now),
+    assess(b, now, known),
     valid_messages(b),
     has_rejected(a),
     now,
+    known,
   )
 }
 
 // A rejected file calls for review, but it never adds a warning or takes one away, and never
 // settles an ending or puts one in doubt.
-pub proof fn bad_files_neither_warn_nor_cancel(a: [Entry], b: [Entry], now: Moment) {
+pub proof fn bad_files_neither_warn_nor_cancel(
+  a: [Entry],
+  b: [Entry],
+  now: Moment,
+  known: KnownCodes,
+) {
   require real_ones_are_in(a, b), real_ones_are_in(b, a)
 
   claim every warning: Warning {
-    assess(a, now).warnings.has(warning) == assess(b, now).warnings.has(warning)
+    assess(a, now, known).warnings.has(warning) == assess(b, now, known).warnings.has(warning)
   }
 
   claim every warning: Warning {
-    assess(a, now).lingering.has(warning) == assess(b, now).lingering.has(warning)
+    assess(a, now, known).lingering.has(warning) == assess(b, now, known).lingering.has(warning)
   }
 
   lifecycle.only_real_messages_matter(valid_messages(a), valid_messages(b), now)
@@ -93,11 +100,16 @@ pub proof fn bad_files_neither_warn_nor_cancel(a: [Entry], b: [Entry], now: Mome
 
 // Once a real update or cancellation has been sent, nothing that it names is ever a warning again,
 // whatever other files come before or after it.
-pub proof fn nothing_comes_back(entries: [Entry], revision: Message, now: Moment) {
+pub proof fn nothing_comes_back(
+  entries: [Entry],
+  revision: Message,
+  now: Moment,
+  known: KnownCodes,
+) {
   require any entry in entries { entry.contents == :valid(revision) }
   require revision.status is :actual, revision.kind is :update | :cancel, revision.id.sent <= now
 
-  claim every warning in assess(entries, now).warnings {
+  claim every warning in assess(entries, now, known).warnings {
     not revision.references.has(warning.id.value)
   }
 }

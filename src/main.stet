@@ -6,6 +6,7 @@ import io
 import printf
 import system
 import ./inbox { Entry }
+import ./known_codes { KnownCodes }
 import ./ledger
 import ./report
 import ./shelters { Shelter }
@@ -59,7 +60,7 @@ spec fn has_doubts(listed: [Shelter], found: Situation) -> Bool {
 
 fn run(options: Options) -> u8 {
   // Every file is assessed, at the time that was asked about.
-  claim before inbox.assess(entries, now) {
+  claim before inbox.assess(entries, now, _) {
     AsOf.parse(options.at) is some(asked)
       and now == asked.now
       and entries.size == options.messages.size
@@ -72,7 +73,7 @@ fn run(options: Options) -> u8 {
 
   // The shelters' part of the report is made from that assessment, and from the whole list.
   claim before report.shelter_lines(listed, found, _) {
-    (last inbox.assess(_, _) returned assessed and identical(found, assessed))
+    (last inbox.assess(_, _, _) returned assessed and identical(found, assessed))
       and (last read_shelters(_) returned read and listed == read)
   }
 
@@ -83,7 +84,7 @@ fn run(options: Options) -> u8 {
   }
 
   claim if succeeds {
-    last inbox.assess(_, _) returned found
+    last inbox.assess(_, _, _) returned found
       and last read_shelters(_) returned listed
       and result == if has_doubts(listed, found) { 1 } else { 0 }
   }
@@ -92,10 +93,11 @@ fn run(options: Options) -> u8 {
     "--at needs a time with a UTC offset, such as 2027-01-06T10:00:00-08:00"
   )
   listed = read_shelters(options.shelters)
+  known = KnownCodes(listed)
   entries = options.messages.map(file => read_entry(file))
-  found = inbox.assess(entries, as_of.now)
+  found = inbox.assess(entries, as_of.now, known)
   print(report.shelter_lines(listed, found, as_of))
-  print(report.review_lines(entries, found, as_of))
+  print(report.review_lines(entries, found, as_of, known))
   print(report.fault_lines(entries))
   print(ledger.lines(entries, as_of))
   if found.needs_review() or listed.any(shelter => found.has_doubt_at(shelter)) { 1 } else { 0 }

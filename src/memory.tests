@@ -3,7 +3,7 @@ import tasks
 import ./inbox { Entry }
 import ./ledger
 import ./report
-import ./samples { hour, id, message }
+import ./samples { hour, id, message, no_codes }
 import ./wording { AsOf }
 
 // No file here is much over 1 MB. A copy of `long` for each of `many` things would take 200 MB.
@@ -16,7 +16,7 @@ fn process(document: Str) -> Bool {
   tasks.isolated(limits: limits, () => {
     as_of = AsOf { now: hour(5), offset: 0 }
     entries = [Entry { file: "file", contents: inbox.validate(document) }]
-    found = inbox.assess(entries, as_of.now)
+    found = inbox.assess(entries, as_of.now, no_codes)
     _ = report.fault_lines(entries)
     _ = ledger.lines(entries, as_of)
     found.rejected_files == 0
@@ -84,7 +84,7 @@ test "nor for each of its infos that may still apply" {
     :valid(ended) = inbox.validate(stretched(:info)) else panic("it's valid")
     feed = [ended, message(:cancel, id("c", 2), [ended.id])]
     entries = feed.map(valid => Entry { file: "file", contents: :valid(valid) })
-    inbox.assess(entries, hour(5)).lingering.size
+    inbox.assess(entries, hour(5), no_codes).lingering.size
   })
 
   expect lingering == many + 1

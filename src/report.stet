@@ -1,6 +1,7 @@
 // Lays out the report. Every list but the shelters is sorted, so that the order of the files
 // leaves no trace.
 import ./inbox { Entry }
+import ./known_codes { KnownCodes }
 import ./messages { Area, Severity }
 import ./shelters { Shelter }
 import ./situation { Situation, Verdict, Warning, covers, doubt_about, has_shapes }
@@ -113,10 +114,15 @@ fn lingering_line(warning: Warning, found: Situation, as_of: AsOf) -> Text {
   "  May still apply: {warning.info.event} ({as_of.name(warning.id.value)}), as {reason}."
 }
 
-pub fn review_lines(entries: [Entry], found: Situation, as_of: AsOf) -> List<Text> {
+pub fn review_lines(
+  entries: [Entry],
+  found: Situation,
+  as_of: AsOf,
+  known: KnownCodes,
+) -> List<Text> {
   if not found.needs_review() { return [] }
   unplaced = worst_first(found.unplaced.map(warning => {
-    reasons = warning.info.areas.filter_map(area => why_unplaced(area))
+    reasons = warning.info.areas.filter_map(area => why_unplaced(area, known))
     describe(warning, if reasons.is_empty() { ["It names no area."] } else { reasons }, as_of)
   }))
 
@@ -155,9 +161,10 @@ fn faults_of(entry: Entry) -> List<Text> {
   }
 }
 
-fn why_unplaced(area: Area) -> Text? {
-  codes = area.geocodes.map(code => "{prose(code.scheme.spelling)} {prose(code.value)}").join(", ")
-  reason = match try doubt_about(area) {
+fn why_unplaced(area: Area, known: KnownCodes) -> Text? {
+  unknown = area.geocodes.filter(code => not known.has(code))
+  codes = unknown.map(code => "{prose(code.scheme.spelling)} {prose(code.value)}").join(", ")
+  reason = match try doubt_about(area, known) {
     :no_shape if area.geocodes.is_empty() => "has no polygon or circle"
     :no_shape => "has only geocodes ({codes})"
     :geocodes => "has geocodes that may reach beyond its shapes ({codes})"

@@ -1,7 +1,7 @@
 import ./geo { Point }
 import ./messages { Info, Message, MessageId }
 import ./polygons
-import ./samples { around_town, flood, geocode, hour, id, message, town }
+import ./samples { around_town, flood, geocode, hour, id, message, no_codes, town }
 
 const as_of = AsOf { now: hour(5), offset: 60 }
 
@@ -11,8 +11,8 @@ fn report_on(feed: [Message]) -> Text {
     Shelter { name: "Barn", place: Point.parse("40", "0"), coordinates: "40, 0" },
   ]
 
-  found = Situation(feed, 0, as_of.now)
-  (shelter_lines(shelters, found, as_of) + review_lines([], found, as_of)).join("\n")
+  found = Situation(feed, 0, as_of.now, no_codes)
+  (shelter_lines(shelters, found, as_of) + review_lines([], found, as_of, no_codes)).join("\n")
 }
 
 test "the worst alert comes first, and a repeated one is shown once" {
@@ -119,7 +119,12 @@ test "a warning may apply to a shelter that it names, or that has no code in its
   coded = Area { ..around_town(), geocodes: [geocode("UGC", "Z"), geocode("SAME", "1")] }
   county = Area { ..coded, description: "County", circles: [], geocodes: [geocode("SAME", "2")] }
   info = Info { ..flood(hour(1)), areas: [coded, county] }
-  found = Situation([Message { ..message(:alert, id("a", 1)), infos: [info, info] }], 0, as_of.now)
+  found = Situation(
+    [Message { ..message(:alert, id("a", 1)), infos: [info, info] }],
+    0,
+    as_of.now,
+    no_codes,
+  )
   [named, bare, half, inside, covered] = shelters.parse(
     "name,lat,lon,Same,ugc\nA,9,9,,Z\nB,9,9,,\nC,9,9,3,\nD,0,0,,\nE,9,9,1 2,"
   ) else panic("there are five")
@@ -138,10 +143,10 @@ test "each kind of doubt is explained" {
   dot = Area { ..bare, circles: [geo.Circle { center: town, radius: 0 }] }
   flat = Area { ..bare, polygons: [polygons.Polygon([town, town])] }
   coded = Area { ..around_town(), geocodes: [geocode("SAME", "1")] }
-  expect why_unplaced(bare) == `Area "Town" has no polygon or circle.`
-  expect why_unplaced(dot) == `Area "Town" has a circle with no radius.`
-  expect why_unplaced(flat) == `Area "Town" has a polygon that encloses nothing.`
-  expect why_unplaced(coded)
+  expect why_unplaced(bare, no_codes) == `Area "Town" has no polygon or circle.`
+  expect why_unplaced(dot, no_codes) == `Area "Town" has a circle with no radius.`
+  expect why_unplaced(flat, no_codes) == `Area "Town" has a polygon that encloses nothing.`
+  expect why_unplaced(coded, no_codes)
     == `Area "Town" has geocodes that may reach beyond its shapes (SAME 1).`
   nowhere = Message { ..message(:alert, id("a", 1)), infos: [Info { ..flood(hour(1)), areas: [] }] }
   expect report_on([nowhere]).contains("\n    It names no area.\n")
@@ -168,7 +173,7 @@ data Row { name: NameCell, north: AngleCell, east: AngleCell }
 test "a heading says which row it's about" (first: Row, more: List<Row>) {
   rows = more + [first]
   list = rows.map(row => "{row.name.cell},{row.north.cell},{row.east.cell}").join("\n")
-  lines = shelter_lines(shelters.parse(list), Situation([], 0, as_of.now), as_of)
+  lines = shelter_lines(shelters.parse(list), Situation([], 0, as_of.now, no_codes), as_of)
   headings = lines.filter_map(line => line.strip_prefix("CLEAR   "))
   expect headings.size == rows.size
   for i, row in rows {

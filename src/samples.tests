@@ -1,6 +1,7 @@
 // Small values for the tests of the rules.
 import ./geo { Circle, Point }
 import ./geocodes { Cell, Geocode, Scheme }
+import ./known_codes { KnownCodes }
 import ./messages { Area, Info, Kind, Message, MessageId }
 
 pub fn hour(n: Int) -> Moment { Moment.from_seconds(n * 3600) }
@@ -43,3 +44,5 @@ pub fn geocode(scheme: Str, value: Str) -> Geocode { Geocode { scheme: Scheme(sc
 pub fn cell(scheme: Str, values: [Text]) -> Cell {
   Cell { scheme: Frozen.of(Scheme(scheme)), values: Set.of(values) }
 }
+
+pub const no_codes = KnownCodes([])

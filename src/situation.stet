@@ -1,5 +1,6 @@
 // What a feed means for a shelter: it's under a warning, it needs review, or it's clear.
 import ./geocodes { Scheme, leaves_empty, lists, lists_any }
+import ./known_codes { KnownCodes }
 import ./lifecycle {
   ends, have_same_real_messages, is_in_effect, is_lost, is_real_warning, is_unsettled, stands,
 }
@@ -11,18 +12,18 @@ import ./shelters { Shelter }
 // its name.
 pub data Warning { id: Frozen<MessageId>, scope: Scope, info: Info }
 
-// Why an area may reach places that its shapes don't cover.
+// Why an area may reach any shelter.
 pub type Doubt = no_shape | geocodes | no_radius | bad_polygon(Flaw)
 
-spec fn is_placed(area: Area) -> Bool {
-  area.polygons.size + area.circles.size > 0
-    and area.geocodes.size == 0
+spec fn is_placed(area: Area, known: KnownCodes) -> Bool {
+  area.polygons.size + area.circles.size + area.geocodes.size > 0
+    and area.geocodes.all(code => known.has(code))
     and area.circles.all(circle => circle.radius > 0)
     and area.polygons.all(polygon => polygon.flaw is none)
 }
 
-spec fn is_mapped(info: Info) -> Bool {
-  info.areas.size > 0 and every area in info.areas { is_placed(area) }
+spec fn is_mapped(info: Info, known: KnownCodes) -> Bool {
+  info.areas.size > 0 and every area in info.areas { is_placed(area, known) }
 }
 
 spec fn reaches(area: Area, shelter: Shelter) -> Bool {
@@ -49,16 +50,17 @@ spec fn may_reach(info: Info, shelter: Shelter) -> Bool {
 
 pub fn has_shapes(area: Area) -> Bool { not (area.polygons.is_empty() and area.circles.is_empty()) }
 
-pub fn doubt_about(area: Area) -> Doubt? {
-  claim (result is none) == is_placed(area)
+pub fn doubt_about(area: Area, known: KnownCodes) -> Doubt? {
+  claim (result is none) == is_placed(area, known)
 
-  if not has_shapes(area) { return :no_shape }
+  has_unknown = area.geocodes.any(code => not known.has(code))
+  if not has_shapes(area) and (has_unknown or area.geocodes.is_empty()) { return :no_shape }
   for polygon in area.polygons {
     if polygon.flaw is some(flaw) { return :bad_polygon(flaw) }
   }
 
   if area.circles.any(circle => circle.radius == 0) { return :no_radius }
-  if area.geocodes.is_empty() { none } else { :geocodes }
+  if has_unknown { :geocodes } else { none }
 }
 
 pub fn covers(area: Area, shelter: Shelter) -> Bool {
@@ -97,10 +99,10 @@ pub fn Warning.may_cover(self, shelter: Shelter) -> Bool {
   @covers(shelter) or @suspicion_at(shelter) is not none
 }
 
-pub fn Warning.is_on_the_map(self) -> Bool {
-  claim result == is_mapped(@info)
+pub fn Warning.is_on_the_map(self, known: KnownCodes) -> Bool {
+  claim result == is_mapped(@info, known)
 
-  not @info.areas.is_empty() and @info.areas.all(area => doubt_about(area) is none)
+  not @info.areas.is_empty() and @info.areas.all(area => doubt_about(area, known) is none)
 }
 
 pub type Situation {
@@ -150,11 +152,11 @@ spec fn may_be_warned(shelter: Shelter, feed: [Message], now: Moment) -> Bool {
 }
 
 // Whether some message may apply to places that we can't name.
-spec fn is_in_doubt(feed: [Message], now: Moment) -> Bool {
+spec fn is_in_doubt(feed: [Message], now: Moment, known: KnownCodes) -> Bool {
   (any id: MessageId { is_blank(id, feed, now) or is_looped(id, feed, now) })
     or any warning: Warning {
       (is_in_force(warning, feed, now) or may_still_apply(warning, feed, now))
-        and not is_mapped(warning.info)
+        and not is_mapped(warning.info, known)
     }
 }
 
@@ -177,28 +179,35 @@ spec fn would_matter(message: Message, now: Moment) -> Bool {
 }
 
 // All that a Situation has to say about a feed of valid messages.
-pub spec fn describes(found: Situation, feed: [Message], any_rejected: Bool, now: Moment) -> Bool {
+pub spec fn describes(
+  found: Situation,
+  feed: [Message],
+  any_rejected: Bool,
+  now: Moment,
+  known: KnownCodes,
+) -> Bool {
   (every warning: Warning {
     found.warnings.has(warning) == is_in_force(warning, feed, now)
   })
     and (every warning: Warning {
-      found.unplaced.has(warning) == (found.warnings.has(warning) and not is_mapped(warning.info))
+      found.unplaced.has(warning)
+        == (found.warnings.has(warning) and not is_mapped(warning.info, known))
     })
     and (every warning: Warning {
       found.lingering.has(warning) == may_still_apply(warning, feed, now)
     })
     and (every warning: Warning {
       found.lingering_unplaced.has(warning)
-        == (found.lingering.has(warning) and not is_mapped(warning.info))
+        == (found.lingering.has(warning) and not is_mapped(warning.info, known))
     })
     and (every id: MessageId {
       found.ended_by_own_sender.has(id) == lifecycle.is_ended_by_own_sender(id, feed, now)
     })
     and (every id: MessageId { found.blank.has(id) == is_blank(id, feed, now) })
     and (every id: MessageId { found.looped.has(id) == is_looped(id, feed, now) })
-    and found.needs_review() == (any_rejected or is_in_doubt(feed, now))
+    and found.needs_review() == (any_rejected or is_in_doubt(feed, now, known))
     and every shelter: Shelter {
-      found.verdict(shelter) == right_verdict(shelter, feed, any_rejected, now)
+      found.verdict(shelter) == right_verdict(shelter, feed, any_rejected, now, known)
     }
 }
 
@@ -207,15 +216,21 @@ spec fn right_verdict(
   feed: [Message],
   any_rejected: Bool,
   now: Moment,
+  known: KnownCodes,
 ) -> Verdict {
   if is_warned(shelter, feed, now) { return :alert }
   if may_be_warned(shelter, feed, now) { return :review }
-  if any_rejected or is_in_doubt(feed, now) { :review } else { :clear }
+  if any_rejected or is_in_doubt(feed, now, known) { :review } else { :clear }
 }
 
 // `feed` has the valid messages.
-pub fn Situation.new(feed: [Message], rejected_files: Size, now: Moment) -> Situation {
-  claim describes(result, feed, rejected_files > 0, now)
+pub fn Situation.new(
+  feed: [Message],
+  rejected_files: Size,
+  now: Moment,
+  known: KnownCodes,
+) -> Situation {
+  claim describes(result, feed, rejected_files > 0, now, known)
 
   // No warning is left out.
   claim every message in feed {
@@ -235,9 +250,9 @@ pub fn Situation.new(feed: [Message], rejected_files: Size, now: Moment) -> Situ
   })
 
   found = Situation {
-    unplaced: warnings.filter(warning => not warning.is_on_the_map()),
+    unplaced: warnings.filter(warning => not warning.is_on_the_map(known)),
     warnings,
-    lingering_unplaced: lingering.filter(warning => not warning.is_on_the_map()),
+    lingering_unplaced: lingering.filter(warning => not warning.is_on_the_map(known)),
     lingering,
     ended_by_own_sender: lifecycle.ids_ended_by_own_sender(feed, now),
     blank: blank_ids(current) + blank_ids(unsettled),
@@ -257,7 +272,7 @@ pub fn Situation.new(feed: [Message], rejected_files: Size, now: Moment) -> Situ
   prove every id: MessageId { found.blank.has(id) == is_blank(id, feed, now) }
   prove every id: MessageId { found.looped.has(id) == is_looped(id, feed, now) }
   prove found.looped.size == 0 or is_looped(found.looped[0], feed, now)
-  prove found.needs_review() == (rejected_files > 0 or is_in_doubt(feed, now))
+  prove found.needs_review() == (rejected_files > 0 or is_in_doubt(feed, now, known))
 
   found
 }
@@ -328,18 +343,24 @@ pub fn Situation.verdict(self, shelter: Shelter) -> Verdict {
   if @needs_review() or @has_doubt_at(shelter) { :review } else { :clear }
 }
 
-spec fn is_elsewhere(info: Info, shelter: Shelter) -> Bool {
-  is_mapped(info) and not may_reach(info, shelter)
+spec fn is_elsewhere(info: Info, shelter: Shelter, known: KnownCodes) -> Bool {
+  is_mapped(info, known) and not may_reach(info, shelter)
 }
 
 // No shelter wrongly looks clear: every file was valid, and every warning that stands is known to
 // be for another time or another place.
-pub proof fn clear_is_safe(feed: [Message], rejected_files: Size, now: Moment, shelter: Shelter) {
-  claim if Situation(feed, rejected_files, now).verdict(shelter) is :clear {
+pub proof fn clear_is_safe(
+  feed: [Message],
+  rejected_files: Size,
+  now: Moment,
+  known: KnownCodes,
+  shelter: Shelter,
+) {
+  claim if Situation(feed, rejected_files, now, known).verdict(shelter) is :clear {
     rejected_files == 0 and every message in feed {
       if stands(message, feed, now) {
         message.infos.size > 0 and every info in message.infos {
-          not is_in_effect(info, now) or is_elsewhere(info, shelter)
+          not is_in_effect(info, now) or is_elsewhere(info, shelter, known)
         }
       }
     }
@@ -361,13 +382,14 @@ pub proof fn clear_means_withdrawn(
   feed: [Message],
   rejected_files: Size,
   now: Moment,
+  known: KnownCodes,
   shelter: Shelter,
 ) {
-  claim if Situation(feed, rejected_files, now).verdict(shelter) is :clear {
+  claim if Situation(feed, rejected_files, now, known).verdict(shelter) is :clear {
     every message in feed {
       if is_real_warning(message, now) and not is_withdrawn(message, feed, now) {
         message.infos.size > 0 and every info in message.infos {
-          not is_in_effect(info, now) or is_elsewhere(info, shelter)
+          not is_in_effect(info, now) or is_elsewhere(info, shelter, known)
         }
       }
     }
@@ -400,9 +422,11 @@ pub proof fn same_messages_same_answer(
   b: [Message],
   any_rejected: Bool,
   now: Moment,
+  known: KnownCodes,
 ) {
   require have_same_real_messages(a, b)
-  require describes(found_a, a, any_rejected, now), describes(found_b, b, any_rejected, now)
+  require describes(found_a, a, any_rejected, now, known),
+    describes(found_b, b, any_rejected, now, known)
 
   claim agree(found_a, found_b)
 

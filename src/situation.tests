@@ -1,6 +1,6 @@
 import ./geo { Circle, Point }
 import ./polygons { Polygon }
-import ./samples { around_town, cell, flood, geocode, hour, id, message, town }
+import ./samples { around_town, cell, flood, geocode, hour, id, message, no_codes, town }
 
 const far_away = Point { latitude: 40_000_000_000, longitude: 0 }
 
@@ -10,7 +10,7 @@ fn shelter_at(place: Point, codes: [geocodes.Cell] = []) -> Shelter {
 
 // The verdicts for the town, and for a place far from it.
 fn verdicts(feed: [Message], now: Int = 5) -> (Verdict, Verdict) {
-  situation = Situation(feed, 0, hour(now))
+  situation = Situation(feed, 0, hour(now), no_codes)
   (situation.verdict(shelter_at(town)), situation.verdict(shelter_at(far_away)))
 }
 
@@ -47,8 +47,8 @@ test "geocodes may reach beyond the shapes beside them" {
 test "a geocode only covers the shelter that it names if its area has no shape, sound or not" {
   shelter = shelter_at(far_away, [cell("same", ["1", "006109"])])
   shaped = Area { ..county, circles: [Circle { center: town, radius: each(0, 1) }] }
-  expect Situation([alert_for([shaped])], 0, hour(5)).verdict(shelter) == :review
-  expect Situation([alert_for([shaped, county])], 0, hour(5)).verdict(shelter) == :alert
+  expect Situation([alert_for([shaped])], 0, hour(5), no_codes).verdict(shelter) == :review
+  expect Situation([alert_for([shaped, county])], 0, hour(5), no_codes).verdict(shelter) == :alert
 }
 
 test "an alert with no area or no info needs review" {
@@ -102,7 +102,7 @@ test "a message with no info needs review until its ending is settled" {
 }
 
 test "a rejected file leaves no place clear" {
-  expect Situation([], 1, hour(5)).verdict(shelter_at(town)) == :review
+  expect Situation([], 1, hour(5), no_codes).verdict(shelter_at(town)) == :review
 }
 
 test "updates that end each other need review, until a later message settles it" {
