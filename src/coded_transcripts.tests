@@ -44,9 +44,19 @@ const fairground = "Fairground,38.68,-121.77,006113,CAC113 CAZ017\n"
 const church = "Hilltop Church,38.9,-121.07,006061,CAC061 CAZ067\n"
 
 // Each message is a file's name and its text. They're given both forward and backward.
-fn expect_result(shelters: Str, messages: [(Text, Text)], expected: CommandResult) {
+fn expect_result(
+  shelters: Str,
+  messages: [(Text, Text)],
+  expected: CommandResult,
+  elsewhere: Str? = none,
+) {
   scenarios.run(program.main, autostart: false, () => {
-    options = "--at {stamp(10)} --shelters shelters.csv"
+    var options = "--at {stamp(10)} --shelters shelters.csv"
+    if elsewhere is some(rows) {
+      write_file("elsewhere.csv", rows)
+      options.add(" --elsewhere elsewhere.csv")
+    }
+
     write_file("shelters.csv", shelters)
     for (file, text) in messages { write_file(file, text) }
     files = messages.map(message => message.0)
@@ -212,4 +222,63 @@ test "an ended warning may still apply wherever it would cover or may apply" wit
       flood.xml: Alert flood-1 from county@example.org, sent 2027-01-06T07:00:00-08:00
         In force.
     """))
+}
+
+const sierra =
+  code("SAME", "032031") + code("SAME", "006061") + code("SAME", "006017") + code("UGC", "NVZ002")
+
+const snow = alert("snow-1", info("Winter Storm", "The Sierra", sierra))
+
+test "an area's unknown geocodes need review, and its others still count" with scenarios {
+  expected = report(1, """
+    Shelters at 2027-01-06T10:00:00-08:00: 1 ALERT, 1 REVIEW, 0 CLEAR
+
+    REVIEW  Riverside Gym
+      No alert is known to cover it, but see "Needs review".
+
+    ALERT   Hilltop Church
+      [Severe] Winter Storm, until 2027-01-06T18:00:00-08:00
+        Area: The Sierra (by geocode)
+        Urgency: Immediate. Certainty: Observed.
+        Message: snow-1 from county@example.org, sent 2027-01-06T07:00:00-08:00
+      Other alerts may apply: see "Needs review".
+
+    Needs review (each of these may apply to any shelter)
+      [Severe] Winter Storm, until 2027-01-06T18:00:00-08:00
+        Area "The Sierra" has only geocodes (SAME 032031, SAME 006017).
+        Urgency: Immediate. Certainty: Observed.
+        Message: snow-1 from county@example.org, sent 2027-01-06T07:00:00-08:00
+
+    Valid messages
+      snow.xml: Alert snow-1 from county@example.org, sent 2027-01-06T07:00:00-08:00
+        In force.
+    """)
+  elsewhere = "SAME,6017\nUGC,NVZ002\nUGC,032*\n"
+  expect_result("{header}{gym}{church}", [("snow.xml", snow)], expected, elsewhere)
+}
+
+test "codes that are given as elsewhere need no review" with scenarios {
+  expected = report(0, """
+    Shelters at 2027-01-06T10:00:00-08:00: 1 ALERT, 0 REVIEW, 1 CLEAR
+
+    CLEAR   Riverside Gym
+      No active alerts.
+
+    ALERT   Hilltop Church
+      [Severe] Winter Storm, until 2027-01-06T18:00:00-08:00
+        Area: The Sierra (by geocode)
+        Urgency: Immediate. Certainty: Observed.
+        Message: snow-1 from county@example.org, sent 2027-01-06T07:00:00-08:00
+
+    Valid messages
+      snow.xml: Alert snow-1 from county@example.org, sent 2027-01-06T07:00:00-08:00
+        In force.
+    """)
+  elsewhere = "SAME,032*\nsame, 006*\nUGC,NVZ002*\n"
+  expect_result("{header}{gym}{church}", [("snow.xml", snow)], expected, elsewhere)
+}
+
+test "a scheme that the list lacks can't be given as elsewhere" with scenarios {
+  expected = refusal(`elsewhere.csv:2: the shelter list has no scheme "FIPS6"`)
+  expect_result("{header}{gym}", [("flood.xml", flood)], expected, "SAME,032*\nFIPS6,*\n")
 }

@@ -1,4 +1,4 @@
-// shelter-alerts --at TIME --shelters CSV MESSAGE...
+// shelter-alerts --at TIME --shelters CSV [--elsewhere CSV] MESSAGE...
 //
 // Reads the files and prints the report. No other module uses a port.
 import cli
@@ -6,10 +6,10 @@ import io
 import printf
 import system
 import ./inbox { Entry }
-import ./known_codes { KnownCodes }
+import ./known_codes { KnownCodes, Pattern }
 import ./ledger
 import ./report
-import ./shelters { Shelter }
+import ./shelters { BadList, Shelter }
 import ./situation { Situation }
 import ./wording { AsOf }
 
@@ -17,21 +17,33 @@ import ./wording { AsOf }
 // Exits with 1 if a file was rejected or anything else needs review.
 data Options {
   at: Text,            // the moment to report on, such as 2027-01-06T10:00:00-08:00
-  shelters: cli.File,  // a CSV file with the columns name,latitude,longitude
+  shelters: cli.File,  // a CSV file with the columns name,latitude,longitude, and any for codes
+  // a CSV file of scheme,value: codes that only reach shelters that list them
+  elsewhere: cli.File?,
   messages: Files,
 }
 
 type Files = List<cli.File> where it.size > 0
 
 Options is cli.Cli {
-  at as "--at TIME", shelters as "--shelters CSV", messages as "MESSAGE"
+  at as "--at TIME",
+  shelters as "--shelters CSV",
+  elsewhere as "--elsewhere CSV",
+  messages as "MESSAGE"
 }
 
 type Failure = bad_input(Text) | output_lost(Text)
 
-fn read_shelters(file: cli.File) -> List<Shelter> {
+fn read_list<T: Owned>(file: cli.File, parse: fn(Str) -> List<T> fails BadList) -> List<T> {
   text = io.read_text(file.path()) catch e { fail Failure.bad_input(e.unquoted()) }
-  shelters.parse(text) catch e { fail Failure.bad_input("{file.text()}:{e.line}: {e.reason}") }
+  parse(text) catch e { fail Failure.bad_input("{file.text()}:{e.line}: {e.reason}") }
+}
+
+fn read_shelters(file: cli.File) -> List<Shelter> { read_list(file, shelters.parse) }
+
+fn read_elsewhere(file: cli.File?, listed: [Shelter]) -> List<Pattern> {
+  given = file else return []
+  read_list(given, text => known_codes.parse_elsewhere(text, listed))
 }
 
 fn read_entry(file: cli.File) -> Entry {
@@ -93,7 +105,7 @@ fn run(options: Options) -> u8 {
     "--at needs a time with a UTC offset, such as 2027-01-06T10:00:00-08:00"
   )
   listed = read_shelters(options.shelters)
-  known = KnownCodes(listed)
+  known = KnownCodes(listed, read_elsewhere(options.elsewhere, listed))
   entries = options.messages.map(file => read_entry(file))
   found = inbox.assess(entries, as_of.now, known)
   print(report.shelter_lines(listed, found, as_of))

@@ -91,6 +91,24 @@ test "a polygon that crosses itself at a corner leaves no shelter clear" with sc
   })
 }
 
+test "spaces count inside a geocode, but not around it" with scenarios {
+  with_tool(() => {
+    write_file("shelters.csv", "name,lat,lon,My Zone\nGym,1,2,A\n")
+    write_file("far.csv", "my zone,B C\n")
+    for (scheme, value, expected) in [
+      ("\n My Zone ", "\tA\u{A0}", "ALERT 0"),
+      ("My Zone", " B C ", "CLEAR 0"),
+      ("My  Zone", "A", "REVIEW 1"),
+      ("My Zone", "B\n C", "REVIEW 1"),
+    ] {
+      write_file("odd.xml", example("wind.xml").replace("SAME", scheme).replace("006113", value))
+      expect summary(run_at("12:00", "--elsewhere far.csv odd.xml")) == expected
+    }
+
+    expect run_at("12:00", "odd.xml").stdout.contains("has only geocodes (My Zone B C).")
+  })
+}
+
 test "a message can't forge a line or steer the terminal" with scenarios {
   with_tool(() => {
     forged = "&#10;CLEAR x&#x9B;2J&#x202E;"
@@ -115,6 +133,7 @@ test "without a time, shelters and messages there's no report" with scenarios {
       == refusal("x: no such file or folder")
     expect summary(run_at("10:00", "")) == " 2"
     expect summary(run_at("10:00", "--shelters shelters.csv fire.xml")) == " 2"
+    expect run_at("10:00", "--elsewhere x fire.xml") == refusal("x: no such file or folder")
     expect run_command("--help").stdout.contains("usage")
 
     write_file("shelters.csv", "Gym,1,2\nHall,91,2\n")

@@ -45,4 +45,4 @@ pub fn cell(scheme: Str, values: [Text]) -> Cell {
   Cell { scheme: Frozen.of(Scheme(scheme)), values: Set.of(values) }
 }
 
-pub const no_codes = KnownCodes([])
+pub const no_codes = KnownCodes([], [])

@@ -26,7 +26,8 @@ pub fn parse(text: Str) -> List<Shelter> fails BadList {
   shelters
 }
 
-fn for_each_row(text: Str, handle: fn([Str], Int) fails BadList) {
+// Passes on the cells of each row of CSV, without their surrounding spaces, and its line number.
+pub fn for_each_row(text: Str, handle: fn([Str], Int) fails BadList) {
   var reader = csv.reader(text, ',')
   while reader.next() catch e { fail BadList { line: e.line, reason: "{e.kind.message()}" } } {
     handle(reader.row.map(cell => unicode.trim(cell)), reader.line)
