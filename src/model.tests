@@ -19,18 +19,131 @@ const far_circle = "<circle>9,9 5</circle>"
 const wide_box = "<polygon>-1,-2 -1,2 1,2 1,-2 -1,-2</polygon>"
 const far_triangle = "<polygon>8,8 8,9 9,9 8,8</polygon>"
 const bow_tie = "<polygon>5,5 9,9 9,5 6,6 5,7 5,5</polygon>"
-const geocode = "<geocode><valueName>SAME</valueName><value>1</value></geocode>"
 
-table Where  | xml: Str                      | reaches: Str | is_placed: Bool {
-  west       | west_circle                   | "West"       | true
-  both       | wide_box                      | "West East"  | true
-  elsewhere  | far_circle                    | ""           | true
-  two_rings  | "{far_triangle}{wide_box}"    | "West East"  | true
-  two_discs  | "{far_circle}{east_circle}"   | "East"       | true
-  two_kinds  | "{far_triangle}{west_circle}" | "West"       | true
-  unknown    | geocode                       | ""           | false
-  part_known | "{east_circle}{geocode}"      | "East"       | false
+// `is_coded` says whether it always has the geocode SAME 1.
+table Where  | shapes: Str                   | reaches: Str | is_coded: Bool {
+  west       | west_circle                   | "West"       | false
+  both       | wide_box                      | "West East"  | false
+  elsewhere  | far_circle                    | ""           | false
+  two_rings  | "{far_triangle}{wide_box}"    | "West East"  | false
+  two_discs  | "{far_circle}{east_circle}"   | "East"       | false
+  two_kinds  | "{far_triangle}{west_circle}" | "West"       | false
+  codes_only | ""                            | ""           | true
+  coded_disc | east_circle                   | "East"       | true
   crossed    | "{far_triangle}{bow_tie}"     | ""           | false
+}
+
+table Column | heading: Str | value_name: Str {
+  same       | "Same"       | "SAME"
+  ugc        | "UGC"        | "Ugc"
+}
+
+table Value | digits: Str {
+  one       | "1"
+  twelve    | "12"
+  padded    | "01"
+}
+
+data Code { column: Column, value: Value }
+
+// A row of --elsewhere. One with no value is just a *.
+data Distant { column: Column, value: Value?, has_star: Bool }
+
+// The codes in play. `ticks` says what's listed, by shelter, column and value, and `added` has
+// further geocodes for each kind of Where. By default, the list has three columns.
+data Coding {
+  columns: [Column?; 2] = [none; 2],
+  ticks: [[[Bool; 3]; 2]; 2] = [[[false; 3]; 2]; 2],
+  distant: [Distant?; 3] = [none; 3],
+  added: [[Code?; 2]; 9] = [[none; 2]; 9],
+}
+
+fn Coding.header(self) -> List<Column> { Set.of(@columns.filter_map(slot => slot)).keys() }
+
+fn Coding.cell(self, shelter: Str, column: Column) -> List<Value> {
+  row = if shelter == "West" { 0 } else { 1 }
+  Value.all.filter(value => @ticks[row][Int(column)][Int(value)])
+}
+
+fn Coding.elsewhere(self) -> List<Distant> {
+  @distant.filter_map(slot => slot).filter(row => @header().has(row.column))
+}
+
+fn Coding.codes_of(self, place: Where) -> List<Code> {
+  var codes = @added[Int(place)].filter_map(slot => slot)
+  if place.is_coded { codes.push(Code { column: :same, value: :one }) }
+  codes
+}
+
+fn Coding.names(self, code: Code, shelter: Str) -> Bool {
+  @header().has(code.column) and @cell(shelter, code.column).has(code.value)
+}
+
+fn Coding.is_known(self, code: Code) -> Bool {
+  @names(code, "West") or @names(code, "East") or @elsewhere().any(row => {
+    if row.column != code.column { return false }
+    value = row.value else return true
+    value == code.value or (row.has_star and value is :one and code.value is :twelve)
+  })
+}
+
+fn Coding.covers(self, place: Where, shelter: Str) -> Bool {
+  if place.shapes != "" { return place.reaches.contains(shelter) }
+  @codes_of(place).any(code => @names(code, shelter))
+}
+
+fn Coding.why_may_apply(self, places: [Where], shelter: Str) -> Text? {
+  if places.any(place => @covers(place, shelter)) { return none }
+  codes = places.flat_map(place => @codes_of(place))
+  if codes.any(code => @names(code, shelter)) {
+    return "its geocodes name this shelter, though its shapes don't cover it"
+  }
+
+  gaps = @header().filter(column => {
+    @cell(shelter, column).is_empty() and codes.any(code => code.column == column)
+  })
+
+  "this shelter has no {(try gaps.first()).heading} code"
+}
+
+fn Coding.is_unplaced(self, places: [Where]) -> Bool {
+  places.is_empty()
+    or places.any(place => place is :crossed or @codes_of(place).any(code => not @is_known(code)))
+}
+
+fn Coding.area(self, place: Where) -> Text {
+  codes = @codes_of(place).map(code => {
+    name = "<valueName>{code.column.value_name}</valueName>"
+    "<geocode>{name}<value>{code.value.digits}</value></geocode>"
+  })
+
+  "<area><areaDesc>{place.name}</areaDesc>{place.shapes}{codes.join("")}</area>"
+}
+
+// Saves the lists, with their rows, columns and values forward or backward, and returns the
+// options.
+fn Coding.save(self, is_backward: Bool) -> Text {
+  headings = in_order(@header().map(column => ",{column.heading}"), is_backward)
+  rows = [("West", -1), ("East", 1)].map(((shelter, longitude)) => {
+    cells = @header().map(column => {
+      ",{in_order(@cell(shelter, column).map(value => " {value.digits}"), is_backward)}"
+    })
+
+    "{shelter},0,{longitude}{in_order(cells, is_backward)}\n"
+  })
+
+  write_file("list", "name,lat,lon{headings}\n{in_order(rows, is_backward)}")
+  distant = @elsewhere().map(row => {
+    star = if row.has_star or row.value is none { "*" } else { "" }
+    "{row.column.name},{row.value?.digits else ""}{star}\n"
+  })
+
+  write_file("far", in_order(distant, is_backward))
+  if distant.is_empty() { "--shelters list" } else { "--shelters list --elsewhere far" }
+}
+
+fn in_order(parts: [Text], is_backward: Bool) -> Text {
+  if is_backward { parts.reversed().join("") } else { parts.join("") }
 }
 
 // One <info>, and a message. They have slots, since generated lists this deep stay too short.
@@ -60,8 +173,8 @@ fn named_by(post: Post, posts: [Post]) -> List<Name> {
   names
 }
 
-fn info(part: Part, event: Str) -> Text {
-  areas = part.places().map(place => "<area><areaDesc>{place.name}</areaDesc>{place.xml}</area>")
+fn info(part: Part, event: Str, coding: Coding) -> Text {
+  areas = part.places().map(place => coding.area(place))
   """
     <info><category>Met</category><event>{event}</event>
     <urgency>Past</urgency><severity>Minor</severity><certainty>Likely</certainty>
@@ -71,7 +184,7 @@ fn info(part: Part, event: Str) -> Text {
     """
 }
 
-fn document(number: Int, posts: [Post]) -> Text {
+fn document(number: Int, posts: [Post], coding: Coding) -> Text {
   post = posts[number]
   sent = if post.truth is :real_in_another_zone {
     "2027-01-06T0{post.name.sent + 5}:30:00+05:30"
@@ -81,7 +194,7 @@ fn document(number: Int, posts: [Post]) -> Text {
 
   named = named_by(post, posts).map(name => "{name.sender},{name.identifier},{stamp(name.sent)}")
   var infos = ""
-  for i, part in post.parts() { infos.add(info(part, "event-{number}-{i}")) }
+  for i, part in post.parts() { infos.add(info(part, "event-{number}-{i}", coding)) }
   if post.truth is :broken { infos.add("<info/>") }
   """
     <alert xmlns="urn:oasis:names:tc:emergency:cap:1.2">
@@ -99,8 +212,8 @@ fn is_invalid(post: Post) -> Bool {
 
 fn is_real(post: Post) -> Bool { not is_invalid(post) and post.truth is not :drill }
 
-// What's been sent, and the hour that's asked about.
-data World { posts: List<Post>, now: Hour }
+// What's been sent, the hour that's asked about, and the codes.
+data World { posts: List<Post>, now: Hour, coding: Coding }
 
 fn World.counts(self, post: Post) -> Bool { is_real(post) and post.name.sent <= @now }
 
@@ -124,13 +237,13 @@ fn World.is_due(self, post: Post, part: Part) -> Bool {
   (part.start else post.name.sent) <= @now < (part.end else 9)
 }
 
-// The event and the places of each info that's in force.
-fn World.active(self) -> List<(Text, List<Where>)> {
-  var active = List<(Text, List<Where>)>()
+// The event, the message's name and the places of each info that's in force.
+fn World.active(self) -> List<(Text, Name, List<Where>)> {
+  var active = List<(Text, Name, List<Where>)>()
   for number, post in @posts {
     for i, part in post.parts() {
       if @stands(post) and @is_due(post, part) {
-        active.push(("event-{number}-{i}", part.places()))
+        active.push(("event-{number}-{i}", post.name, part.places()))
       }
     }
   }
@@ -140,10 +253,12 @@ fn World.active(self) -> List<(Text, List<Where>)> {
 
 fn World.alerts_at(self, shelter: Str) -> List<Text> {
   var lines = List<Text>()
-  for (event, places) in @active() {
-    areas = places.filter(place => place.reaches.contains(shelter))
+  for (event, _, places) in @active() {
+    areas = places.filter(place => @coding.covers(place, shelter))
     if not areas.is_empty() { lines.push(event) }
-    for place in areas { lines.push("Area: {place.name}") }
+    for place in areas {
+      lines.push("Area: {place.name}{if place is :codes_only { " (by geocode)" } else { "" }}")
+    }
   }
 
   lines
@@ -181,12 +296,23 @@ fn World.leftovers(self, is_wanted: fn([Where]) -> Bool) -> List<Text> {
   lines
 }
 
-fn is_unplaced(places: [Where]) -> Bool {
-  places.is_empty() or places.any(place => not place.is_placed)
+fn World.maybes_at(self, shelter: Str) -> List<Text> {
+  var lines = @leftovers(places => {
+    places.any(place => @coding.covers(place, shelter))
+      or @coding.why_may_apply(places, shelter) is not none
+  })
+
+  for (event, name, places) in @active() {
+    if @coding.why_may_apply(places, shelter) is some(reason) {
+      lines.push("May apply: {event} ({shown(name)}), as {reason}.")
+    }
+  }
+
+  lines.sorted()
 }
 
 fn World.doubts(self, with_bad_files: Bool) -> List<Text> {
-  var others = @leftovers(is_unplaced)
+  var others = @leftovers(places => @coding.is_unplaced(places))
   for number, post in @posts {
     name = shown(post.name)
     if with_bad_files and is_invalid(post) {
@@ -203,8 +329,8 @@ fn World.doubts(self, with_bad_files: Bool) -> List<Text> {
     }
   }
 
-  unplaced: List<Text> = @active().filter_map(((event, places)) => {
-    if is_unplaced(places) { event } else { none }
+  unplaced: List<Text> = @active().filter_map(((event, _, places)) => {
+    if @coding.is_unplaced(places) { event } else { none }
   })
 
   unplaced + others.sorted()
@@ -216,13 +342,13 @@ fn World.outline(self, with_bad_files: Bool) -> List<Text> {
   var outline = List<Text>(), exit_code = 0
   for shelter in ["West", "East"] {
     alerts = @alerts_at(shelter)
-    leftovers = @leftovers(places => places.any(place => place.reaches.contains(shelter)))
-    is_doubtful = doubts.size + leftovers.size > 0
+    maybes = @maybes_at(shelter)
+    is_doubtful = doubts.size + maybes.size > 0
     if is_doubtful { exit_code = 1 }
     label = if alerts.size > 0 { "ALERT " } else if is_doubtful { "REVIEW" } else { "CLEAR " }
     outline.push("{label}  {shelter}")
     outline.append(alerts)
-    outline.append(leftovers)
+    outline.append(maybes)
     if label == "ALERT " and doubts.size > 0 { outline.push("Other alerts may apply") }
     if label == "REVIEW" and doubts.size > 0 { outline.push("No alert is known") }
   }
@@ -249,20 +375,27 @@ fn outline_of(result: CommandResult) -> List<Text> {
   outline
 }
 
-fn check_feed(posts: [Post], seed: u64) {
-  scenarios.run(program.main, autostart: false, files: [("list", "West,0,-1\nEast,0,1\n")], () => {
+fn labels_of(result: CommandResult) -> List<Text> {
+  outline_of(result).filter(line => line.cut(' ').0 is "ALERT" | "REVIEW" | "CLEAR").sorted()
+}
+
+fn check_feed(posts: [Post], seed: u64, coding: Coding = Coding {}) {
+  scenarios.run(program.main, autostart: false, () => {
     var files = List<Text>(), real_files = List<Text>(), rng = random.new(seed)
     for number, post in posts {
-      write_file("{number}.xml", document(number, posts))
+      write_file("{number}.xml", document(number, posts, coding))
       files.push("{number}.xml")
       if is_real(post) { real_files.push("{number}.xml") }
     }
 
     for now in 0..=3 {
-      world = World { posts, now }
-      options = "--at {stamp(now)} --shelters list"
+      world = World { posts, now, coding }
+      backward = "--at {stamp(now)} {coding.save(is_backward: true)}"
+      labels = labels_of(run_command("{backward} {files.join(" ")}"))
+      options = "--at {stamp(now)} {coding.save(is_backward: false)}"
       result = run_command("{options} {files.join(" ")}")
       expect outline_of(result) == world.outline(with_bad_files: true)
+      expect labels_of(result) == labels
 
       files.push(files[0])
       rng.shuffle(edit files)
@@ -306,4 +439,27 @@ test "so do the endings of an alert that never expires" (posts: Posts, seed: u64
   story[0].purpose = :alert
   story[0].name.sent = 0
   check_feed(story, seed)
+}
+
+test "so does a list with codes" (posts: Posts, seed: u64, coding: Coding) with scenarios {
+  check_feed(posts, seed, coding)
+}
+
+// Most feeds have some doubt about every shelter. With one info, only the codes decide who's clear.
+test "so does one warning with codes" (slots: [Where?; 3], coding: Coding) with scenarios {
+  alert = Post {
+    name: Name { sender: :county, identifier: :a, sent: 0 },
+    truth: :real,
+    purpose: :alert,
+    spares: [false; 5],
+    slots: [Part { start: none, end: 3, slots }, none, none],
+  }
+
+  cancel = Post {
+    ..alert,
+    name: Name { sender: :state, identifier: :b, sent: 2 },
+    purpose: :cancel,
+  }
+
+  check_feed([alert, cancel], 0, coding)
 }
