@@ -30,6 +30,10 @@ def ring(latitude, longitude, radius, count):
     return f"<polygon>{' '.join(points)}</polygon>"
 
 
+def geocode(scheme, value):
+    return f"<geocode><valueName>{scheme}</valueName><value>{value}</value></geocode>"
+
+
 def check(title, files, exit_code, tally):
     command = [os.environ["PROGRAM"], "--at", SENT, "--shelters", "shelters.csv", *files]
     start = time.monotonic()
@@ -92,3 +96,27 @@ with open("shelters.csv", "w") as file:
 spot = write("spot", shape="<circle>1,0 5</circle>")
 report = check("shared names", [spot], 0, "200000 ALERT, 0 REVIEW, 200001 CLEAR")
 assert report.count(" (0, 0)\n") == report.count(" (1, 0)\n") == 200_000
+
+# Each shelter has a county, which is its row, and a zone of its own. Every second one is under a
+# warning, whose geocodes name its whole county, and 20 zones that are elsewhere.
+with open("shelters.csv", "w") as file:
+    file.write("name,latitude,longitude,SAME,UGC\n")
+    file.writelines(
+        f"shelter {i},{row},{column},{row},Z{i}\n" for i, (row, column) in enumerate(places)
+    )
+with open("elsewhere.csv", "w") as file:
+    file.writelines(f"UGC,N{i}Z*\n" for i in range(200_000))
+elsewhere = ["--elsewhere", "elsewhere.csv"]
+coded = []
+for i, (row, column) in enumerate(places[:1500:2]):
+    codes = geocode("SAME", row) + "".join(geocode("UGC", f"N{i}Z{zone}") for zone in range(20))
+    coded.append(write(f"coded-{i}", shape=f"<circle>{row},{column} 10</circle>{codes}"))
+report = check("coded warnings", elsewhere + coded, 1, "750 ALERT, 750 REVIEW, 500 CLEAR")
+assert report.count("May apply") == 750 * 49
+
+# Trying each row of --elsewhere on each geocode would take minutes.
+with open("shelters.csv", "w") as file:
+    file.write("name,latitude,longitude,UGC\nGym,0,0,Z7\nHall,0,0,Z8\n")
+zones = "".join(geocode("UGC", f"N{i}Z1") for i in range(200_000))
+nation = write("nation", shape=zones + geocode("UGC", "Z7"))
+check("200,000 geocodes", [*elsewhere, nation], 0, "1 ALERT, 0 REVIEW, 1 CLEAR")
