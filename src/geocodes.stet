@@ -32,3 +32,8 @@ pub fn lists_any(cells: [Cell], codes: [Geocode]) -> Bool {
 pub fn Cell.is_missing_for(self, codes: [Geocode]) -> Bool {
   @values.is_empty() and codes.any(code => code.scheme.key == @scheme.key)
 }
+
+// The two may differ in the order of their columns, and of the values in each.
+pub spec fn have_same_codes(a: [Cell], b: [Cell]) -> Bool {
+  (every cell in a { b.has(cell) }) and every cell in b { a.has(cell) }
+}

@@ -83,6 +83,13 @@ fn run(options: Options) -> u8 {
       }
   }
 
+  // The codes that count as known are just those in the two lists.
+  claim before inbox.assess(_, _, known) {
+    last read_shelters(_) returned listed
+      and last read_elsewhere(_, _) returned elsewhere
+      and known_codes.is_made_from(known, listed, elsewhere)
+  }
+
   // The shelters' part of the report is made from that assessment, and from the whole list.
   claim before report.shelter_lines(listed, found, _) {
     (last inbox.assess(_, _, _) returned assessed and identical(found, assessed))

@@ -1,5 +1,5 @@
 // What a feed means for a shelter: it's under a warning, it needs review, or it's clear.
-import ./geocodes { Scheme, leaves_empty, lists, lists_any }
+import ./geocodes { Geocode, Scheme, have_same_codes, leaves_empty, lists, lists_any }
 import ./known_codes { KnownCodes }
 import ./lifecycle {
   ends, have_same_real_messages, is_in_effect, is_lost, is_real_warning, is_unsettled, stands,
@@ -394,6 +394,82 @@ pub proof fn clear_means_withdrawn(
       }
     }
   }
+}
+
+// No geocode is overlooked. If a shelter is clear, each one in a warning that hasn't been withdrawn
+// is known, doesn't name it, and isn't in a scheme that was left empty for it.
+pub proof fn clear_rules_out_every_geocode(
+  feed: [Message],
+  rejected_files: Size,
+  now: Moment,
+  known: KnownCodes,
+  shelter: Shelter,
+) {
+  claim if Situation(feed, rejected_files, now, known).verdict(shelter) is :clear {
+    every message in feed {
+      every info in message.infos {
+        if is_real_warning(message, now)
+            and not is_withdrawn(message, feed, now)
+            and is_in_effect(info, now) {
+          every area in info.areas {
+            every code in area.geocodes {
+              known.has(code)
+                and not lists(shelter.codes, code)
+                and not leaves_empty(shelter.codes, code.scheme)
+            }
+          }
+        }
+      }
+    }
+  }
+}
+
+// Listing more codes takes no alert away from a shelter, and nor does any change to what's known.
+pub proof fn codes_take_no_alert_away(
+  feed: [Message],
+  rejected_files: Size,
+  now: Moment,
+  known: KnownCodes,
+  shelter: Shelter,
+  new_known: KnownCodes,
+  new_shelter: Shelter,
+) {
+  require new_shelter.place == shelter.place
+  require every code: Geocode {
+    if lists(shelter.codes, code) { lists(new_shelter.codes, code) }
+  }
+
+  claim every warning in Situation(feed, rejected_files, now, known).warnings {
+    Situation(feed, rejected_files, now, new_known).warnings.has(warning)
+      and if warning.covers(shelter) { warning.covers(new_shelter) }
+  }
+}
+
+// The order of a shelter's columns and values doesn't change its verdict. The rest of the lists
+// only matter by which codes they make known, and known_codes.order_is_ignored covers that.
+pub proof fn same_codes_same_verdict(
+  feed: [Message],
+  rejected_files: Size,
+  now: Moment,
+  a_known: KnownCodes,
+  a: Shelter,
+  b_known: KnownCodes,
+  b: Shelter,
+) {
+  require a.place == b.place, have_same_codes(a.codes, b.codes)
+  require every code: Geocode { a_known.has(code) == b_known.has(code) }
+
+  claim Situation(feed, rejected_files, now, a_known).verdict(a)
+    == Situation(feed, rejected_files, now, b_known).verdict(b)
+
+  prove every code: Geocode { lists(a.codes, code) == lists(b.codes, code) }
+  prove every scheme: Scheme {
+    leaves_empty(a.codes, scheme) == leaves_empty(b.codes, scheme)
+  }
+
+  prove every area: Area { reaches(area, a) == reaches(area, b) }
+  prove every info: Info { may_reach(info, a) == may_reach(info, b) }
+  prove every info: Info { is_mapped(info, a_known) == is_mapped(info, b_known) }
 }
 
 // Whether both give every shelter the same verdict, from the same warnings and the same doubts.
