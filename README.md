@@ -26,7 +26,7 @@ The report begins:
 | Label | Meaning |
 |-|-|
 | ALERT | An active alert covers the shelter. The worst is listed first. |
-| REVIEW | None is known to, but an ended warning may still apply to it, an alert can't be placed on the map, messages end each other in a loop, or a file was rejected. Try the example at 12:00. |
+| REVIEW | None is known to, but a warning may apply to it, an ended one may still apply, an alert can't be placed on the map, messages end each other in a loop, or a file was rejected. Try the example at 12:00. |
 | CLEAR | Every file was valid, and every warning that's active or may still apply is somewhere else. |
 
 If several shelters have exactly the same name, each heading ends with that row's coordinates, as in
@@ -36,14 +36,57 @@ After the shelters come what needs review, each fault with its file, line and co
 became of each valid message. [NOTES.md](NOTES.md) has the finer rules and the open questions.
 
 The exit code is 0 for a complete answer, with or without alerts, and 1 if the report has a "Needs
-review" section or a "May still apply" line. It's 2 for a bad option or shelter list, 3 if the
-report couldn't be written, 102 if memory ran out, and 141 if the output's pipe was closed.
+review" section, or a "May apply" or "May still apply" line. It's 2 for a bad option, shelter list
+or `--elsewhere` file, 3 if the report couldn't be written, 102 if memory ran out, and 141 if the
+output's pipe was closed.
+
+## County and zone codes
+A header in the list's first row may name further columns, each a *scheme* (a geocode's valueName).
+A cell holds that shelter's values, separated by spaces, or is empty:
+
+    name,latitude,longitude,SAME,UGC
+    Riverside Gym,38.55,-121.50,006113 006000,CAC113 CAZ017
+    Hilltop Church,38.75,-121.10,006061 006000,CAC061 CAZ067
+    Fairground,38.20,-121.90,,CAC095 CAZ018
+
+`--elsewhere` takes a file of `scheme,value` rows, with no header, for codes that only reach shelters
+that list them. There alone, a final `*` stands for any ending, or none, as in `SAME,032*`. Schemes
+are compared ignoring ASCII capitals, and values exactly, so 6113 isn't 006113.
+
+    tmp/main --at 2027-01-06T12:00:00-08:00 --shelters example/shelters-with-codes.csv \
+      --elsewhere example/elsewhere.csv example/wind.xml
+
+The shelters are then:
+
+    ALERT   Riverside Gym
+      [Moderate] High Wind, until 2027-01-06T18:00:00-08:00
+        Gusts of 90 km/h
+        Area: Yolo County (by geocode)
+        Urgency: Immediate. Certainty: Observed.
+        Message: wind-1 from county@example.org, sent 2027-01-06T11:00:00-08:00
+
+    CLEAR   Hilltop Church
+      No active alerts.
+
+    REVIEW  Fairground
+      May apply: High Wind (wind-1 from county@example.org, sent 2027-01-06T11:00:00-08:00), as this shelter has no SAME code.
+
+- An area with no shape covers each shelter that one of its geocodes names. An area with shapes
+  covers only what they cover.
+- A warning that doesn't cover a shelter *may apply* to it, if one of its geocodes names the shelter,
+  or is in a scheme whose cell is empty. That shelter is REVIEW, unless it's ALERT.
+- A geocode is *known* if any shelter lists it, or `--elsewhere` gives it. An area with an unknown one
+  needs review, and no shelter is CLEAR. With a list of three columns, every geocode is unknown.
+
+**A filled cell is trusted to hold every known code that reaches its shelter, including statewide
+ones.** If the church's cell left out 006000, which is all of California, a warning with just that
+code would leave it CLEAR. In the same way, a UGC cell needs both the county and the zone.
 
 ## Warnings that may still apply
 A real update or cancellation ends the messages that it names as soon as it's sent, and they never
 make a shelter ALERT again. But an ending is only *settled* by one from exactly the same sender: a
 cancellation, or an update with no info still to take effect. Until then, each info that would
-otherwise be in force has a line under the shelters that it covers:
+otherwise be in force has a line under the shelters that it would cover or may apply to:
 
     May still apply: EVENT (IDENTIFIER from SENDER, sent TIME), as REASON.
 
@@ -58,7 +101,8 @@ and **shelters outside those 2° are CLEAR.**
 ## What's left out
 - **Digital signatures** are skipped, and not verified. Only give it files from sources you trust.
 - **Embedded resources** are skipped, and not validated, decoded or fetched.
-- **National profiles,** such as IPAWS and CAP-CP, aren't checked, and geocodes aren't looked up.
+- **National profiles,** such as IPAWS and CAP-CP, aren't checked, and geocodes are only looked up
+  in your own lists.
 - CAP 1.0 and 1.1, Atom or EDXL wrappers, and XML with a DOCTYPE are rejected. So are encodings
   other than UTF-8, UTF-16, ISO-8859-1 and US-ASCII.
 
@@ -71,11 +115,16 @@ For any files, and any time:
   real alerts and updates that have ended and aren't settled. No later time and no further file
   unsettles an ending. A shelter is never CLEAR while a warning over it, or one that can't be
   placed, has been ended only by other senders or by updates that haven't fully taken effect. That
-  says nothing of an ended message with no info (question 2 in NOTES.md).
-- **Verdicts.** A shelter is ALERT exactly when a shape of a warning in force covers it. Otherwise
-  it's REVIEW exactly when a file was rejected, a warning that may still apply covers it, one that's
-  in force or may still apply can't be placed, a standing message has no info, or one that would
-  still matter was lost in a loop. Otherwise it's CLEAR.
+  includes a message with no info.
+- **Verdicts.** A shelter is ALERT exactly when an area of a warning in force covers it, by a shape
+  or by geocode. Otherwise it's REVIEW exactly when a file was rejected, a warning may apply or may
+  still apply to it, one that's in force or may still apply can't be placed, a message that stands
+  or isn't settled has no info, or one that would still matter was lost in a loop. Otherwise it's
+  CLEAR.
+- **Codes.** Taking the two lists as they were read, a geocode is known exactly when a shelter lists
+  it or `--elsewhere` gives it. A shelter is never CLEAR while a warning that's in force or may still
+  apply has a geocode that names it, is unknown, or is in a scheme that's empty for it. Adding codes
+  to either list takes no alert away. The order of the rows, columns and values changes no verdict.
 - **Loops.** A warning is lost exactly when it's in a group of messages that have all ended, and
   only by each other. That never happens if every reference is to an earlier second.
 - **Order and drills.** Reordering, renaming or repeating files changes no verdict, no warning
@@ -86,7 +135,8 @@ For any files, and any time:
   `--at`. An entry is either what validating that file's bytes gave, or marked unreadable. The
   shelters' lines are made from that assessment, and each shelter has a heading that's made
   from its verdict and from whether its name is shared. Once the report is printed, the exit code is
-  1 exactly when something needs review everywhere, or a warning may still apply to a listed shelter.
+  1 exactly when something needs review everywhere, or a warning may apply, or may still apply, to
+  a listed shelter.
 - **Polygons.** One that counts as placed joins the given points in order, and never touches or
   crosses itself. One that's flagged for that really does. A place on an edge is covered, unless
   the polygon could go either way around the globe.
@@ -97,22 +147,25 @@ For any files, and any time:
 ## Where the proofs stop, and what's only tested
 - **Reading.** The proofs take the validator's answer as given. That XML, CAP, CSV and times are
   read correctly and in full, that a good file is accepted and a bad one isn't, and that a fault has
-  the right place are tested, including on damaged files.
+  the right place are tested, including on damaged files. So are splitting a cell into values,
+  ignoring surrounding spaces and a scheme's capitals, and reading a final `*`.
 - **Geometry.** The verdicts' proofs take it as given whether one shape covers a place. A polygon's
   inside is compared with a model on small grids, as is which ones are flagged. Which way one goes
   around the globe is only tested, and so is flagging one that could go either way or encloses
   nothing. Circles are compared with a walk over the ellipsoid, up to 1,000 km, and with known
   distances.
-- **The printed report.** Its wording, the coordinates in a heading, the alerts and "May still
-  apply" lines under each heading, the sections after the shelters and the writing of the bytes are
-  tested. The whole command is compared with a model on generated feeds of five messages from two
-  senders, with up to three infos of three areas each, and with loops. It must print the same bytes
-  when the files are shuffled.
+- **The printed report.** Its wording, the coordinates in a heading, the alerts and the "May apply"
+  and "May still apply" lines under each heading, the sections after the shelters and the writing of
+  the bytes are tested. The whole command is compared with a model on generated feeds of five
+  messages from two senders, with up to three infos of three areas each, with loops, and with up to
+  two code columns. It must print the same bytes when the files are shuffled, and the same labels
+  when the lists are reversed.
 - **Size.** No limit on time or memory is proved. A script runs 11,000 messages for 2,000 shelters,
   which took 2 to 3 seconds and about 100 MB when measured by hand. A test checks that reading and
   assessing a message doesn't copy a long name or text for each of its many parts. But each file,
   and each section of the report, is held in memory whole. A jagged polygon takes time by the square
-  of its corners: about 5 seconds for 80,000.
+  of its corners: about 5 seconds for 80,000. Code columns take time by shelters times geocodes: for
+  2,000 shelters, about 1 second with 16,000 geocodes in force, and 20 with 200,000.
 
 ## What's checked at run time
 If one of these checks fails, the program stops with exit code 101.

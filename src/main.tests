@@ -36,6 +36,14 @@ test "the example's day" with scenarios {
   })
 }
 
+test "the example with codes" with scenarios {
+  with_tool(() => {
+    lists = "--shelters shelters-with-codes.csv --elsewhere elsewhere.csv"
+    expect summary(run_command("--at 2027-01-06T12:00:00-08:00 {lists} wind.xml"))
+      == "ALERT CLEAR REVIEW 1"
+  })
+}
+
 test "a bad file neither warns nor cancels, and leaves no shelter clear" with scenarios {
   with_tool(() => {
     write_file("bad-flood.xml", example("flood.xml").replace("Moderate", "Wet"))

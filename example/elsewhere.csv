@@ -1,0 +1,2 @@
+SAME,032*
+UGC,NV*
