@@ -1,9 +1,13 @@
 # Notes
 
 ## Open questions
-1. **Should `SAME,*` in `--elsewhere` give a geocode whose value is blank?** It does, since `*` stands
-   for "any ending, or none". So an area with only that geocode counts as placed, and shelters with a
-   SAME code can be CLEAR, though it doesn't say where it is. Without that row, it needs review.
+1. **Should `--language` leave out an info that has no counterpart in my language?** The ticket calls
+   all of a message's other infos translations. But they can cover other places, at other times, or
+   warn of something worse, and leaving those out would break rules 1, 5, 7 and 10. So they're still
+   shown, as "Languages" below says, and the language never changes a shelter's label.
+2. **Can one message hold two hazards that are rated alike, and translate only one?** Nothing that's
+   read tells the other from a translation. So it's left out wherever the first is shown in my
+   language, as the ticket says. A run without `--language` shows both.
 
 ## Rules that must always hold
 1. Every real warning that's in force over my shelter is listed as an alert, and no other.
@@ -22,6 +26,9 @@
     names it, that's unknown, or whose scheme I left empty for it.
 11. Adding code columns or `--elsewhere` never takes an alert away from a shelter.
 12. The order of the files, rows, columns and values changes no label.
+13. A warning that's given both in my language and in another is shown only in mine, unless rule 1,
+    5, 7 or 10 needs the other.
+14. The same messages give me the same report in any order, whichever language I choose.
 
 ## Other rules
 Time and references
@@ -43,7 +50,7 @@ Time and references
 - Acknowledgements and errors change nothing, and a cancellation's infos aren't warnings.
 - Copies of a message are shown once. Different messages with the same name all count.
 - Warnings that end each other in a loop need review, for as long as they'd have been in force.
-- Each info is listed by itself, in any language. Restricted and private ones are listed, and marked.
+- Each info that's shown is listed by itself. Restricted and private ones are listed, and marked.
 
 Areas
 - A shelter on a shape's edge is inside it. Coordinates are read to nine decimal places.
@@ -68,6 +75,18 @@ Codes
 - A scheme can't have the name of another column, even one of the first three, whatever its capitals.
 - A list with code columns has its header once. A list of three columns may repeat it on any row.
 - `--elsewhere` may be given once, and its file may be empty or repeat a row.
+- A geocode whose value is blank is never known, even with `SAME,*` in `--elsewhere`.
+
+Languages
+- An info in another language is left out only where a *counterpart* is shown in its place: an info
+  of the same message that's in my language, is in effect, and has the same severity, urgency and
+  certainty. Their words, areas and expiry may differ.
+- An alert is left out if a counterpart covers that shelter. A "May apply" or "May still apply" line
+  is left out if a counterpart covers that shelter, may apply to it, or can't be placed. An entry
+  under "Needs review" is left out if a counterpart can't be placed either.
+- Different messages with the same name aren't translations of each other.
+- The exit code goes by what's shown, so a "May apply" line that's left out doesn't make it 1.
+- Spaces around the TAG of `--language` are ignored, as they are in a message.
 
 Validation
 - Element order, spelling and capitals follow CAP's schema. `Z` isn't a valid UTC offset in a
