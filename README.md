@@ -75,8 +75,9 @@ The shelters are then:
   covers only what they cover.
 - A warning that doesn't cover a shelter *may apply* to it, if one of its geocodes names the shelter,
   or is in a scheme whose cell is empty. That shelter is REVIEW, unless it's ALERT.
-- A geocode is *known* if any shelter lists it, or `--elsewhere` gives it. An area with an unknown one
-  needs review, and no shelter is CLEAR. With a list of three columns, every geocode is unknown.
+- A geocode is *known* if any shelter lists it, or `--elsewhere` gives it, but never if its value is
+  blank. An area with an unknown one needs review, and no shelter is CLEAR. With a list of three
+  columns, every geocode is unknown.
 
 **A filled cell is trusted to hold every known code that reaches its shelter, including statewide
 ones.** If the church's cell left out 006000, which is all of California, a warning with just that
@@ -121,10 +122,11 @@ For any files, and any time:
   still apply to it, one that's in force or may still apply can't be placed, a message that stands
   or isn't settled has no info, or one that would still matter was lost in a loop. Otherwise it's
   CLEAR.
-- **Codes.** Taking the two lists as they were read, a geocode is known exactly when a shelter lists
-  it or `--elsewhere` gives it. A shelter is never CLEAR while a warning that's in force or may still
-  apply has a geocode that names it, is unknown, or is in a scheme that's empty for it. Adding codes
-  to either list takes no alert away. The order of the rows, columns and values changes no verdict.
+- **Codes.** Taking the two lists as they were read, a geocode is known exactly when it has a value,
+  and a shelter lists it or `--elsewhere` gives it. A shelter is never CLEAR while a warning that's in
+  force or may still apply has a geocode that names it, is unknown, or is in a scheme that's empty
+  for it. Adding codes to either list takes no alert away. The order of the rows, columns and values
+  changes no verdict.
 - **Loops.** A warning is lost exactly when it's in a group of messages that have all ended, and
   only by each other. That never happens if every reference is to an earlier second.
 - **Order and drills.** Reordering, renaming or repeating files changes no verdict, no warning

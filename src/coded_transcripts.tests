@@ -282,3 +282,31 @@ test "a scheme that the list lacks can't be given as elsewhere" with scenarios {
   expected = refusal(`elsewhere.csv:2: the shelter list has no scheme "FIPS6"`)
   expect_result("{header}{gym}", [("flood.xml", flood)], expected, "SAME,032*\nFIPS6,*\n")
 }
+
+test "a geocode whose value is blank needs review, even if every code is elsewhere" with scenarios {
+  blank = code("SAME", each("", " ", "\n\u{A0}"))
+  messages: List<(Text, Text)> = [
+    ("wind.xml", alert("wind-1", info("High Wind", "Yolo County", blank))),
+  ]
+
+  expected = report(1, """
+    Shelters at 2027-01-06T10:00:00-08:00: 0 ALERT, 2 REVIEW, 0 CLEAR
+
+    REVIEW  Riverside Gym
+      No alert is known to cover it, but see "Needs review".
+
+    REVIEW  Hilltop Church
+      No alert is known to cover it, but see "Needs review".
+
+    Needs review (each of these may apply to any shelter)
+      [Severe] High Wind, until 2027-01-06T18:00:00-08:00
+        Area "Yolo County" has only geocodes (SAME ).
+        Urgency: Immediate. Certainty: Observed.
+        Message: wind-1 from county@example.org, sent 2027-01-06T07:00:00-08:00
+
+    Valid messages
+      wind.xml: Alert wind-1 from county@example.org, sent 2027-01-06T07:00:00-08:00
+        In force.
+    """)
+  expect_result("{header}{gym}{church}", messages, expected, elsewhere: each("SAME,*\n", ""))
+}

@@ -36,8 +36,9 @@ spec fn gives(pattern: Pattern, code: Geocode) -> Bool {
 }
 
 pub spec fn is_known(code: Geocode, shelters: [Shelter], elsewhere: [Pattern]) -> Bool {
-  (any shelter in shelters { lists(shelter.codes, code) })
-    or any pattern in elsewhere { gives(pattern, code) }
+  code.value != ""
+    and ((any shelter in shelters { lists(shelter.codes, code) })
+      or any pattern in elsewhere { gives(pattern, code) })
 }
 
 // Each pair is a scheme's key and a value. A code is looked up once for each size of prefix, and
@@ -119,6 +120,7 @@ fn listed_codes(shelters: [Shelter]) -> Set<(Text, Text)> {
 }
 
 pub fn KnownCodes.has(self, code: Geocode) -> Bool {
+  if code.value == "" { return false }  // It names no place, so not even a bare * gives it.
   @exact.has((code.scheme.key, code.value))
     or @prefix_sizes.any(size => @prefixes.has((code.scheme.key, code.value.first_bytes(size))))
 }

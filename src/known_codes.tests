@@ -25,7 +25,8 @@ test knows {
   "SAME,03*", "SAME", "0"             => false
   "SAME,03*", "SAME", "103"           => false
   "SAME,03*", "Zoné", "032"           => false
-  "SAME,*", "SAME", ""                => true
+  "SAME,*", "SAME", ""                => false
+  "SAME,*", "SAME", "0"               => true
   "SAME,0*2", "SAME", "032"           => false
   "SAME,0**", "SAME", "032"           => false
   "SAME,0**", "SAME", "0*2"           => true
