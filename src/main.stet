@@ -1,4 +1,4 @@
-// shelter-alerts --at TIME --shelters CSV [--elsewhere CSV] MESSAGE...
+// shelter-alerts --at TIME --shelters CSV [--elsewhere CSV] [--language TAG] MESSAGE...
 //
 // Reads the files and prints the report. No other module uses a port.
 import cli
@@ -7,7 +7,9 @@ import printf
 import system
 import ./inbox { Entry }
 import ./known_codes { KnownCodes, Pattern }
+import ./languages { Language }
 import ./ledger
+import ./listing { Listing }
 import ./report
 import ./shelters { BadList, Shelter }
 import ./situation { Situation }
@@ -20,6 +22,8 @@ data Options {
   shelters: cli.File,  // a CSV file with the columns name,latitude,longitude, and any for codes
   // a CSV file of scheme,value: codes that only reach shelters that list them
   elsewhere: cli.File?,
+  // leave out the translations of warnings that are given in this language, such as es or fr-CA
+  language: Text?,
   messages: Files,
 }
 
@@ -29,6 +33,7 @@ Options is cli.Cli {
   at as "--at TIME",
   shelters as "--shelters CSV",
   elsewhere as "--elsewhere CSV",
+  language as "--language TAG",
   messages as "MESSAGE"
 }
 
@@ -44,6 +49,11 @@ fn read_shelters(file: cli.File) -> List<Shelter> { read_list(file, shelters.par
 fn read_elsewhere(file: cli.File?, listed: [Shelter]) -> List<Pattern> {
   given = file else return []
   read_list(given, text => known_codes.parse_elsewhere(text, listed))
+}
+
+fn read_language(tag: Text?) -> Language? {
+  Language.parse(try tag)
+    else fail Failure.bad_input("--language needs a language tag, such as es or fr-CA")
 }
 
 fn read_entry(file: cli.File) -> Entry {
@@ -91,13 +101,13 @@ fn run(options: Options) -> u8 {
   }
 
   // The shelters' part of the report is made from that assessment, and from the whole list.
-  claim before report.shelter_lines(listed, found, _) {
+  claim before report.shelter_lines(listed, found, _, _) {
     (last inbox.assess(_, _, _) returned assessed and identical(found, assessed))
       and (last read_shelters(_) returned read and listed == read)
   }
 
   claim if succeeds {
-    any report.shelter_lines(_, _, _) returned lines {
+    any report.shelter_lines(_, _, _, _) returned lines {
       any print(printed) returned _ { printed == lines }
     }
   }
@@ -111,11 +121,13 @@ fn run(options: Options) -> u8 {
   as_of = AsOf.parse(options.at) else fail Failure.bad_input(
     "--at needs a time with a UTC offset, such as 2027-01-06T10:00:00-08:00"
   )
+  language = read_language(options.language)
   listed = read_shelters(options.shelters)
   known = KnownCodes(listed, read_elsewhere(options.elsewhere, listed))
   entries = options.messages.map(file => read_entry(file))
   found = inbox.assess(entries, as_of.now, known)
-  print(report.shelter_lines(listed, found, as_of))
+  shown = Listing(found, as_of.now, language)
+  print(report.shelter_lines(listed, found, shown, as_of))
   print(report.review_lines(entries, found, as_of, known))
   print(report.fault_lines(entries))
   print(ledger.lines(entries, as_of))

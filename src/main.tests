@@ -150,6 +150,21 @@ test "without a time, shelters and messages there's no report" with scenarios {
   })
 }
 
+test "a bad, empty or second --language leaves no report" with scenarios {
+  with_tool(() => {
+    for bad in ["--language en_CA", "--language=", "--language ''"] {
+      expect run_at("10:00", "{bad} fire.xml")
+        == refusal("--language needs a language tag, such as es or fr-CA")
+    }
+
+    for bad in ["--language en --language en", "--language en --language fr", "--language"] {
+      result = run_at("10:00", "fire.xml {bad}")
+      expect result.exit_code == 2 and result.stdout == ""
+      expect result.stderr.lines()[0].contains("--language")
+    }
+  })
+}
+
 test "a reader that goes away ends the tool with 141" with scenarios {
   with_tool(() => {
     process = start_command("--at 2027-01-06T10:00:00Z --shelters shelters.csv fire.xml")

@@ -2,6 +2,7 @@
 // leaves no trace.
 import ./inbox { Entry }
 import ./known_codes { KnownCodes }
+import ./listing { Listing }
 import ./messages { Area, Severity }
 import ./shelters { Shelter }
 import ./situation { Situation, Verdict, Warning, covers, doubt_about, has_shapes }
@@ -11,7 +12,12 @@ import ./wording { AsOf }
 // The lines about one warning.
 data Item { severity: Severity, lines: List<Text> }
 
-pub fn shelter_lines(shelters: [Shelter], found: Situation, as_of: AsOf) -> List<Text> {
+pub fn shelter_lines(
+  shelters: [Shelter],
+  found: Situation,
+  shown: Listing,
+  as_of: AsOf,
+) -> List<Text> {
   // Each shelter is listed under its own verdict, with its coordinates if its name is shared.
   claim every shelter in shelters {
     result.has(title_of(shelter, found.verdict(shelter), shares_name(shelter, shelters)))
@@ -24,7 +30,7 @@ pub fn shelter_lines(shelters: [Shelter], found: Situation, as_of: AsOf) -> List
   for i, shelter in shelters {
     lines.push("")
     lines.push(title_of(shelter, verdicts[i], name_counts[shelter.name] > 1))
-    lines.append(lines_under(shelter, verdicts[i], found, as_of))
+    lines.append(lines_under(shelter, verdicts[i], found, shown, as_of))
   }
 
   lines
@@ -55,10 +61,16 @@ table label(verdict: Verdict) -> Str {
   :clear  => "CLEAR"
 }
 
-fn lines_under(shelter: Shelter, verdict: Verdict, found: Situation, as_of: AsOf) -> List<Text> {
+fn lines_under(
+  shelter: Shelter,
+  verdict: Verdict,
+  found: Situation,
+  shown: Listing,
+  as_of: AsOf,
+) -> List<Text> {
   if verdict is :clear { return ["  No active alerts."] }
   var lines = List<Text>()
-  if verdict is :alert { lines.append(alerts_at(shelter, found, as_of)) }
+  if verdict is :alert { lines.append(alerts_at(shelter, shown, as_of)) }
   lines.append(doubts_at(shelter, found, as_of))
   if found.needs_review() {
     lines.push(match verdict {
@@ -70,9 +82,8 @@ fn lines_under(shelter: Shelter, verdict: Verdict, found: Situation, as_of: AsOf
   lines
 }
 
-fn alerts_at(shelter: Shelter, found: Situation, as_of: AsOf) -> List<Text> {
-  worst_first(found.warnings.filter_map(warning => {
-    if not warning.covers(shelter) { return none }
+fn alerts_at(shelter: Shelter, shown: Listing, as_of: AsOf) -> List<Text> {
+  worst_first(shown.alerts_at(shelter).map(warning => {
     areas = warning.info.areas.filter_map(area => {
       if not covers(area, shelter) { return none }
       "Area: {area.description}{if has_shapes(area) { "" } else { " (by geocode)" }}"

@@ -117,6 +117,8 @@ pub type Situation {
   // Messages that would still matter, had they not ended in a loop of references.
   pub readonly looped: List<MessageId>,
   pub readonly rejected_files: Size,
+  // The messages that `warnings` come from. Different ones can have the same name.
+  pub readonly current: List<Message>,
 }
 
 // Whether `warning` is an info that's in effect, from a message that stands.
@@ -258,6 +260,7 @@ pub fn Situation.new(
     blank: blank_ids(current) + blank_ids(unsettled),
     looped: looped.map(message => message.id),
     rejected_files,
+    current,
   }
 
   // The lists are tied to the feed one at a time, which keeps the proof quick.
@@ -293,11 +296,15 @@ fn warnings_in(chosen: [Message], now: Moment) -> List<Warning> {
   }
 
   var warnings = List<Warning>()
-  for message in chosen {
-    id = Frozen.of(message.id)
-    for info in message.infos {
-      if is_in_effect(info, now) { warnings.push(Warning { id, scope: message.scope, info }) }
-    }
+  for message in chosen { warnings.append(warnings_of(message, now)) }
+  warnings
+}
+
+pub fn warnings_of(message: Message, now: Moment) -> List<Warning> {
+  var warnings = List<Warning>()
+  id = Frozen.of(message.id)
+  for info in message.infos {
+    if is_in_effect(info, now) { warnings.push(Warning { id, scope: message.scope, info }) }
   }
 
   warnings
