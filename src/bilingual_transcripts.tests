@@ -207,3 +207,90 @@ test "a message with nothing in the chosen region's language is shown whole" wit
       """,
   )
 }
+
+const yolo = "<geocode><valueName>SAME</valueName><value>006113</value></geocode>"
+const spanish_wind = info("es-US", "Viento fuerte", "Condado de Yolo", yolo)
+
+test "what may apply, or may still apply, is in the chosen language" with scenarios {
+  shelters = """
+    name,latitude,longitude,SAME
+    Riverside Gym,38.55,-121.50,006113
+    Hilltop Church,38.75,-121.10,006061
+    Fairground,38.20,-121.90,
+    """
+  wind = alert("wind-1", "11:00", [
+    info("", "High Wind", "Yolo County", yolo),
+    spanish_wind,
+    info("est", "Tugev tuul", "Yolo maakond", yolo),
+  ])
+
+  messages: List<(Text, Text)> = [
+    ("wind.xml", wind),
+    ("fire.xml", alert("fire-1", "09:30", [english_fire, spanish_fire])),
+    ("stop.xml", cancel_fire("stop-1", "state")),
+  ]
+
+  expect_report("--language es", shelters, messages, 1, """
+    Shelters at 2027-01-06T12:00:00-08:00: 1 ALERT, 2 REVIEW, 0 CLEAR
+
+    ALERT   Riverside Gym
+      [Severe] Viento fuerte, until 2027-01-06T18:00:00-08:00
+        Area: Condado de Yolo (by geocode)
+        Urgency: Immediate. Certainty: Observed.
+        Language: es-US
+        Message: wind-1 from county@example.org, sent 2027-01-06T11:00:00-08:00
+
+    REVIEW  Hilltop Church
+      May still apply: Aviso de incendio (fire-1 from county@example.org, sent 2027-01-06T09:30:00-08:00), as only another sender ended it.
+
+    REVIEW  Fairground
+      May apply: Viento fuerte (wind-1 from county@example.org, sent 2027-01-06T11:00:00-08:00), as this shelter has no SAME code.
+
+    Valid messages
+      fire.xml: Alert fire-1 from county@example.org, sent 2027-01-06T09:30:00-08:00
+        Cancelled by stop-1 from state@example.org, sent 2027-01-06T10:00:00-08:00.
+      stop.xml: Cancel stop-1 from state@example.org, sent 2027-01-06T10:00:00-08:00
+        Applied.
+      wind.xml: Alert wind-1 from county@example.org, sent 2027-01-06T11:00:00-08:00
+        In force.
+    """)
+}
+
+test "so is what needs review, and a translation is still validated" with scenarios {
+  wind = alert("wind-1", "11:00", [info("en-US", "High Wind", "Yolo County", yolo), spanish_wind])
+  bad_flood = alert("flood-1", "08:00", [
+    info("en-CA", "Flood Warning", "North bank", bank),
+    info("fr-CA", "Avertissement d'inondation", "Rive nord", bank).replace("Severe", "Grave"),
+  ])
+
+  expect_report(
+    "--language en",
+    two_shelters,
+    [("wind.xml", wind), ("flood.xml", bad_flood)],
+    1,
+    """
+      Shelters at 2027-01-06T12:00:00-08:00: 0 ALERT, 2 REVIEW, 0 CLEAR
+
+      REVIEW  Riverside Gym
+        No alert is known to cover it, but see "Needs review".
+
+      REVIEW  Hilltop Church
+        No alert is known to cover it, but see "Needs review".
+
+      Needs review (each of these may apply to any shelter)
+        [Severe] High Wind, until 2027-01-06T18:00:00-08:00
+          Area "Yolo County" has only geocodes (SAME 006113).
+          Urgency: Immediate. Certainty: Observed.
+          Language: en-US
+          Message: wind-1 from county@example.org, sent 2027-01-06T11:00:00-08:00
+        File flood.xml was rejected, and may hold a warning.
+
+      Faults
+        flood.xml:7:126: <severity> is wrong: "Grave" isn't one of Extreme, Severe, Moderate, Minor, Unknown
+
+      Valid messages
+        wind.xml: Alert wind-1 from county@example.org, sent 2027-01-06T11:00:00-08:00
+          In force.
+      """,
+  )
+}

@@ -1,6 +1,7 @@
 // Which warnings the report shows, once translations are left out. A message's languages needn't
 // agree on where or when, so a translation is only left out where a counterpart in the reader's
 // language is shown in its place. Verdicts are made without this module.
+import ./known_codes { KnownCodes }
 import ./languages { Language, is_in }
 import ./messages { Certainty, Info, Message, Severity, Urgency }
 import ./shelters { Shelter }
@@ -14,15 +15,22 @@ fn rating_of(info: Info) -> Rating {
 }
 
 // The warnings of one message that have one rating, in the reader's language and in any other.
-data Versions { mine: List<Warning>, others: List<Warning> }
+data Versions { mine: List<Warning>, others: List<Warning>, is_mine_unplaced: Bool }
 
-fn versions_in(chosen: [Message], now: Moment, language: Language?) -> List<Versions> {
+fn versions_in(
+  chosen: [Message],
+  now: Moment,
+  known: KnownCodes,
+  language: Language?,
+) -> List<Versions> {
   var all = List<Versions>()
   for message in chosen {
     warnings = situation.warnings_of(message, now)
     for rating in Set.of(warnings.map(warning => rating_of(warning.info))) {
+      mine = warnings.filter(one => rating_of(one.info) == rating and is_in(one.info, language))
       all.push(Versions {
-        mine: warnings.filter(one => rating_of(one.info) == rating and is_in(one.info, language)),
+        is_mine_unplaced: mine.any(one => not one.is_on_the_map(known)),
+        mine,
         others: warnings.filter(one => {
           rating_of(one.info) == rating and not is_in(one.info, language)
         }),
@@ -33,27 +41,95 @@ fn versions_in(chosen: [Message], now: Moment, language: Language?) -> List<Vers
   all
 }
 
-fn Versions.for_alerts(self, shelter: Shelter) -> [Warning] {
-  from self
+// The wanted warnings, in the reader's language where that `is_enough`, and otherwise in the rest.
+fn choose(
+  all: [Versions],
+  is_enough: fn(Versions) -> Bool,
+  is_wanted: fn(Warning) -> Bool,
+) -> List<read Warning> {
+  from all
 
-  if @mine.any(warning => warning.covers(shelter)) { @mine } else { @others }
+  var shown = List<read Warning>()
+  for versions in all {
+    for warning in if is_enough(versions) { versions.mine } else { versions.others } {
+      if is_wanted(warning) { shown.push(warning) }
+    }
+  }
+
+  shown
 }
 
-pub type Listing { in_force: List<Versions> }
+// Whether the shelter's doubt is raised in the reader's language, under it or in "Needs review".
+fn Versions.raises_doubt_at(self, shelter: Shelter) -> Bool {
+  @is_mine_unplaced or @mine.any(warning => warning.may_cover(shelter))
+}
 
-pub fn Listing.new(found: Situation, now: Moment, language: Language?) -> Listing {
-  Listing { in_force: versions_in(found.current, now, language) }
+pub type Listing { in_force: List<Versions>, lingering: List<Versions> }
+
+pub fn Listing.new(
+  found: Situation,
+  now: Moment,
+  known: KnownCodes,
+  language: Language?,
+) -> Listing {
+  Listing {
+    in_force: versions_in(found.current, now, known, language),
+    lingering: versions_in(found.unsettled, now, known, language),
+  }
 }
 
 pub fn Listing.alerts_at(self, shelter: Shelter) -> List<read Warning> {
   from self
 
-  var shown = List<read Warning>()
-  for versions in @in_force {
-    for warning in versions.for_alerts(shelter) {
-      if warning.covers(shelter) { shown.push(warning) }
-    }
-  }
+  choose(
+    @in_force,
+    versions => versions.mine.any(warning => warning.covers(shelter)),
+    warning => warning.covers(shelter),
+  )
+}
 
-  shown
+// The warnings that may apply to the shelter, but don't cover it.
+pub fn Listing.maybes_at(self, shelter: Shelter) -> List<read Warning> {
+  from self
+
+  choose(
+    @in_force,
+    versions => versions.raises_doubt_at(shelter),
+    warning => warning.suspicion_at(shelter) is not none and not warning.covers(shelter),
+  )
+}
+
+pub fn Listing.lingering_at(self, shelter: Shelter) -> List<read Warning> {
+  from self
+
+  choose(
+    @lingering,
+    versions => versions.raises_doubt_at(shelter),
+    warning => warning.may_cover(shelter),
+  )
+}
+
+pub fn Listing.unplaced(self, known: KnownCodes) -> List<read Warning> {
+  from self
+
+  choose(
+    @in_force,
+    versions => versions.is_mine_unplaced,
+    warning => not warning.is_on_the_map(known),
+  )
+}
+
+pub fn Listing.lingering_unplaced(self, known: KnownCodes) -> List<read Warning> {
+  from self
+
+  choose(
+    @lingering,
+    versions => versions.is_mine_unplaced,
+    warning => not warning.is_on_the_map(known),
+  )
+}
+
+// Whether the shelter has a "May apply" or "May still apply" line.
+pub fn Listing.has_doubt_at(self, shelter: Shelter) -> Bool {
+  not @lingering_at(shelter).is_empty() or not @maybes_at(shelter).is_empty()
 }

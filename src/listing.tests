@@ -1,10 +1,15 @@
 import ./geo { Circle, Point }
-import ./messages { Area }
-import ./samples { around_town, flood, hour, id, message, no_codes, town }
+import ./messages { Area, MessageId }
+import ./samples { around_town, cell, flood, geocode, hour, id, message, town }
 
-const gym = Shelter { name: "Gym", place: town, coordinates: "" }
 const far_circle = Circle { center: Point { latitude: 40_000_000_000, longitude: 0 }, radius: 1 }
 const far_away = Area { ..around_town(), circles: [far_circle] }
+
+fn gym() -> Shelter {
+  Shelter { name: "Gym", place: town, coordinates: "", codes: [cell("SAME", ["1"])] }
+}
+
+const known = KnownCodes([gym()], [])
 
 const english = Info { ..flood(hour(1)), event: "Flood" }
 const french = Info { ..english, event: "Crue", language: "fr" }
@@ -12,12 +17,14 @@ const french = Info { ..english, event: "Crue", language: "fr" }
 fn alert(infos: [Info]) -> Message { Message { ..message(:alert, id("a", 1)), infos } }
 
 fn in_english(feed: [Message]) -> Listing {
-  Listing(Situation(feed, 0, hour(5), no_codes), hour(5), Language.parse("en"))
+  Listing(Situation(feed, 0, hour(5), known), hour(5), known, Language.parse("en"))
 }
 
-fn alerts(feed: [Message]) -> List<Text> {
-  in_english(feed).alerts_at(gym).map(warning => warning.info.event).sorted()
+fn events(warnings: [read Warning]) -> List<Text> {
+  warnings.map(warning => warning.info.event).sorted()
 }
+
+fn alerts(feed: [Message]) -> List<Text> { events(in_english(feed).alerts_at(gym())) }
 
 test "a translation is left out, even if its areas and its expiry differ" {
   wider = Info { ..french, areas: [far_away, around_town()], expires: hour(9) }
@@ -47,4 +54,56 @@ test "an info that's rated differently is another warning" {
 test "separate messages aren't translations, even if they have the same name" {
   second = Message { ..alert([french]), id: id(each("a", "b"), 1) }
   expect alerts([alert([english]), second]) == ["Crue", "Flood"]
+}
+
+// How an info stands to the gym.
+table Reach | areas: List<Area> {
+  covers    | [around_town()]
+  may_apply | [Area { ..far_away, geocodes: [geocode("SAME", "1")] }]
+  unplaced  | [Area { ..far_away, geocodes: [geocode("UGC", "2")] }]
+  elsewhere | [far_away]
+}
+
+fn bilingual(mine: Reach, other: Reach) -> Message {
+  alert([Info { ..french, areas: other.areas }, Info { ..english, areas: mine.areas }])
+}
+
+// The gym's alerts, what may apply to it, and what needs review.
+fn in_force(mine: Reach, other: Reach) -> Text {
+  shown = in_english([bilingual(mine, other)])
+  parts = [shown.alerts_at(gym()), shown.maybes_at(gym()), shown.unplaced(known)]
+  parts.map(part => events(part).join(" ")).join("|")
+}
+
+test in_force {
+  :covers, :covers       => "Flood||"
+  :covers, :may_apply    => "Flood||"
+  :covers, :unplaced     => "Flood||Crue"
+  :may_apply, :covers    => "Crue|Flood|"
+  :may_apply, :may_apply => "|Flood|"
+  :may_apply, :unplaced  => "|Flood|Crue"
+  :unplaced, :covers     => "Crue||Flood"
+  :unplaced, :may_apply  => "||Flood"
+  :unplaced, :unplaced   => "||Flood"
+  :elsewhere, :covers    => "Crue||"
+  :elsewhere, :may_apply => "|Crue|"
+  :elsewhere, :unplaced  => "||Crue"
+}
+
+// What may still apply to the gym, and what needs review, once another sender has cancelled it.
+fn ended(mine: Reach, other: Reach) -> Text {
+  cancel = message(:cancel, MessageId { ..id("c", 2), sender: "city" }, [id("a", 1)])
+  shown = in_english([bilingual(mine, other), cancel])
+  "{events(shown.lingering_at(gym())).join(" ")}|{events(shown.lingering_unplaced(known)).join(" ")}"
+}
+
+test ended {
+  :covers, :covers       => "Flood|"
+  :covers, :unplaced     => "Flood|Crue"
+  :may_apply, :covers    => "Flood|"
+  :unplaced, :covers     => "|Flood"
+  :unplaced, :unplaced   => "|Flood"
+  :elsewhere, :covers    => "Crue|"
+  :elsewhere, :may_apply => "Crue|"
+  :elsewhere, :unplaced  => "|Crue"
 }

@@ -76,8 +76,8 @@ fn print(lines: [Text]) {
 }
 
 // Whether the report has a "Needs review" section, or a "May apply" or "May still apply" line.
-spec fn has_doubts(listed: [Shelter], found: Situation) -> Bool {
-  found.needs_review() or any shelter in listed { situation.is_doubtful_at(found, shelter) }
+spec fn has_doubts(listed: [Shelter], found: Situation, shown: Listing) -> Bool {
+  found.needs_review() or any shelter in listed { shown.has_doubt_at(shelter) }
 }
 
 fn run(options: Options) -> u8 {
@@ -115,7 +115,8 @@ fn run(options: Options) -> u8 {
   claim if succeeds {
     last inbox.assess(_, _, _) returned found
       and last read_shelters(_) returned listed
-      and result == if has_doubts(listed, found) { 1 } else { 0 }
+      and last Listing.new(_, _, _, _) returned shown
+      and result == if has_doubts(listed, found, shown) { 1 } else { 0 }
   }
 
   as_of = AsOf.parse(options.at) else fail Failure.bad_input(
@@ -126,12 +127,12 @@ fn run(options: Options) -> u8 {
   known = KnownCodes(listed, read_elsewhere(options.elsewhere, listed))
   entries = options.messages.map(file => read_entry(file))
   found = inbox.assess(entries, as_of.now, known)
-  shown = Listing(found, as_of.now, language)
+  shown = Listing(found, as_of.now, known, language)
   print(report.shelter_lines(listed, found, shown, as_of))
-  print(report.review_lines(entries, found, as_of, known))
+  print(report.review_lines(entries, found, shown, as_of, known))
   print(report.fault_lines(entries))
   print(ledger.lines(entries, as_of))
-  if found.needs_review() or listed.any(shelter => found.has_doubt_at(shelter)) { 1 } else { 0 }
+  if found.needs_review() or listed.any(shelter => shown.has_doubt_at(shelter)) { 1 } else { 0 }
 }
 
 fn report_error(exit_code: u8, message: Str) -> u8 {

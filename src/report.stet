@@ -71,7 +71,7 @@ fn lines_under(
   if verdict is :clear { return ["  No active alerts."] }
   var lines = List<Text>()
   if verdict is :alert { lines.append(alerts_at(shelter, shown, as_of)) }
-  lines.append(doubts_at(shelter, found, as_of))
+  lines.append(doubts_at(shelter, found, shown, as_of))
   if found.needs_review() {
     lines.push(match verdict {
       :alert => "  Other alerts may apply: see \"Needs review\"."
@@ -93,20 +93,16 @@ fn alerts_at(shelter: Shelter, shown: Listing, as_of: AsOf) -> List<Text> {
   }))
 }
 
-fn doubts_at(shelter: Shelter, found: Situation, as_of: AsOf) -> List<Text> {
-  var lines = found.warnings.filter_map(warning => may_apply_line(warning, shelter, as_of))
-  for warning in found.lingering {
-    if warning.may_cover(shelter) { lines.push(lingering_line(warning, found, as_of)) }
-  }
-
+fn doubts_at(shelter: Shelter, found: Situation, shown: Listing, as_of: AsOf) -> List<Text> {
+  var lines = shown.maybes_at(shelter).map(warning => may_apply_line(warning, shelter, as_of))
+  for warning in shown.lingering_at(shelter) { lines.push(lingering_line(warning, found, as_of)) }
   lines.sort()
   lines.dedup()
   lines
 }
 
-fn may_apply_line(warning: Warning, shelter: Shelter, as_of: AsOf) -> Text? {
-  suspicion = try warning.suspicion_at(shelter)
-  if warning.covers(shelter) { return none }
+fn may_apply_line(warning: Warning, shelter: Shelter, as_of: AsOf) -> Text {
+  suspicion = warning.suspicion_at(shelter) else panic("a warning only may apply for a reason")
   reason = match suspicion {
     :named => "its geocodes name this shelter, though its shapes don't cover it"
     :no_code(scheme) => "this shelter has no {scheme.spelling} code"
@@ -128,11 +124,12 @@ fn lingering_line(warning: Warning, found: Situation, as_of: AsOf) -> Text {
 pub fn review_lines(
   entries: [Entry],
   found: Situation,
+  shown: Listing,
   as_of: AsOf,
   known: KnownCodes,
 ) -> List<Text> {
   if not found.needs_review() { return [] }
-  unplaced = worst_first(found.unplaced.map(warning => {
+  unplaced = worst_first(shown.unplaced(known).map(warning => {
     reasons = warning.info.areas.filter_map(area => why_unplaced(area, known))
     describe(warning, if reasons.is_empty() { ["It names no area."] } else { reasons }, as_of)
   }))
@@ -142,7 +139,10 @@ pub fn review_lines(
     others.push("  Message {as_of.name(id)}, was ended by messages that end each other.")
   }
 
-  for warning in found.lingering_unplaced { others.push(lingering_line(warning, found, as_of)) }
+  for warning in shown.lingering_unplaced(known) {
+    others.push(lingering_line(warning, found, as_of))
+  }
+
   for entry in entries {
     if entry.contents is not :valid(_) {
       others.push("  File {entry.file} was rejected, and may hold a warning.")

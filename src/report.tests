@@ -12,8 +12,9 @@ fn report_on(feed: [Message]) -> Text {
   ]
 
   found = Situation(feed, 0, as_of.now, no_codes)
-  shown = Listing(found, as_of.now, none)
-  lines = shelter_lines(shelters, found, shown, as_of) + review_lines([], found, as_of, no_codes)
+  shown = Listing(found, as_of.now, no_codes, none)
+  lines =
+    shelter_lines(shelters, found, shown, as_of) + review_lines([], found, shown, as_of, no_codes)
   lines.join("\n")
 }
 
@@ -130,13 +131,13 @@ test "a warning may apply to a shelter that it names, or that has no code in its
   [named, bare, half, inside, covered] = shelters.parse(
     "name,lat,lon,Same,ugc\nA,9,9,,Z\nB,9,9,,\nC,9,9,3,\nD,0,0,,\nE,9,9,1 2,"
   ) else panic("there are five")
-  shown = Listing(found, as_of.now, none)
+  shown = Listing(found, as_of.now, no_codes, none)
   start = "  May apply: Flood (a from county, sent 1970-01-01T02:00:00+01:00), as"
-  expect doubts_at(named, found, as_of)
+  expect doubts_at(named, found, shown, as_of)
     == ["{start} its geocodes name this shelter, though its shapes don't cover it."]
-  expect doubts_at(bare, found, as_of) == ["{start} this shelter has no Same code."]
-  expect doubts_at(half, found, as_of) == ["{start} this shelter has no ugc code."]
-  expect doubts_at(each(inside, covered), found, as_of).is_empty()
+  expect doubts_at(bare, found, shown, as_of) == ["{start} this shelter has no Same code."]
+  expect doubts_at(half, found, shown, as_of) == ["{start} this shelter has no ugc code."]
+  expect doubts_at(each(inside, covered), found, shown, as_of).is_empty()
   expect alerts_at(covered, shown, as_of).filter(line => line.contains("Area"))
     == ["    Area: County (by geocode)"]
 }
@@ -177,7 +178,8 @@ test "a heading says which row it's about" (first: Row, more: List<Row>) {
   rows = more + [first]
   list = rows.map(row => "{row.name.cell},{row.north.cell},{row.east.cell}").join("\n")
   found = Situation([], 0, as_of.now, no_codes)
-  lines = shelter_lines(shelters.parse(list), found, Listing(found, as_of.now, none), as_of)
+  lines =
+    shelter_lines(shelters.parse(list), found, Listing(found, as_of.now, no_codes, none), as_of)
   headings = lines.filter_map(line => line.strip_prefix("CLEAR   "))
   expect headings.size == rows.size
   for i, row in rows {

@@ -117,8 +117,9 @@ pub type Situation {
   // Messages that would still matter, had they not ended in a loop of references.
   pub readonly looped: List<MessageId>,
   pub readonly rejected_files: Size,
-  // The messages that `warnings` come from. Different ones can have the same name.
+  // The messages that `warnings` and `lingering` come from. Different ones can have the same name.
   pub readonly current: List<Message>,
+  pub readonly unsettled: List<Message>,
 }
 
 // Whether `warning` is an info that's in effect, from a message that stands.
@@ -261,6 +262,7 @@ pub fn Situation.new(
     looped: looped.map(message => message.id),
     rejected_files,
     current,
+    unsettled,
   }
 
   // The lists are tied to the feed one at a time, which keeps the proof quick.
