@@ -208,6 +208,35 @@ test "a message with nothing in the chosen region's language is shown whole" wit
   )
 }
 
+test "a shelter that only the other language warns still gets its alert" with scenarios {
+  fire = alert("fire-1", "09:30", [
+    info("en-US", "Fire Warning", "North bank", bank),
+    info("es", "Aviso de incendio", "Ribera y colina", bank + hill),
+  ])
+
+  expect_report("--language en", two_shelters, [("fire.xml", fire)], 0, """
+    Shelters at 2027-01-06T12:00:00-08:00: 2 ALERT, 0 REVIEW, 0 CLEAR
+
+    ALERT   Riverside Gym
+      [Severe] Fire Warning, until 2027-01-06T18:00:00-08:00
+        Area: North bank
+        Urgency: Immediate. Certainty: Observed.
+        Language: en-US
+        Message: fire-1 from county@example.org, sent 2027-01-06T09:30:00-08:00
+
+    ALERT   Hilltop Church
+      [Severe] Aviso de incendio, until 2027-01-06T18:00:00-08:00
+        Area: Ribera y colina
+        Urgency: Immediate. Certainty: Observed.
+        Language: es
+        Message: fire-1 from county@example.org, sent 2027-01-06T09:30:00-08:00
+
+    Valid messages
+      fire.xml: Alert fire-1 from county@example.org, sent 2027-01-06T09:30:00-08:00
+        In force.
+    """)
+}
+
 const yolo = "<geocode><valueName>SAME</valueName><value>006113</value></geocode>"
 const spanish_wind = info("es-US", "Viento fuerte", "Condado de Yolo", yolo)
 
@@ -293,4 +322,27 @@ test "so is what needs review, and a translation is still validated" with scenar
           In force.
       """,
   )
+}
+
+test "a \"May apply\" line that's left out doesn't change the exit code" with scenarios {
+  shelters = "name,latitude,longitude,SAME\nRiverside Gym,38.55,-121.50,006113"
+  fire = alert("fire-1", "09:30", [
+    info("en-US", "Fire Warning", "North bank", bank),
+    info("es", "Aviso de incendio", "La colina", hill + yolo),
+  ])
+
+  expect_report("--language en", shelters, [("fire.xml", fire)], 0, """
+    Shelters at 2027-01-06T12:00:00-08:00: 1 ALERT, 0 REVIEW, 0 CLEAR
+
+    ALERT   Riverside Gym
+      [Severe] Fire Warning, until 2027-01-06T18:00:00-08:00
+        Area: North bank
+        Urgency: Immediate. Certainty: Observed.
+        Language: en-US
+        Message: fire-1 from county@example.org, sent 2027-01-06T09:30:00-08:00
+
+    Valid messages
+      fire.xml: Alert fire-1 from county@example.org, sent 2027-01-06T09:30:00-08:00
+        In force.
+    """)
 }

@@ -1,7 +1,9 @@
 // A file that used up the memory would stop the report on all the others.
 import tasks
 import ./inbox { Entry }
+import ./languages { Language }
 import ./ledger
+import ./listing { Listing }
 import ./report
 import ./samples { hour, id, message, no_codes }
 import ./wording { AsOf }
@@ -17,6 +19,7 @@ fn process(document: Str) -> Bool {
     as_of = AsOf { now: hour(5), offset: 0 }
     entries = [Entry { file: "file", contents: inbox.validate(document) }]
     found = inbox.assess(entries, as_of.now, no_codes)
+    _ = Listing(found, as_of.now, no_codes, Language.parse("en"))
     _ = report.fault_lines(entries)
     _ = ledger.lines(entries, as_of)
     found.rejected_files == 0

@@ -146,8 +146,30 @@ fn in_order(parts: [Text], is_backward: Bool) -> Text {
   if is_backward { parts.reversed().join("") } else { parts.join("") }
 }
 
+// An info's language. `is_under` has each Choice that it's in.
+table Tongue | element: Str                 | is_under: List<Choice> {
+  unmarked   | ""                           | [:english]
+  canadian   | "<language>EN-ca</language>" | [:english, :canadian]
+  spanish    | "<language>es</language>"    | [:spanish]
+  estonian   | "<language>est</language>"   | []
+}
+
+table Choice | option: Str {
+  no_choice  | ""
+  english    | "--language en"
+  canadian   | "--language en-CA"
+  spanish    | "--language ES"
+}
+
 // One <info>, and a message. They have slots, since generated lists this deep stay too short.
-data Part { start: Hour?, end: Hour?, slots: [Where?; 3] }
+data Part {
+  start: Hour?,
+  end: Hour?,
+  slots: [Where?; 3],
+  tongue: Tongue = :unmarked,
+  is_urgent: Bool = false,
+}
+
 data Post { name: Name, truth: Truth, purpose: Purpose, spares: [Bool; 5], slots: [Part?; 3] }
 
 fn Part.places(self) -> List<Where> { @slots.filter_map(slot => slot) }
@@ -176,8 +198,9 @@ fn named_by(post: Post, posts: [Post]) -> List<Name> {
 fn info(part: Part, event: Str, coding: Coding) -> Text {
   areas = part.places().map(place => coding.area(place))
   """
-    <info><category>Met</category><event>{event}</event>
-    <urgency>Past</urgency><severity>Minor</severity><certainty>Likely</certainty>
+    <info>{part.tongue.element}<category>Met</category><event>{event}</event>
+    <urgency>{if part.is_urgent { "Immediate" } else { "Past" }}</urgency>
+    <severity>Minor</severity><certainty>Likely</certainty>
     {part.start.map(hour => "<effective>{stamp(hour)}</effective>") else ""}
     {part.end.map(hour => "<expires>{stamp(hour)}</expires>") else ""}
     {areas.join("")}</info>
@@ -212,8 +235,8 @@ fn is_invalid(post: Post) -> Bool {
 
 fn is_real(post: Post) -> Bool { not is_invalid(post) and post.truth is not :drill }
 
-// What's been sent, the hour that's asked about, and the codes.
-data World { posts: List<Post>, now: Hour, coding: Coding }
+// What's been sent, the hour that's asked about, the codes and the reader's language.
+data World { posts: List<Post>, now: Hour, coding: Coding, choice: Choice }
 
 fn World.counts(self, post: Post) -> Bool { is_real(post) and post.name.sent <= @now }
 
@@ -237,12 +260,28 @@ fn World.is_due(self, post: Post, part: Part) -> Bool {
   (part.start else post.name.sent) <= @now < (part.end else 9)
 }
 
-// The event, the message's name and the places of each info that's in force.
-fn World.active(self) -> List<(Text, Name, List<Where>)> {
+// Whether the part translates one in the reader's language, whose places make it needless.
+fn World.is_left_out(self, post: Post, part: Part, is_enough: fn([Where]) -> Bool) -> Bool {
+  not part.tongue.is_under.has(@choice) and post.parts().any(mine => {
+    mine.tongue.is_under.has(@choice)
+      and mine.is_urgent == part.is_urgent
+      and @is_due(post, mine)
+      and is_enough(mine.places())
+  })
+}
+
+fn Coding.may_concern(self, places: [Where], shelter: Str) -> Bool {
+  places.any(place => @covers(place, shelter))
+    or @why_may_apply(places, shelter) is not none
+    or @is_unplaced(places)
+}
+
+// The event, the message's name and the places of each info that's in force, and isn't left out.
+fn World.active(self, is_enough: fn([Where]) -> Bool) -> List<(Text, Name, List<Where>)> {
   var active = List<(Text, Name, List<Where>)>()
   for number, post in @posts {
     for i, part in post.parts() {
-      if @stands(post) and @is_due(post, part) {
+      if @stands(post) and @is_due(post, part) and not @is_left_out(post, part, is_enough) {
         active.push(("event-{number}-{i}", post.name, part.places()))
       }
     }
@@ -253,7 +292,7 @@ fn World.active(self) -> List<(Text, Name, List<Where>)> {
 
 fn World.alerts_at(self, shelter: Str) -> List<Text> {
   var lines = List<Text>()
-  for (event, _, places) in @active() {
+  for (event, _, places) in @active(mine => mine.any(place => @coding.covers(place, shelter))) {
     areas = places.filter(place => @coding.covers(place, shelter))
     if not areas.is_empty() { lines.push(event) }
     for place in areas {
@@ -276,7 +315,11 @@ fn World.is_settled(self, post: Post) -> Bool {
 }
 
 // The line of each info that may still apply, if its places are wanted.
-fn World.leftovers(self, is_wanted: fn([Where]) -> Bool) -> List<Text> {
+fn World.leftovers(
+  self,
+  is_enough: fn([Where]) -> Bool,
+  is_wanted: fn([Where]) -> Bool,
+) -> List<Text> {
   var lines = List<Text>()
   for number, post in @posts {
     if not @warns(post) or @stands(post) or @is_settled(post) { continue }
@@ -287,6 +330,7 @@ fn World.leftovers(self, is_wanted: fn([Where]) -> Bool) -> List<Text> {
     }
 
     for i, part in post.parts() {
+      if @is_left_out(post, part, is_enough) { continue }
       if @is_due(post, part) and is_wanted(part.places()) {
         lines.push("May still apply: event-{number}-{i} ({shown(post.name)}), as {reason}.")
       }
@@ -297,12 +341,15 @@ fn World.leftovers(self, is_wanted: fn([Where]) -> Bool) -> List<Text> {
 }
 
 fn World.maybes_at(self, shelter: Str) -> List<Text> {
-  var lines = @leftovers(places => {
-    places.any(place => @coding.covers(place, shelter))
-      or @coding.why_may_apply(places, shelter) is not none
-  })
+  var lines = @leftovers(
+    mine => @coding.may_concern(mine, shelter),
+    places => {
+      places.any(place => @coding.covers(place, shelter))
+        or @coding.why_may_apply(places, shelter) is not none
+    },
+  )
 
-  for (event, name, places) in @active() {
+  for (event, name, places) in @active(mine => @coding.may_concern(mine, shelter)) {
     if @coding.why_may_apply(places, shelter) is some(reason) {
       lines.push("May apply: {event} ({shown(name)}), as {reason}.")
     }
@@ -312,7 +359,7 @@ fn World.maybes_at(self, shelter: Str) -> List<Text> {
 }
 
 fn World.doubts(self, with_bad_files: Bool) -> List<Text> {
-  var others = @leftovers(places => @coding.is_unplaced(places))
+  var others = @leftovers(mine => @coding.is_unplaced(mine), places => @coding.is_unplaced(places))
   for number, post in @posts {
     name = shown(post.name)
     if with_bad_files and is_invalid(post) {
@@ -329,7 +376,8 @@ fn World.doubts(self, with_bad_files: Bool) -> List<Text> {
     }
   }
 
-  unplaced: List<Text> = @active().filter_map(((event, _, places)) => {
+  active = @active(mine => @coding.is_unplaced(mine))
+  unplaced: List<Text> = active.filter_map(((event, _, places)) => {
     if @coding.is_unplaced(places) { event } else { none }
   })
 
@@ -379,7 +427,15 @@ fn labels_of(result: CommandResult) -> List<Text> {
   outline_of(result).filter(line => line.cut(' ').0 is "ALERT" | "REVIEW" | "CLEAR").sorted()
 }
 
-fn check_feed(posts: [Post], seed: u64, coding: Coding = Coding {}) {
+// "Faults" and "Valid messages".
+fn last_sections(result: CommandResult) -> List<Text> {
+  lines = result.stdout.lines()
+  start =
+    lines.find_where(line => line is "Faults" | "Valid messages") else panic("each file is in one")
+  lines[start..].map(line => "{line}")
+}
+
+fn check_feed(posts: [Post], seed: u64, coding: Coding = Coding {}, choice: Choice = :no_choice) {
   scenarios.run(program.main, autostart: false, () => {
     var files = List<Text>(), real_files = List<Text>(), rng = random.new(seed)
     for number, post in posts {
@@ -389,13 +445,14 @@ fn check_feed(posts: [Post], seed: u64, coding: Coding = Coding {}) {
     }
 
     for now in 0..=3 {
-      world = World { posts, now, coding }
+      world = World { posts, now, coding, choice }
       backward = "--at {stamp(now)} {coding.save(is_backward: true)}"
-      labels = labels_of(run_command("{backward} {files.join(" ")}"))
-      options = "--at {stamp(now)} {coding.save(is_backward: false)}"
+      in_every_language = run_command("{backward} {files.join(" ")}")
+      options = "--at {stamp(now)} {coding.save(is_backward: false)} {choice.option}"
       result = run_command("{options} {files.join(" ")}")
       expect outline_of(result) == world.outline(with_bad_files: true)
-      expect labels_of(result) == labels
+      expect labels_of(result) == labels_of(in_every_language)
+      expect last_sections(result) == last_sections(in_every_language)
 
       files.push(files[0])
       rng.shuffle(edit files)
@@ -445,21 +502,41 @@ test "so does a list with codes" (posts: Posts, seed: u64, coding: Coding) with 
   check_feed(posts, seed, coding)
 }
 
-// Most feeds have some doubt about every shelter. With one info, only the codes decide who's clear.
-test "so does one warning with codes" (slots: [Where?; 3], coding: Coding) with scenarios {
+test "so does a feed in one language" (posts: Posts, seed: u64, coding: Coding, choice: Choice)
+    with scenarios {
+  check_feed(posts, seed, coding, choice)
+}
+
+// An alert from hour 0, which another sender cancels at hour 2.
+fn doubtfully_ended(slots: [Part?; 3]) -> List<Post> {
   alert = Post {
     name: Name { sender: :county, identifier: :a, sent: 0 },
     truth: :real,
     purpose: :alert,
     spares: [false; 5],
-    slots: [Part { start: none, end: 3, slots }, none, none],
+    slots,
   }
 
-  cancel = Post {
-    ..alert,
-    name: Name { sender: :state, identifier: :b, sent: 2 },
-    purpose: :cancel,
-  }
+  [
+    alert,
+    Post { ..alert, name: Name { sender: :state, identifier: :b, sent: 2 }, purpose: :cancel },
+  ]
+}
 
-  check_feed([alert, cancel], 0, coding)
+// Few generated messages have translations that are in effect together, so this one always does.
+test "so does one warning in three languages" (
+  places: [[Where?; 3]; 3],
+  coding: Coding,
+  choice: Choice,
+) with scenarios {
+  parts = [Tongue.unmarked, :canadian, :spanish].map(tongue => {
+    Part { start: none, end: 3, slots: places[Int(tongue)], tongue }
+  })
+
+  check_feed(doubtfully_ended([parts[0], parts[1], parts[2]]), 0, coding, choice)
+}
+
+// Most feeds have some doubt about every shelter. With one info, only the codes decide who's clear.
+test "so does one warning with codes" (slots: [Where?; 3], coding: Coding) with scenarios {
+  check_feed(doubtfully_ended([Part { start: none, end: 3, slots }, none, none]), 0, coding)
 }
