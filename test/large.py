@@ -8,15 +8,22 @@ import time
 SENT = "2027-01-06T00:00:00-00:00"
 
 
-def write(name, kind="Alert", references="", shape="", sender="s"):
+def info(shape, language=""):
+    return (
+        f"<info><language>{language}</language>"
+        "<category>Met</category><event>Flood</event><urgency>Past</urgency>"
+        "<severity>Minor</severity><certainty>Likely</certainty>"
+        f"<area><areaDesc>Here</areaDesc>{shape}</area></info>"
+    )
+
+
+def write(name, kind="Alert", references="", shape="", sender="s", infos=None):
     with open(f"{name}.xml", "w") as file:
         file.write(
             f'<alert xmlns="urn:oasis:names:tc:emergency:cap:1.2"><identifier>{name}</identifier>'
             f"<sender>{sender}</sender><sent>{SENT}</sent><status>Actual</status>"
-            f"<msgType>{kind}</msgType><scope>Public</scope><references>{references}</references><info>"
-            "<category>Met</category><event>Flood</event><urgency>Past</urgency>"
-            "<severity>Minor</severity><certainty>Likely</certainty>"
-            f"<area><areaDesc>Here</areaDesc>{shape}</area></info></alert>"
+            f"<msgType>{kind}</msgType><scope>Public</scope><references>{references}</references>"
+            f"{infos or info(shape)}</alert>"
         )
     return f"{name}.xml"
 
@@ -65,6 +72,14 @@ every_warning = " ".join(f"s,{i}-{step},{SENT}" for i in range(len(places)) for 
 stranger = write("stranger", "Cancel", every_warning, sender="t")
 report = check("cancelled by a stranger", [stranger, *feed], 1, "0 ALERT, 1000 REVIEW, 1000 CLEAR")
 assert report.count("May still apply") == 1000
+
+# One message warns every shelter in Spanish, and every second one in French too.
+circles = [f"<circle>{row},{column} 10</circle>" for row, column in places]
+infos = [info(circle, "es") for circle in circles] + [info(circle, "fr") for circle in circles[::2]]
+french = ["--language", "fr"]
+bilingual = write("bilingual", infos="".join(infos))
+report = check("3,000 infos", [*french, bilingual], 0, "2000 ALERT, 0 REVIEW, 0 CLEAR")
+assert report.count("Language: fr") == report.count("Language: es") == 1000
 
 coast = write("coast", shape=ring(20, 20, 1.2, 200_000))
 check("200,000 corners", [coast], 0, "5 ALERT, 0 REVIEW, 1995 CLEAR")
@@ -120,3 +135,9 @@ with open("shelters.csv", "w") as file:
 zones = "".join(geocode("UGC", f"N{i}Z1") for i in range(200_000))
 nation = write("nation", shape=zones + geocode("UGC", "Z7"))
 check("200,000 geocodes", [*elsewhere, nation], 0, "1 ALERT, 0 REVIEW, 1 CLEAR")
+
+# Looking through the message for each info's counterpart would take minutes.
+gym, far = geocode("UGC", "Z7"), geocode("UGC", "Z8")
+crowd = write("crowd", infos=info(gym, "es") * 100_000 + info(far, "fr") * 100_000 + info(gym, "fr"))
+report = check("200,000 infos", [*french, crowd], 0, "2 ALERT, 0 REVIEW, 0 CLEAR")
+assert "Language: es" not in report
