@@ -3,9 +3,10 @@
 // language is shown in its place. Verdicts are made without this module.
 import ./known_codes { KnownCodes }
 import ./languages { Language, is_in }
+import ./lifecycle { is_in_effect }
 import ./messages { Certainty, Info, Message, Severity, Urgency }
 import ./shelters { Shelter }
-import ./situation { Situation, Warning }
+import ./situation { Situation, Warning, comes_from, is_mapped, may_reach, reaches }
 
 // These are the same words in every language, so infos that differ in them are different warnings.
 data Rating { severity: Severity, urgency: Urgency, certainty: Certainty }
@@ -17,28 +18,140 @@ fn rating_of(info: Info) -> Rating {
 // The warnings of one message that have one rating, in the reader's language and in any other.
 data Versions { mine: List<Warning>, others: List<Warning>, is_mine_unplaced: Bool }
 
+// What a part of the report says of a warning.
+type Topic = covers(Shelter) | may_concern(Shelter) | unplaced
+
+spec fn fits(info: Info, topic: Topic, known: KnownCodes) -> Bool {
+  match topic {
+    :covers(shelter) => any area in info.areas { reaches(area, shelter) }
+    :may_concern(shelter) => may_reach(info, shelter) or not is_mapped(info, known)
+    :unplaced => not is_mapped(info, known)
+  }
+}
+
+spec fn is_counterpart(mine: Info, other: Info, now: Moment, language: Language?) -> Bool {
+  is_in(mine, language)
+    and not is_in(other, language)
+    and is_in_effect(mine, now)
+    and mine.severity == other.severity
+    and mine.urgency == other.urgency
+    and mine.certainty == other.certainty
+}
+
+// Whether the warning fits the topic, and no counterpart in its message does.
+spec fn is_kept(
+  warning: Warning,
+  message: Message,
+  topic: Topic,
+  now: Moment,
+  known: KnownCodes,
+  language: Language?,
+) -> Bool {
+  comes_from(warning, message)
+    and is_in_effect(warning.info, now)
+    and fits(warning.info, topic, known)
+    and not any mine in message.infos {
+      is_counterpart(mine, warning.info, now, language) and fits(mine, topic, known)
+    }
+}
+
+spec fn offers(versions: Versions, warning: Warning, topic: Topic, known: KnownCodes) -> Bool {
+  fits(warning.info, topic, known)
+    and if any mine in versions.mine { fits(mine.info, topic, known) } {
+      versions.mine.has(warning)
+    } else {
+      versions.others.has(warning)
+    }
+}
+
+spec fn is_flagged_rightly(versions: Versions, known: KnownCodes) -> Bool {
+  versions.is_mine_unplaced == any mine in versions.mine { not is_mapped(mine.info, known) }
+}
+
+fn versions_of(
+  message: Message,
+  now: Moment,
+  known: KnownCodes,
+  language: Language?,
+) -> List<Versions> {
+  claim every versions in result { is_flagged_rightly(versions, known) }
+  claim every topic: Topic {
+    every warning: Warning {
+      (any versions in result { offers(versions, warning, topic, known) })
+        == is_kept(warning, message, topic, now, known, language)
+    }
+  }
+
+  warnings = situation.warnings_of(message, now)
+  ratings = Set.of(warnings.map(warning => rating_of(warning.info))).keys()
+  all = ratings.map(rating => Versions(warnings, rating, known, language))
+
+  prove every i in 0..ratings.size {
+    every topic: Topic {
+      every warning: Warning {
+        offers(all[i], warning, topic, known)
+          == (rating_of(warning.info) == ratings[i]
+            and is_kept(warning, message, topic, now, known, language))
+      }
+    }
+  }
+
+  prove every warning: Warning {
+    if comes_from(warning, message) and is_in_effect(warning.info, now) {
+      warnings.has(warning)
+        and any i in 0..ratings.size { ratings[i] == rating_of(warning.info) and all.has(all[i]) }
+    }
+  }
+
+  all
+}
+
+fn Versions.new(
+  warnings: [Warning],
+  rating: Rating,
+  known: KnownCodes,
+  language: Language?,
+) -> Versions {
+  claim is_flagged_rightly(result, known)
+  claim every one: Warning {
+    result.mine.has(one)
+      == (warnings.has(one) and rating_of(one.info) == rating and is_in(one.info, language))
+  }
+
+  claim every one: Warning {
+    result.others.has(one)
+      == (warnings.has(one) and rating_of(one.info) == rating and not is_in(one.info, language))
+  }
+
+  mine = warnings.filter(one => rating_of(one.info) == rating and is_in(one.info, language))
+  others = warnings.filter(one => rating_of(one.info) == rating and not is_in(one.info, language))
+  Versions { is_mine_unplaced: mine.any(one => not one.is_on_the_map(known)), mine, others }
+}
+
+spec fn are_versions_of(
+  all: [Versions],
+  chosen: [Message],
+  now: Moment,
+  known: KnownCodes,
+  language: Language?,
+) -> Bool {
+  (every versions in all { is_flagged_rightly(versions, known) }) and every topic: Topic {
+    every warning: Warning {
+      (any versions in all { offers(versions, warning, topic, known) })
+        == any message in chosen { is_kept(warning, message, topic, now, known, language) }
+    }
+  }
+}
+
 fn versions_in(
   chosen: [Message],
   now: Moment,
   known: KnownCodes,
   language: Language?,
 ) -> List<Versions> {
-  var all = List<Versions>()
-  for message in chosen {
-    warnings = situation.warnings_of(message, now)
-    for rating in Set.of(warnings.map(warning => rating_of(warning.info))) {
-      mine = warnings.filter(one => rating_of(one.info) == rating and is_in(one.info, language))
-      all.push(Versions {
-        is_mine_unplaced: mine.any(one => not one.is_on_the_map(known)),
-        mine,
-        others: warnings.filter(one => {
-          rating_of(one.info) == rating and not is_in(one.info, language)
-        }),
-      })
-    }
-  }
+  claim are_versions_of(result, chosen, now, known, language)
 
-  all
+  chosen.flat_map(message => versions_of(message, now, known, language))
 }
 
 // The wanted warnings, in the reader's language where that `is_enough`, and otherwise in the rest.
@@ -48,6 +161,13 @@ fn choose(
   is_wanted: fn(Warning) -> Bool,
 ) -> List<read Warning> {
   from all
+
+  claim every warning: Warning {
+    result.has(warning)
+      == (is_wanted(warning) and any versions in all {
+        if is_enough(versions) { versions.mine.has(warning) } else { versions.others.has(warning) }
+      })
+  }
 
   var shown = List<read Warning>()
   for versions in all {
@@ -61,6 +181,12 @@ fn choose(
 
 // Whether the shelter's doubt is raised in the reader's language, under it or in "Needs review".
 fn Versions.raises_doubt_at(self, shelter: Shelter) -> Bool {
+  claim every known: KnownCodes {
+    if is_flagged_rightly(self, known) {
+      result == any mine in @mine { fits(mine.info, :may_concern(shelter), known) }
+    }
+  }
+
   @is_mine_unplaced or @mine.any(warning => warning.may_cover(shelter))
 }
 
@@ -81,6 +207,13 @@ pub fn Listing.new(
 pub fn Listing.alerts_at(self, shelter: Shelter) -> List<read Warning> {
   from self
 
+  claim every known: KnownCodes {
+    every warning: Warning {
+      result.has(warning)
+        == any versions in @in_force { offers(versions, warning, :covers(shelter), known) }
+    }
+  }
+
   choose(
     @in_force,
     versions => versions.mine.any(warning => warning.covers(shelter)),
@@ -92,6 +225,19 @@ pub fn Listing.alerts_at(self, shelter: Shelter) -> List<read Warning> {
 pub fn Listing.maybes_at(self, shelter: Shelter) -> List<read Warning> {
   from self
 
+  claim every known: KnownCodes {
+    every warning: Warning {
+      if every versions in @in_force { is_flagged_rightly(versions, known) } {
+        result.has(warning)
+          == (warning.may_cover(shelter)
+            and not warning.covers(shelter)
+            and any versions in @in_force {
+              offers(versions, warning, :may_concern(shelter), known)
+            })
+      }
+    }
+  }
+
   choose(
     @in_force,
     versions => versions.raises_doubt_at(shelter),
@@ -101,6 +247,17 @@ pub fn Listing.maybes_at(self, shelter: Shelter) -> List<read Warning> {
 
 pub fn Listing.lingering_at(self, shelter: Shelter) -> List<read Warning> {
   from self
+
+  claim every known: KnownCodes {
+    every warning: Warning {
+      if every versions in @lingering { is_flagged_rightly(versions, known) } {
+        result.has(warning)
+          == (warning.may_cover(shelter) and any versions in @lingering {
+            offers(versions, warning, :may_concern(shelter), known)
+          })
+      }
+    }
+  }
 
   choose(
     @lingering,
@@ -132,4 +289,38 @@ pub fn Listing.lingering_unplaced(self, known: KnownCodes) -> List<read Warning>
 // Whether the shelter has a "May apply" or "May still apply" line.
 pub fn Listing.has_doubt_at(self, shelter: Shelter) -> Bool {
   not @lingering_at(shelter).is_empty() or not @maybes_at(shelter).is_empty()
+}
+
+// Each part of the report has just the warnings that belong there, and have no counterpart in
+// their place.
+pub proof fn only_translations_are_left_out(
+  found: Situation,
+  now: Moment,
+  known: KnownCodes,
+  language: Language?,
+  shelter: Shelter,
+  warning: Warning,
+) {
+  claim Listing(found, now, known, language).alerts_at(shelter).has(warning)
+    == any message in found.current {
+      is_kept(warning, message, :covers(shelter), now, known, language)
+    }
+
+  claim Listing(found, now, known, language).maybes_at(shelter).has(warning)
+    == (warning.may_cover(shelter)
+      and not warning.covers(shelter)
+      and any message in found.current {
+        is_kept(warning, message, :may_concern(shelter), now, known, language)
+      })
+
+  claim Listing(found, now, known, language).lingering_at(shelter).has(warning)
+    == (warning.may_cover(shelter) and any message in found.unsettled {
+      is_kept(warning, message, :may_concern(shelter), now, known, language)
+    })
+
+  claim Listing(found, now, known, language).unplaced(known).has(warning)
+    == any message in found.current { is_kept(warning, message, :unplaced, now, known, language) }
+
+  claim Listing(found, now, known, language).lingering_unplaced(known).has(warning)
+    == any message in found.unsettled { is_kept(warning, message, :unplaced, now, known, language) }
 }

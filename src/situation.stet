@@ -22,11 +22,11 @@ spec fn is_placed(area: Area, known: KnownCodes) -> Bool {
     and area.polygons.all(polygon => polygon.flaw is none)
 }
 
-spec fn is_mapped(info: Info, known: KnownCodes) -> Bool {
+pub spec fn is_mapped(info: Info, known: KnownCodes) -> Bool {
   info.areas.size > 0 and every area in info.areas { is_placed(area, known) }
 }
 
-spec fn reaches(area: Area, shelter: Shelter) -> Bool {
+pub spec fn reaches(area: Area, shelter: Shelter) -> Bool {
   (any polygon in area.polygons { polygon.covers(shelter.place) })
     or (any circle in area.circles { circle.covers(shelter.place) })
     or (area.polygons.size + area.circles.size == 0 and names(area, shelter))
@@ -42,7 +42,7 @@ spec fn might_name(area: Area, shelter: Shelter) -> Bool {
 }
 
 // Whether the info covers the shelter, or may apply to it.
-spec fn may_reach(info: Info, shelter: Shelter) -> Bool {
+pub spec fn may_reach(info: Info, shelter: Shelter) -> Bool {
   any area in info.areas {
     reaches(area, shelter) or names(area, shelter) or might_name(area, shelter)
   }
@@ -135,7 +135,7 @@ pub spec fn may_still_apply(warning: Warning, feed: [Message], now: Moment) -> B
   }
 }
 
-spec fn comes_from(warning: Warning, message: Message) -> Bool {
+pub spec fn comes_from(warning: Warning, message: Message) -> Bool {
   message.id == warning.id.value
     and message.scope == warning.scope
     and message.infos.has(warning.info)
@@ -208,9 +208,19 @@ pub spec fn describes(
     })
     and (every id: MessageId { found.blank.has(id) == is_blank(id, feed, now) })
     and (every id: MessageId { found.looped.has(id) == is_looped(id, feed, now) })
+    and has_messages_of(found, feed, now)
     and found.needs_review() == (any_rejected or is_in_doubt(feed, now, known))
     and every shelter: Shelter {
       found.verdict(shelter) == right_verdict(shelter, feed, any_rejected, now, known)
+    }
+}
+
+spec fn has_messages_of(found: Situation, feed: [Message], now: Moment) -> Bool {
+  (every message: Message {
+    found.current.has(message) == (feed.has(message) and stands(message, feed, now))
+  })
+    and every message: Message {
+      found.unsettled.has(message) == (feed.has(message) and is_unsettled(message, feed, now))
     }
 }
 
@@ -303,6 +313,11 @@ fn warnings_in(chosen: [Message], now: Moment) -> List<Warning> {
 }
 
 pub fn warnings_of(message: Message, now: Moment) -> List<Warning> {
+  claim has_all_of(result, message, now)
+  claim every warning: Warning {
+    result.has(warning) == (is_in_effect(warning.info, now) and comes_from(warning, message))
+  }
+
   var warnings = List<Warning>()
   id = Frozen.of(message.id)
   for info in message.infos {
