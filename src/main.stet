@@ -100,10 +100,20 @@ fn run(options: Options) -> u8 {
       and known_codes.is_made_from(known, listed, elsewhere)
   }
 
+  // Translations are left out of that assessment, in the language that was asked for.
+  claim before Listing.new(found, now, known, language) {
+    (last inbox.assess(_, at, codes) returned assessed
+        and identical(found, assessed)
+        and now == at
+        and identical(known, codes))
+      and language == if options.language is some(tag) { Language.parse(tag) } else { none }
+  }
+
   // The shelters' part of the report is made from that assessment, and from the whole list.
-  claim before report.shelter_lines(listed, found, _, _) {
+  claim before report.shelter_lines(listed, found, shown, _) {
     (last inbox.assess(_, _, _) returned assessed and identical(found, assessed))
       and (last read_shelters(_) returned read and listed == read)
+      and (last Listing.new(_, _, _, _) returned made and identical(shown, made))
   }
 
   claim if succeeds {
