@@ -40,6 +40,35 @@ review" section, or a "May apply" or "May still apply" line. It's 2 for a bad op
 or `--elsewhere` file, 3 if the report couldn't be written, 102 if memory ran out, and 141 if the
 output's pipe was closed.
 
+## One language
+A message can give its warning in several languages, as several infos. `--language TAG` shows those
+in your language, and leaves out their translations:
+
+    tmp/main --at 2027-01-06T20:00:00-08:00 --shelters example/shelters.csv \
+      --language es example/frost.xml
+
+The gym then has one alert, and not two:
+
+    ALERT   Riverside Gym
+      [Moderate] Aviso de helada, until 2027-01-07T08:00:00-08:00
+        Area: La ribera norte
+        Urgency: Expected. Certainty: Likely.
+        Language: es-US
+        Message: frost-1 from county@example.org, sent 2027-01-06T19:00:00-08:00
+
+- An info is in your language if its `language` is TAG, or begins with TAG and a hyphen, ignoring
+  ASCII capitals. So `es` matches `es-US`, but `en-CA` doesn't match `en`. One with no language counts
+  as `en-US`.
+- This goes for alerts, "May apply" and "May still apply" lines, and "Needs review". A message with
+  nothing in your language is shown whole, and separate messages are never translations.
+- **The language never changes a shelter's label.** An info is only left out where a *counterpart*
+  takes its place: one of the same message, in your language, that's in effect and has the same
+  severity, urgency and certainty. So you still see another language where it alone covers a shelter,
+  is in effect or can't be placed, or where it's rated differently.
+
+The words aren't compared. **If one message has two hazards that are rated alike over a shelter, and
+gives only one in your language, the other is taken for a translation, and left out.**
+
 ## County and zone codes
 A header in the list's first row may name further columns, each a *scheme* (a geocode's valueName).
 A cell holds that shelter's values, separated by spaces, or is empty:
@@ -127,6 +156,12 @@ For any files, and any time:
   force or may still apply has a geocode that names it, is unknown, or is in a scheme that's empty
   for it. Adding codes to either list takes no alert away. The order of the rows, columns and values
   changes no verdict.
+- **Languages.** Taking it as given which infos are in your language, a warning is picked for a part
+  of the report exactly when it belongs there and no counterpart takes its place. Each alert that's
+  picked for a shelter is in force over it, and for each one that's in force over it, one with the
+  same message name and severity is picked. Unless something needs review everywhere, a shelter
+  that's REVIEW keeps a warning that may apply or may still apply. Reordering or repeating the
+  messages changes nothing that's picked.
 - **Loops.** A warning is lost exactly when it's in a group of messages that have all ended, and
   only by each other. That never happens if every reference is to an earlier second.
 - **Order and drills.** Reordering, renaming or repeating files changes no verdict, no warning
@@ -135,10 +170,10 @@ For any files, and any time:
   kind or takes one away.
 - **The command.** It assesses one entry for each file that's named, at the time that it read from
   `--at`. An entry is either what validating that file's bytes gave, or marked unreadable. The
-  shelters' lines are made from that assessment, and each shelter has a heading that's made
-  from its verdict and from whether its name is shared. Once the report is printed, the exit code is
-  1 exactly when something needs review everywhere, or a warning may apply, or may still apply, to
-  a listed shelter.
+  shelters' lines are made from that assessment and the language that it read from `--language`, and
+  each shelter has a heading that's made from its verdict and from whether its name is shared. Once
+  the report is printed, the exit code is 1 exactly when something needs review everywhere, or a
+  warning that isn't left out as a translation may apply, or may still apply, to a listed shelter.
 - **Polygons.** One that counts as placed joins the given points in order, and never touches or
   crosses itself. One that's flagged for that really does. A place on an edge is covered, unless
   the polygon could go either way around the globe.
@@ -150,7 +185,8 @@ For any files, and any time:
 - **Reading.** The proofs take the validator's answer as given. That XML, CAP, CSV and times are
   read correctly and in full, that a good file is accepted and a bad one isn't, and that a fault has
   the right place are tested, including on damaged files. So are splitting a cell into values,
-  ignoring surrounding spaces and a scheme's capitals, and reading a final `*`.
+  ignoring surrounding spaces and a scheme's capitals, reading a final `*`, and reading and matching
+  language tags.
 - **Geometry.** The verdicts' proofs take it as given whether one shape covers a place. A polygon's
   inside is compared with a model on small grids, as is which ones are flagged. Which way one goes
   around the globe is only tested, and so is flagging one that could go either way or encloses
@@ -159,9 +195,10 @@ For any files, and any time:
 - **The printed report.** Its wording, the coordinates in a heading, the alerts and the "May apply"
   and "May still apply" lines under each heading, the sections after the shelters and the writing of
   the bytes are tested. The whole command is compared with a model on generated feeds of five
-  messages from two senders, with up to three infos of three areas each, with loops, and with up to
-  two code columns. It must print the same bytes when the files are shuffled, and the same labels
-  when the lists are reversed.
+  messages from two senders, with up to three infos of three areas each, with loops, with up to
+  two code columns, and in four languages. It must print the same bytes when the files are shuffled,
+  and the same labels, faults and valid messages when the lists are reversed and no language is
+  chosen.
 - **Size.** No limit on time or memory is proved. A script runs 11,000 messages for 2,000 shelters,
   which took 2 to 3 seconds and about 100 MB when measured by hand. A test checks that reading and
   assessing a message doesn't copy a long name or text for each of its many parts. But each file,

@@ -44,6 +44,15 @@ test "the example with codes" with scenarios {
   })
 }
 
+test "the example in two languages" with scenarios {
+  with_tool(() => {
+    spanish = run_at("20:00", "--language es frost.xml")
+    expect summary(spanish) == "ALERT CLEAR CLEAR 0"
+    expect spanish.stdout.contains("Aviso de helada") and not spanish.stdout.contains("Frost")
+    expect run_at("20:00", "--language fr frost.xml") == run_at("20:00", "frost.xml")
+  })
+}
+
 test "a bad file neither warns nor cancels, and leaves no shelter clear" with scenarios {
   with_tool(() => {
     write_file("bad-flood.xml", example("flood.xml").replace("Moderate", "Wet"))
