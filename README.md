@@ -137,43 +137,42 @@ and **shelters outside those 2° are CLEAR.**
   other than UTF-8, UTF-16, ISO-8859-1 and US-ASCII.
 
 ## What's proved
-For any files, and any time:
-- **Warnings.** Those in force are exactly the info blocks that are in effect, from valid, real
-  alerts and updates that have been sent and that no valid, real update or cancellation has named.
-  So once a message has ended, no later time and no further file brings it back.
-- **Endings.** The warnings that may still apply are exactly the info blocks that are in effect, from
-  real alerts and updates that have ended and aren't settled. No later time and no further file
-  unsettles an ending. A shelter is never CLEAR while a warning over it, or one that can't be
-  placed, has been ended only by other senders or by updates that haven't fully taken effect. That
-  includes a message with no info.
-- **Verdicts.** A shelter is ALERT exactly when an area of a warning in force covers it, by a shape
-  or by geocode. Otherwise it's REVIEW exactly when a file was rejected, a warning may apply or may
-  still apply to it, one that's in force or may still apply can't be placed, a message that stands
-  or isn't settled has no info, or one that would still matter was lost in a loop. Otherwise it's
-  CLEAR.
-- **Codes.** Taking the two lists as they were read, a geocode is known exactly when it has a value,
-  and a shelter lists it or `--elsewhere` gives it. A shelter is never CLEAR while a warning that's in
-  force or may still apply has a geocode that names it, is unknown, or is in a scheme that's empty
-  for it. Adding codes to either list takes no alert away. The order of the rows, columns and values
-  changes no verdict.
-- **Languages.** Taking it as given which infos are in your language, a warning is picked for a part
-  of the report exactly when it belongs there and no counterpart takes its place. Each alert that's
-  picked for a shelter is in force over it, and for each one that's in force over it, one with the
-  same message name and severity is picked. Unless something needs review everywhere, a shelter
-  that's REVIEW keeps a warning that may apply or may still apply. Reordering or repeating the
-  messages changes nothing that's picked.
-- **Loops.** A warning is lost exactly when it's in a group of messages that have all ended, and
+These hold for any files and any time. They're about what the program decides. Reading the files,
+most of the geometry and printing the report are only tested, as the next section says. A *warning*
+is one info of an alert or update, and a *real* message is a valid one whose status is Actual.
+- **Warnings.** A warning is in force exactly when it has taken effect and hasn't expired, and its
+  message is real, has been sent, and hasn't been ended by a real update or cancellation. No later
+  time and no further file brings an ended message back.
+- **Endings.** A warning may still apply exactly when it would be in force, but for an ending that
+  isn't settled. No later time and no further file unsettles an ending.
+- **Verdicts.** A shelter is ALERT exactly when a warning in force covers it, by a shape or by
+  geocode. Otherwise it's REVIEW if a warning may apply or may still apply to it, or if something
+  needs review everywhere. Otherwise it's CLEAR. Just these need review everywhere:
+  - a rejected file
+  - a warning that's in force or may still apply, and can't be placed
+  - a real alert or update with no info, from when it's sent until its ending is settled
+  - a message that's lost in a loop, and has no info or would otherwise have a warning in force
+- **Loops.** A message counts as lost in a loop exactly when it's in a group that have all ended, and
   only by each other. That never happens if every reference is to an earlier second.
-- **Order and drills.** Reordering, renaming or repeating files changes no verdict, no warning
-  that's in force or may still apply, and none of the messages that need review. Nor does adding
-  valid tests, exercises, drafts or system messages. A rejected file never adds a warning of either
-  kind or takes one away.
-- **The command.** It assesses one entry for each file that's named, at the time that it read from
-  `--at`. An entry is either what validating that file's bytes gave, or marked unreadable. The
-  shelters' lines are made from that assessment and the language that it read from `--language`, and
-  each shelter has a heading that's made from its verdict and from whether its name is shared. Once
-  the report is printed, the exit code is 1 exactly when something needs review everywhere, or a
-  warning that isn't left out as a translation may apply, or may still apply, to a listed shelter.
+- **Codes.** A geocode is known exactly when it has a value, and a shelter lists it or `--elsewhere`
+  gives it. A shelter is never CLEAR while a warning that's in force or may still apply has a geocode
+  that names it, is unknown, or is in a scheme that's empty for it. The order of the rows, columns
+  and values changes no verdict. Adding codes to either list leaves an ALERT shelter ALERT, and
+  without `--language` it takes no alert away. With `--language`, a new code can make a counterpart
+  cover the shelter, which then hides an alert that was shown.
+- **Languages.** A warning is left out of a part of the report exactly where a counterpart takes its
+  place. That the counterpart warns of the same hazard is neither proved nor checked: see "One
+  language". An ALERT shelter keeps an alert for each message and severity that's in force over it,
+  and gains none. A REVIEW shelter keeps a warning that may apply or may still apply, unless
+  something needs review everywhere.
+- **Order and drills.** Reordering, renaming or repeating files doesn't change a verdict, which
+  warnings are in force, may still apply or are left out, or which messages need review. Nor does
+  adding valid tests, exercises, drafts or system messages. A rejected file never adds a warning or
+  takes one away.
+- **The command.** Each file that's named is either validated or marked unreadable. The verdicts come
+  from those files, at the time that was read from `--at`, and every shelter gets a heading. Once the
+  report is printed, the exit code is 1 exactly when something needs review everywhere, or a warning
+  that `--language` doesn't leave out may apply, or may still apply, to a listed shelter.
 - **Polygons.** One that counts as placed joins the given points in order, and never touches or
   crosses itself. One that's flagged for that really does. A place on an edge is covered, unless
   the polygon could go either way around the globe.
@@ -192,13 +191,13 @@ For any files, and any time:
   around the globe is only tested, and so is flagging one that could go either way or encloses
   nothing. Circles are compared with a walk over the ellipsoid, up to 1,000 km, and with known
   distances.
-- **The printed report.** Its wording, the coordinates in a heading, the alerts and the "May apply"
-  and "May still apply" lines under each heading, the sections after the shelters and the writing of
-  the bytes are tested. The whole command is compared with a model on generated feeds of five
-  messages from two senders, with up to three infos of three areas each, with loops, with up to
-  two code columns, and in four languages. It must print the same bytes when the files are shuffled,
-  and the same labels, faults and valid messages when the lists are reversed and no language is
-  chosen.
+- **The printed report.** That a heading has the right word (ALERT, REVIEW or CLEAR), name and
+  coordinates is only tested. So are the totals, the lines under each heading, the sections after the
+  shelters and the writing of the bytes. The whole command is compared with a model on generated
+  feeds of five messages from two senders, with up to three infos of three areas each, with loops,
+  with up to two code columns, and in four languages. It must print the same bytes when the files are
+  shuffled, and the same labels, faults and valid messages when the lists are reversed and no
+  language is chosen.
 - **Size.** No limit on time or memory is proved. A script runs 11,000 messages for 2,000 shelters,
   which took 2 to 3 seconds and about 100 MB when measured by hand. A test checks that reading and
   assessing a message doesn't copy a long name or text for each of its many parts. But each file,
