@@ -57,3 +57,59 @@ These are gaps that README.md or NOTES.md names, or that follow from a ticket. E
    - An alert that's effective at 09:00, but is stamped 10:00:01 by a fast clock.
    - A private cancellation of a public alert, by its own sender.
    - An empty polygon, or an area over the gym inside a `<resource>`, beside a circle that's elsewhere.
+
+## 2027-01-07, at 6ebe9db
+A second look at the same code, in the places that the first review didn't try. Two small bugs, and
+neither makes a shelter wrongly CLEAR. The cases have the same time, gym and message as above.
+
+### What was tried
+- 600 circles of 1 m to 19,000 km, many at a pole or on the 180th meridian, against Vincenty's
+  formula. Every place on a rim was covered. Up to 1,000 km, none beyond the stated margin was.
+- 3,000 polygons, mostly near the poles or the 180th meridian. The 2,098 that were placed agreed with
+  an exact model at over 50 places each. The rest were flagged, and left no shelter CLEAR.
+- 10,000 messages with elements dropped, repeated or moved, against a separate model of CAP's order
+  and counts, which agreed on every one. Then 20 kinds of bad value, alone and in every pair.
+- The cases of all the earlier tickets, which still give the same bytes and exit codes.
+- A reader and a writer that each stall for 75 s, a non-blocking pipe, closed standard streams, a
+  message rewritten during 1,000 runs (ALERT or REVIEW, never CLEAR), and the report fed back in.
+- Other shapes of large input: 80,000 files, 100,000 shelters, 20,000 messages with one name or in
+  one loop, 50,000 infos or areas, and 200,000 corners, references, faults or `--elsewhere` rows.
+  The slowest took 6 s (70,000 shelters and 500 polygons). Nothing panicked.
+
+### Bugs
+1. **Some of a file's faults aren't listed (minor).** The file is rejected all the same.
+   - Input: an update with the identifier `flood 2`, whose references are
+     `c,flood-1,2027-01-06T09:00:00-08:00`, an hour after it was sent. Or an alert with the polygon
+     `38,-122 38,-121 39,-221 39,-122`, which has a bad longitude and isn't closed.
+   - Right answer: two faults for each. NOTES.md says that unless the XML is broken, "all the faults
+     are listed".
+   - The program: only the space in the identifier, and only the longitude. The second fault shows
+     once the first is mended. A bad sender hides the late reference too, and a shape never gets more
+     than one fault, as with the circle `95,0 -1`.
+2. **A huge circle errs outward by more than NOTES.md says (trivial).**
+   - Input: the circle `90,0 18630`, and a shelter at `-90,0`, which is 20,004 km from its center.
+   - Right answer: CLEAR. The shelter is 7.4% beyond the radius, and NOTES.md allows "about 5%".
+   - The program: ALERT, which is the safe side.
+
+### For the owner to decide
+Each was seen, and none is among the questions above.
+1. **Should a `*` in `--elsewhere` vouch for a value that holds several codes?** A warning's only
+   geocode is SAME `032001 006113`, and the gym lists 006113. The gym is REVIEW, as no cell can list
+   that value. But with README.md's `SAME,032*` it's CLEAR, with exit code 0, though its own code is
+   in the warning. In the same way, `SAME,*` vouches for a value that's just a zero-width space.
+2. **Should a cell of the shelter list be allowed to span lines?** In this list, with ditto marks for
+   "the same code", the two quotes pair up as one cell. That's valid CSV. Under a warning for SAME
+   006113 the hall is CLEAR, the school is nowhere in the report, and the exit code is 0.
+
+       name,latitude,longitude,SAME
+       Gym,38.55,-121.50,006113
+       Hall,38.56,-121.50,"
+       School,38.57,-121.50,"
+
+3. **Should "May apply" and "May still apply" lines say that a message isn't public?** NOTES.md says
+   that restricted and private infos are marked, but these lines have the tickets' exact words, and no
+   mark. If another sender cancels a restricted alert, its event is printed under the gym, and nothing
+   in the report says that it's restricted.
+4. **Should an all-clear make a shelter ALERT?** An update with the response AllClear, the urgency
+   Past and no expiry replaces a flood warning. The gym is ALERT, with "Response: AllClear", and still
+   is a year later. That follows from the rules, but neither README.md nor NOTES.md mentions it.
