@@ -5,7 +5,8 @@ import ./encodings
 import ./faults { Fault }
 import ./geocodes { Geocode, Scheme }
 import ./messages {
-  Area, Certainty, Info, Kind, Message, MessageId, Response, Scope, Severity, Status, Urgency,
+  Area, Category, Certainty, Info, Kind, Message, MessageId, Response, Scope, Severity, Status,
+  Urgency,
 }
 import ./namespaces
 import ./schema { cap_namespace, is_cap }
@@ -100,16 +101,11 @@ fn Reader.needs(edit self, parent: Element, name: Str, reason: Str) {
   if prose(parent, name).is_empty() { @faults.push(parent.fault("needs <{name}>, {reason}")) }
 }
 
-const categories: List<Text> = [
-  "Geo", "Met", "Safety", "Security", "Rescue", "Fire", "Health", "Env", "Transport", "Infra",
-  "CBRNE", "Other",
-]
-
 fn Reader.info(edit self, info: Element, sent: Moment?, warns: Bool) -> Info? {
   claim if warns and result is some(found) and ends_before_it_starts(found) { @faults.size > 0 }
 
   language = @all_but_blank(info, "language", values.language).first()
-  _ = @all(info, "category", text => choice(text, categories, option => option))
+  categories = @all(info, "category", text => choice(text, Category.all, option => option.word))
   responses = @all(info, "responseType", text => choice(text, Response.all, option => option.word))
   urgency = @one(info, "urgency", text => choice(text, Urgency.all, option => option.word))
   severity = @one(info, "severity", text => choice(text, Severity.all, option => option.word))
@@ -128,6 +124,7 @@ fn Reader.info(edit self, info: Element, sent: Moment?, warns: Bool) -> Info? {
   areas = children(info, "area").map(area => @area(area))
   Info {
     language,
+    categories,
     event: prose(info, "event"),
     responses,
     urgency: try urgency,

@@ -28,6 +28,7 @@ test "every part of a message is read" {
 
   info = Info {
     language: "en-GB",
+    categories: [:met],
     event: "Flood",
     responses: [:evacuate],
     urgency: :immediate,

@@ -1,7 +1,7 @@
 // Says what became of each valid message, so that a reader can see why an alert isn't listed.
 import ./inbox { Entry }
 import ./lifecycle { is_in_effect, is_revision }
-import ./messages { Kind, Message, MessageId }
+import ./messages { Info, Kind, Message, MessageId }
 import ./wording { AsOf }
 
 data Ending { kind: Kind, by: MessageId }
@@ -29,7 +29,7 @@ fn Ledger.new(feed: [Message], as_of: AsOf) -> Ledger {
   for message in feed {
     if is_revision(message, as_of.now) { revisions.push(message) }
     if message.status is :actual {
-      ledger.versions.get_or_insert(message.id, Set()).add(message)
+      ledger.versions.get_or_insert(message.id, Set()).add(without_categories(message))
     }
   }
 
@@ -44,6 +44,11 @@ fn Ledger.new(feed: [Message], as_of: AsOf) -> Ledger {
   }
 
   ledger
+}
+
+// The report never shows a category, so messages that differ only in theirs count as copies.
+fn without_categories(message: Message) -> Message {
+  Message { ..message, infos: message.infos.map(info => Info { ..info, categories: [] }) }
 }
 
 fn Ledger.account(self, file: Str, message: Message) -> List<Text> {

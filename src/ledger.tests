@@ -39,5 +39,9 @@ test "a revision that ends nothing here is pointed out" {
 
 test "two real messages with one name are pointed out, unless they're copies" {
   expect notes_on([alert, alert, Message { ..alert, status: :exercise }]) == "In force."
+  expect notes_on([
+    alert,
+    Message { ..alert, infos: [Info { ..flood(hour(1)), categories: [:geo] }] },
+  ]) == "In force."
   expect notes_on([alert, Message { ..alert, infos: [flood(hour(2))] }]).ends_with("Both count.")
 }

@@ -19,6 +19,14 @@ spec fn is_counterpart(mine: Info, other: Info, now: Moment, language: Language?
     and mine.severity == other.severity
     and mine.urgency == other.urgency
     and mine.certainty == other.certainty
+    and says_as_much(mine, other)
+}
+
+spec fn says_as_much(mine: Info, other: Info) -> Bool {
+  (every category in other.categories { mine.categories.has(category) })
+    and (every response in other.responses { mine.responses.has(response) })
+    and (other.instruction == "" or mine.instruction != "")
+    and if mine.expires is some(end) { other.expires is some(limit) and limit <= end } else { true }
 }
 
 // Whether the warning fits the topic, and no counterpart in its message does.
@@ -124,11 +132,15 @@ proof fn something_is_kept(
 
 spec fn has_one_like(shown: [read Warning], warning: Warning) -> Bool {
   any other: Warning {
-    shown.has(other) and other.id == warning.id and other.info.severity == warning.info.severity
+    shown.has(other)
+      and other.id == warning.id
+      and other.info.severity == warning.info.severity
+      and says_as_much(other.info, warning.info)
   }
 }
 
-// Whatever the language, a shelter's alerts are real, and none is lost or made to look milder.
+// Whatever the language, a shelter's alerts are real, and none is lost, made to look milder or
+// shorter, or left without a category, a response or an instruction.
 pub proof fn no_alert_is_lost(
   found: Situation,
   feed: [Message],

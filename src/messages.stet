@@ -17,6 +17,7 @@ pub data Message {
 
 pub data Info {
   language: Text?,
+  categories: List<Category>,
   event: Text,
   responses: List<Response>,
   urgency: Urgency,
@@ -58,6 +59,21 @@ pub table Scope | word: Str {
   public        | "Public"
   restricted    | "Restricted"
   private       | "Private"
+}
+
+pub table Category | word: Str {
+  geo              | "Geo"
+  met              | "Met"
+  safety           | "Safety"
+  security         | "Security"
+  rescue           | "Rescue"
+  fire             | "Fire"
+  health           | "Health"
+  env              | "Env"
+  transport        | "Transport"
+  infra            | "Infra"
+  cbrne            | "CBRNE"
+  other            | "Other"
 }
 
 pub table Response | word: Str {

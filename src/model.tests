@@ -161,6 +161,21 @@ table Choice | option: Str {
   spanish    | "--language ES"
 }
 
+table Hazard | categories: List<Text> {
+  weather    | ["Met"]
+  leak       | ["CBRNE"]
+  both       | ["CBRNE", "Met", "CBRNE"]
+}
+
+table Advice | responses: List<Text> {
+  silent     | []
+  stay       | ["Shelter"]
+  leave      | ["Evacuate"]
+  either     | ["Evacuate", "Shelter"]
+}
+
+data Details { hazard: Hazard = :weather, advice: Advice = :silent, has_instruction: Bool = false }
+
 // One <info>, and a message. They have slots, since generated lists this deep stay too short.
 data Part {
   start: Hour?,
@@ -168,6 +183,7 @@ data Part {
   slots: [Where?; 3],
   tongue: Tongue = :unmarked,
   is_urgent: Bool = false,
+  details: Details = Details {},
 }
 
 data Post { name: Name, truth: Truth, purpose: Purpose, spares: [Bool; 5], slots: [Part?; 3] }
@@ -197,12 +213,15 @@ fn named_by(post: Post, posts: [Post]) -> List<Name> {
 
 fn info(part: Part, event: Str, coding: Coding) -> Text {
   areas = part.places().map(place => coding.area(place))
+  categories = part.details.hazard.categories.map(word => "<category>{word}</category>")
+  responses = part.details.advice.responses.map(word => "<responseType>{word}</responseType>")
   """
-    <info>{part.tongue.element}<category>Met</category><event>{event}</event>
+    <info>{part.tongue.element}{categories.join("")}<event>{event}</event>{responses.join("")}
     <urgency>{if part.is_urgent { "Immediate" } else { "Past" }}</urgency>
     <severity>Minor</severity><certainty>Likely</certainty>
     {part.start.map(hour => "<effective>{stamp(hour)}</effective>") else ""}
     {part.end.map(hour => "<expires>{stamp(hour)}</expires>") else ""}
+    <instruction>{if part.details.has_instruction { event } else { " " }}</instruction>
     {areas.join("")}</info>
     """
 }
@@ -260,11 +279,19 @@ fn World.is_due(self, post: Post, part: Part) -> Bool {
   (part.start else post.name.sent) <= @now < (part.end else 9)
 }
 
+fn Part.says_as_much(self, other: Part) -> Bool {
+  other.details.hazard.categories.all(word => @details.hazard.categories.has(word))
+    and other.details.advice.responses.all(word => @details.advice.responses.has(word))
+    and (@details.has_instruction or not other.details.has_instruction)
+    and (@end else 9) >= (other.end else 9)
+}
+
 // Whether the part translates one in the reader's language, whose places make it needless.
 fn World.is_left_out(self, post: Post, part: Part, is_enough: fn([Where]) -> Bool) -> Bool {
   not part.tongue.is_under.has(@choice) and post.parts().any(mine => {
     mine.tongue.is_under.has(@choice)
       and mine.is_urgent == part.is_urgent
+      and mine.says_as_much(part)
       and @is_due(post, mine)
       and is_enough(mine.places())
   })
@@ -534,6 +561,20 @@ test "so does one warning in three languages" (
   })
 
   check_feed(doubtfully_ended([parts[0], parts[1], parts[2]]), 0, coding, choice)
+}
+
+// With two infos in English, one may say as much as the Spanish while only the other is in place.
+test "so do three infos that say more or less than each other" (
+  places: [Where; 3],
+  details: [Details; 3],
+  ends: [Hour?; 3],
+) with scenarios {
+  parts = [Tongue.unmarked, :canadian, :spanish].map(tongue => {
+    i = Int(tongue)
+    Part { start: none, end: ends[i], slots: [places[i], none, none], tongue, details: details[i] }
+  })
+
+  check_feed(doubtfully_ended([parts[0], parts[1], parts[2]]), 0, choice: each(:english, :spanish))
 }
 
 // Most feeds have some doubt about every shelter. With one info, only the codes decide who's clear.

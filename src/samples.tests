@@ -20,6 +20,7 @@ pub fn around_town() -> Area {
 pub fn flood(effective: Moment) -> Info {
   Info {
     language: none,
+    categories: [:met],
     event: "Flood",
     responses: [],
     urgency: :immediate,
