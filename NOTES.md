@@ -1,16 +1,11 @@
 # Notes
 
 ## Open questions
-1. **Should `--language` leave out an info that has no counterpart in my language?** The ticket calls
-   all of a message's other infos translations. But they can cover other places, at other times, or
-   warn of something worse, and leaving those out would break rules 1, 5, 7 and 10. So they're still
-   shown, as "Languages" below says, and the language never changes a shelter's label.
-2. **Can one message hold two hazards that are rated alike, and translate only one?** Nothing that's
-   read tells the other from a translation. So it's left out wherever the first is shown in my
-   language, as the ticket says. A run without `--language` shows both.
+None.
 
 ## Rules that must always hold
-1. Every real warning that's in force over my shelter is listed as an alert, and no other.
+1. Every real warning that's in force over my shelter is listed as an alert, and no other. This
+   gives way only where `--language` leaves one out under rule 15.
 2. The same messages give me the same answer in any order.
 3. An alert that was updated or cancelled never comes back to life.
 4. A test, an exercise or an invalid message never shows as a real warning, and never ends one.
@@ -24,11 +19,13 @@
 9. Tests, exercises and invalid messages never settle an ending or put one in doubt.
 10. My shelter is never CLEAR while a warning that's in force, or may still apply, has a geocode that
     names it, that's unknown, or whose scheme I left empty for it.
-11. Adding code columns or `--elsewhere` never takes an alert away from a shelter.
+11. Adding code columns or `--elsewhere` never takes an alert away from a shelter. This too gives
+    way only where `--language` leaves one out under rule 15.
 12. The order of the files, rows, columns and values changes no label.
 13. A warning that's given both in my language and in another is shown only in mine, unless rule 1,
-    5, 7 or 10 needs the other.
+    5, 7, 10 or 15 needs the other.
 14. The same messages give me the same report in any order, whichever language I choose.
+15. A warning is left out for its language only where a counterpart that says as much takes its place.
 
 ## Other rules
 Time and references
@@ -48,7 +45,8 @@ Time and references
 - Scope doesn't limit a cancellation or an update: a sender's own private or restricted one ends a
   public alert, and settles that ending as a public one would.
 - Acknowledgements and errors change nothing, and a cancellation's infos aren't warnings.
-- Copies of a message are shown once. Different messages with the same name all count.
+- Copies of a message are shown once. Different messages with the same name all count. The note that
+  they differ isn't given for a category, or for an element that's never read, such as `web`.
 - Warnings that end each other in a loop need review, for as long as they'd have been in force.
 - Each info that's shown is listed by itself. Restricted and private ones are listed, and marked.
 
@@ -79,8 +77,10 @@ Codes
 
 Languages
 - An info in another language is left out only where a *counterpart* is shown in its place: an info
-  of the same message that's in my language, is in effect, and has the same severity, urgency and
-  certainty. Their words, areas and expiry may differ.
+  of the same message that's in my language, is in effect, has the same severity, urgency and
+  certainty, and says as much. Their words and areas may differ.
+- One counterpart has to say it all: two that each have some of an info's categories don't add up.
+  A blank instruction counts as none, and the response type None counts like any other.
 - An alert is left out if a counterpart covers that shelter. A "May apply" or "May still apply" line
   is left out if a counterpart covers that shelter, may apply to it, or can't be placed. An entry
   under "Needs review" is left out if a counterpart can't be placed either.

@@ -62,12 +62,15 @@ The gym then has one alert, and not two:
 - This goes for alerts, "May apply" and "May still apply" lines, and "Needs review". A message with
   nothing in your language is shown whole, and separate messages are never translations.
 - **The language never changes a shelter's label.** An info is only left out where a *counterpart*
-  takes its place: one of the same message, in your language, that's in effect and has the same
-  severity, urgency and certainty. So you still see another language where it alone covers a shelter,
-  is in effect or can't be placed, or where it's rated differently.
+  takes its place: one of the same message, in your language, that's in effect, has the same
+  severity, urgency and certainty, and says as much. So you still see another language where it alone
+  covers a shelter, is in effect or can't be placed, or where it's rated differently or says more.
+- A counterpart *says as much* if it has all the info's categories and response types, has an
+  instruction if the info has one, and expires no earlier. No expiry is the latest.
 
-The words aren't compared. **If one message has two hazards that are rated alike over a shelter, and
-gives only one in your language, the other is taken for a translation, and left out.**
+The words aren't compared, so two hazards that pass this test can't be told from translations. **If
+one message has two hazards that are rated alike over a shelter, and only the one that says as much
+as the other is in your language, the other is left out.** A run without `--language` shows both.
 
 ## County and zone codes
 A header in the list's first row may name further columns, each a *scheme* (a geocode's valueName).
@@ -160,11 +163,11 @@ is one info of an alert or update, and a *real* message is a valid one whose sta
   and values changes no verdict. Adding codes to either list leaves an ALERT shelter ALERT, and
   without `--language` it takes no alert away. With `--language`, a new code can make a counterpart
   cover the shelter, which then hides an alert that was shown.
-- **Languages.** A warning is left out of a part of the report exactly where a counterpart takes its
-  place. That the counterpart warns of the same hazard is neither proved nor checked: see "One
-  language". An ALERT shelter keeps an alert for each message and severity that's in force over it,
-  and gains none. A REVIEW shelter keeps a warning that may apply or may still apply, unless
-  something needs review everywhere.
+- **Languages.** A warning is left out of a part of the report exactly where a counterpart that
+  says as much takes its place. That the counterpart warns of the same hazard is neither proved nor
+  checked: see "One language". For each warning in force over a shelter, it keeps an alert with the
+  same message name and severity that says as much, and it gains none. A REVIEW shelter keeps a
+  warning that may apply or may still apply, unless something needs review everywhere.
 - **Order and drills.** Reordering, renaming or repeating files doesn't change a verdict, which
   warnings are in force, may still apply or are left out, or which messages need review. Nor does
   adding valid tests, exercises, drafts or system messages. A rejected file never adds a warning or
@@ -203,7 +206,9 @@ is one info of an alert or update, and a *real* message is a valid one whose sta
   assessing a message doesn't copy a long name or text for each of its many parts. But each file,
   and each section of the report, is held in memory whole. A jagged polygon takes time by the square
   of its corners: about 5 seconds for 80,000. Code columns take time by shelters times geocodes: for
-  2,000 shelters, about 1 second with 16,000 geocodes in force, and 20 with 200,000.
+  2,000 shelters, about 1 second with 16,000 geocodes in force, and 20 with 200,000. With
+  `--language`, one message's infos take time by the square of their different mixes of categories
+  and response types: about 12 seconds for 100,000 mixes.
 
 ## What's checked at run time
 If one of these checks fails, the program stops with exit code 101.

@@ -3,84 +3,76 @@
 // language is shown in its place. Verdicts are made without this module.
 part listing_rules
 
+import ./gists { Fullest, Gist, are_rated_alike, says_as_much }
 import ./known_codes { KnownCodes }
 import ./languages { Language, is_in }
 import ./lifecycle { is_in_effect }
-import ./messages { Certainty, Info, Message, Severity, Urgency }
+import ./messages { Info, Message }
 import ./shelters { Shelter }
 import ./situation {
   Situation, Warning, comes_from, describes, is_doubtful_at, is_in_force, is_mapped, may_reach,
   reaches,
 }
 
-// These are the same words in every language, so infos that differ in them are different warnings.
-data Rating { severity: Severity, urgency: Urgency, certainty: Certainty }
+// A warning, with what's asked about it at every shelter.
+data Version { warning: Warning, gist: Gist, is_unplaced: Bool }
 
-fn rating_of(info: Info) -> Rating {
-  Rating { severity: info.severity, urgency: info.urgency, certainty: info.certainty }
+fn Version.new(warning: Warning, known: KnownCodes) -> Version {
+  Version { warning, gist: Gist(warning.info), is_unplaced: not warning.is_on_the_map(known) }
 }
 
-// The warnings of one message that have one rating, in the reader's language and in any other.
-data Versions { mine: List<Warning>, others: List<Warning>, is_mine_unplaced: Bool }
+// Whether it raises a doubt about the shelter, under it or in "Needs review".
+fn Version.raises_doubt_at(self, shelter: Shelter) -> Bool {
+  @is_unplaced or @warning.may_cover(shelter)
+}
 
-fn versions_of(
-  message: Message,
-  now: Moment,
-  known: KnownCodes,
-  language: Language?,
-) -> List<Versions> {
-  claim every versions in result { is_flagged_rightly(versions, known) }
+// The warnings of one message, in the reader's language and in any other.
+data Versions { mine: List<Version>, others: List<Version> }
+
+fn Versions.new(message: Message, now: Moment, known: KnownCodes, language: Language?) -> Versions {
+  claim is_flagged_rightly(result, known)
   claim every topic: Topic {
     every warning: Warning {
-      (any versions in result { offers(versions, warning, topic, known) })
+      offers(result, warning, topic, known)
         == is_kept(warning, message, topic, now, known, language)
     }
   }
 
-  warnings = situation.warnings_of(message, now)
-  ratings = Set.of(warnings.map(warning => rating_of(warning.info))).keys()
-  all = ratings.map(rating => Versions(warnings, rating, known, language))
+  all = situation.warnings_of(message, now).map(warning => Version(warning, known))
+  mine = all.filter(one => is_in(one.warning.info, language))
+  others = all.filter(one => not is_in(one.warning.info, language))
 
-  prove every i in 0..ratings.size {
-    every topic: Topic {
-      every warning: Warning {
-        offers(all[i], warning, topic, known)
-          == (rating_of(warning.info) == ratings[i]
-            and is_kept(warning, message, topic, now, known, language))
-      }
-    }
+  prove every one in all {
+    one.gist == Gist(one.warning.info)
+      and comes_from(one.warning, message)
+      and is_in_effect(one.warning.info, now)
   }
 
   prove every warning: Warning {
     if comes_from(warning, message) and is_in_effect(warning.info, now) {
-      warnings.has(warning)
-        and any i in 0..ratings.size { ratings[i] == rating_of(warning.info) and all.has(all[i]) }
+      if is_in(warning.info, language) {
+        any one in mine { one.warning == warning }
+      } else {
+        any one in others { one.warning == warning }
+      }
     }
   }
 
-  all
-}
-
-fn Versions.new(
-  warnings: [Warning],
-  rating: Rating,
-  known: KnownCodes,
-  language: Language?,
-) -> Versions {
-  claim is_flagged_rightly(result, known)
-  claim every one: Warning {
-    result.mine.has(one)
-      == (warnings.has(one) and rating_of(one.info) == rating and is_in(one.info, language))
+  prove every info in message.infos {
+    if is_in_effect(info, now) and is_in(info, language) {
+      any one in mine { one.warning.info == info }
+    }
   }
 
-  claim every one: Warning {
-    result.others.has(one)
-      == (warnings.has(one) and rating_of(one.info) == rating and not is_in(one.info, language))
+  prove every a: Info {
+    every b: Info {
+      Gist(a).can_replace(Gist(b)) == (are_rated_alike(a, b) and says_as_much(a, b))
+    }
+  } by {
+    gists.gists_compare_as_infos_do(a, b)
   }
 
-  mine = warnings.filter(one => rating_of(one.info) == rating and is_in(one.info, language))
-  others = warnings.filter(one => rating_of(one.info) == rating and not is_in(one.info, language))
-  Versions { is_mine_unplaced: mine.any(one => not one.is_on_the_map(known)), mine, others }
+  Versions { mine, others }
 }
 
 fn versions_in(
@@ -91,43 +83,70 @@ fn versions_in(
 ) -> List<Versions> {
   claim are_versions_of(result, chosen, now, known, language)
 
-  chosen.flat_map(message => versions_of(message, now, known, language))
+  chosen.map(message => Versions(message, now, known, language))
 }
 
-// The wanted warnings, in the reader's language where that `is_enough`, and otherwise in the rest.
-fn choose(
-  all: [Versions],
-  is_enough: fn(Versions) -> Bool,
-  is_wanted: fn(Warning) -> Bool,
+// The wanted warnings, except where one in the reader's language `is_in_place` and can replace
+// them. Any that's wanted is also in place.
+fn Versions.choose(
+  self,
+  is_in_place: fn(Version) -> Bool,
+  is_wanted: fn(Version) -> Bool,
 ) -> List<read Warning> {
-  from all
+  from self
 
   claim every warning: Warning {
-    result.has(warning)
-      == (is_wanted(warning) and any versions in all {
-        if is_enough(versions) { versions.mine.has(warning) } else { versions.others.has(warning) }
-      })
+    result.has(warning) == is_chosen(self, warning, is_in_place, is_wanted)
   }
 
-  var shown = List<read Warning>()
-  for versions in all {
-    for warning in if is_enough(versions) { versions.mine } else { versions.others } {
-      if is_wanted(warning) { shown.push(warning) }
+  var shown = List<read Warning>(), counterparts = Fullest()
+  for at, mine in @mine {
+    invariant every gist: Gist {
+      counterparts.can_replace(gist)
+        == any one in @mine[..at] { is_in_place(one) and one.gist.can_replace(gist) }
     }
+
+    invariant every warning: Warning {
+      shown.has(warning) == any one in @mine[..at] {
+        one.warning == warning and is_in_place(one) and is_wanted(one)
+      }
+    }
+
+    if not is_in_place(mine) { continue }
+    counterparts.add(mine.gist)
+    if is_wanted(mine) { shown.push(mine.warning) }
+  }
+
+  spec in_mine = shown
+  for at, other in @others {
+    invariant every warning: Warning {
+      shown.has(warning)
+        == (in_mine.has(warning) or any one in @others[..at] {
+          one.warning == warning and not counterparts.can_replace(one.gist) and is_wanted(one)
+        })
+    }
+
+    if not counterparts.can_replace(other.gist) and is_wanted(other) { shown.push(other.warning) }
   }
 
   shown
 }
 
-// Whether the shelter's doubt is raised in the reader's language, under it or in "Needs review".
-fn Versions.raises_doubt_at(self, shelter: Shelter) -> Bool {
-  claim every known: KnownCodes {
-    if is_flagged_rightly(self, known) {
-      result == any mine in @mine { fits(mine.info, :may_concern(shelter), known) }
-    }
+fn choose(
+  all: [Versions],
+  is_in_place: fn(Version) -> Bool,
+  is_wanted: fn(Version) -> Bool,
+) -> List<read Warning> {
+  from all
+
+  claim every warning: Warning {
+    result.has(warning)
+      == any versions in all { is_chosen(versions, warning, is_in_place, is_wanted) }
   }
 
-  @is_mine_unplaced or @mine.any(warning => warning.may_cover(shelter))
+  var shown = List<read Warning>()
+  for versions in all { shown.append(versions.choose(is_in_place, is_wanted)) }
+  shown
 }
 
 pub type Listing { in_force: List<Versions>, lingering: List<Versions> }
@@ -154,11 +173,7 @@ pub fn Listing.alerts_at(self, shelter: Shelter) -> List<read Warning> {
     }
   }
 
-  choose(
-    @in_force,
-    versions => versions.mine.any(warning => warning.covers(shelter)),
-    warning => warning.covers(shelter),
-  )
+  choose(@in_force, mine => mine.warning.covers(shelter), one => one.warning.covers(shelter))
 }
 
 // The warnings that may apply to the shelter, but don't cover it.
@@ -180,8 +195,8 @@ pub fn Listing.maybes_at(self, shelter: Shelter) -> List<read Warning> {
 
   choose(
     @in_force,
-    versions => versions.raises_doubt_at(shelter),
-    warning => warning.suspicion_at(shelter) is not none and not warning.covers(shelter),
+    mine => mine.raises_doubt_at(shelter),
+    one => one.warning.suspicion_at(shelter) is not none and not one.warning.covers(shelter),
   )
 }
 
@@ -199,31 +214,37 @@ pub fn Listing.lingering_at(self, shelter: Shelter) -> List<read Warning> {
     }
   }
 
-  choose(
-    @lingering,
-    versions => versions.raises_doubt_at(shelter),
-    warning => warning.may_cover(shelter),
-  )
+  choose(@lingering, mine => mine.raises_doubt_at(shelter), one => one.warning.may_cover(shelter))
 }
 
-pub fn Listing.unplaced(self, known: KnownCodes) -> List<read Warning> {
+pub fn Listing.unplaced(self) -> List<read Warning> {
   from self
 
-  choose(
-    @in_force,
-    versions => versions.is_mine_unplaced,
-    warning => not warning.is_on_the_map(known),
-  )
+  claim every known: KnownCodes {
+    every warning: Warning {
+      if every versions in @in_force { is_flagged_rightly(versions, known) } {
+        result.has(warning)
+          == any versions in @in_force { offers(versions, warning, :unplaced, known) }
+      }
+    }
+  }
+
+  choose(@in_force, mine => mine.is_unplaced, one => one.is_unplaced)
 }
 
-pub fn Listing.lingering_unplaced(self, known: KnownCodes) -> List<read Warning> {
+pub fn Listing.lingering_unplaced(self) -> List<read Warning> {
   from self
 
-  choose(
-    @lingering,
-    versions => versions.is_mine_unplaced,
-    warning => not warning.is_on_the_map(known),
-  )
+  claim every known: KnownCodes {
+    every warning: Warning {
+      if every versions in @lingering { is_flagged_rightly(versions, known) } {
+        result.has(warning)
+          == any versions in @lingering { offers(versions, warning, :unplaced, known) }
+      }
+    }
+  }
+
+  choose(@lingering, mine => mine.is_unplaced, one => one.is_unplaced)
 }
 
 // Whether the shelter has a "May apply" or "May still apply" line.

@@ -26,7 +26,7 @@ fn events(warnings: [read Warning]) -> List<Text> {
 
 fn alerts(feed: [Message]) -> List<Text> { events(in_english(feed).alerts_at(gym())) }
 
-test "a translation is left out, even if its areas and its expiry differ" {
+test "a translation is left out, even if it has more areas and ends sooner" {
   wider = Info { ..french, areas: [far_away, around_town()], expires: hour(9) }
   expect alerts([alert([each(french, wider), english])]) == ["Flood"]
 }
@@ -51,6 +51,25 @@ test "an info that's rated differently is another warning" {
   expect alerts([alert([english, french, other])]) == ["Feu", "Flood"]
 }
 
+test "one counterpart has to say it all, and be in place" {
+  full = Info { ..french, categories: [:met, :geo], responses: [:avoid], instruction: "Partez" }
+  equal = Info { ..full, event: "All", language: none }
+  halves = [
+    Info { ..equal, event: "A", categories: [:met] },
+    Info { ..equal, event: "B", categories: [:geo] },
+  ]
+  expect alerts([alert(halves + [full])]) == ["A", "B", "Crue"]
+  expect alerts([alert(halves + [full, equal])]) == ["A", "All", "B"]
+  expect alerts([alert([english, full, Info { ..equal, areas: [far_away] }])]) == ["Crue", "Flood"]
+}
+
+test "a counterpart may expire at the same second, but no earlier" {
+  mine = Info { ..english, expires: hour(9) }
+  expect alerts([alert([mine, Info { ..french, expires: hour(9) }])]) == ["Flood"]
+  later = each(french, Info { ..french, expires: hour(9) + 1s })
+  expect alerts([alert([mine, later])]) == ["Crue", "Flood"]
+}
+
 test "separate messages aren't translations, even if they have the same name" {
   second = Message { ..alert([french]), id: id(each("a", "b"), 1) }
   expect alerts([alert([english]), second]) == ["Crue", "Flood"]
@@ -71,7 +90,7 @@ fn bilingual(mine: Reach, other: Reach) -> Message {
 // The gym's alerts, what may apply to it, and what needs review.
 fn in_force(mine: Reach, other: Reach) -> Text {
   shown = in_english([bilingual(mine, other)])
-  parts = [shown.alerts_at(gym()), shown.maybes_at(gym()), shown.unplaced(known)]
+  parts = [shown.alerts_at(gym()), shown.maybes_at(gym()), shown.unplaced()]
   parts.map(part => events(part).join(" ")).join("|")
 }
 
@@ -94,7 +113,7 @@ test in_force {
 fn ended(mine: Reach, other: Reach) -> Text {
   cancel = message(:cancel, MessageId { ..id("c", 2), sender: "city" }, [id("a", 1)])
   shown = in_english([bilingual(mine, other), cancel])
-  "{events(shown.lingering_at(gym())).join(" ")}|{events(shown.lingering_unplaced(known)).join(" ")}"
+  "{events(shown.lingering_at(gym())).join(" ")}|{events(shown.lingering_unplaced()).join(" ")}"
 }
 
 test ended {

@@ -16,17 +16,8 @@ spec fn is_counterpart(mine: Info, other: Info, now: Moment, language: Language?
   is_in(mine, language)
     and not is_in(other, language)
     and is_in_effect(mine, now)
-    and mine.severity == other.severity
-    and mine.urgency == other.urgency
-    and mine.certainty == other.certainty
+    and are_rated_alike(mine, other)
     and says_as_much(mine, other)
-}
-
-spec fn says_as_much(mine: Info, other: Info) -> Bool {
-  (every category in other.categories { mine.categories.has(category) })
-    and (every response in other.responses { mine.responses.has(response) })
-    and (other.instruction == "" or mine.instruction != "")
-    and if mine.expires is some(end) { other.expires is some(limit) and limit <= end } else { true }
 }
 
 // Whether the warning fits the topic, and no counterpart in its message does.
@@ -48,15 +39,32 @@ spec fn is_kept(
 
 spec fn offers(versions: Versions, warning: Warning, topic: Topic, known: KnownCodes) -> Bool {
   fits(warning.info, topic, known)
-    and if any mine in versions.mine { fits(mine.info, topic, known) } {
-      versions.mine.has(warning)
-    } else {
-      versions.others.has(warning)
+    and ((any mine in versions.mine { mine.warning == warning }) or any other in versions.others {
+      other.warning == warning and not any mine in versions.mine {
+        fits(mine.warning.info, topic, known) and mine.gist.can_replace(other.gist)
+      }
+    })
+}
+
+spec fn is_chosen(
+  versions: Versions,
+  warning: Warning,
+  is_in_place: fn(Version) -> Bool,
+  is_wanted: fn(Version) -> Bool,
+) -> Bool {
+  (any mine in versions.mine {
+    mine.warning == warning and is_in_place(mine) and is_wanted(mine)
+  })
+    or any other in versions.others {
+      other.warning == warning and is_wanted(other) and not any mine in versions.mine {
+        is_in_place(mine) and mine.gist.can_replace(other.gist)
+      }
     }
 }
 
 spec fn is_flagged_rightly(versions: Versions, known: KnownCodes) -> Bool {
-  versions.is_mine_unplaced == any mine in versions.mine { not is_mapped(mine.info, known) }
+  (every one in versions.mine { one.is_unplaced == not is_mapped(one.warning.info, known) })
+    and every one in versions.others { one.is_unplaced == not is_mapped(one.warning.info, known) }
 }
 
 spec fn are_versions_of(
@@ -101,10 +109,10 @@ pub proof fn only_translations_are_left_out(
       is_kept(warning, message, :may_concern(shelter), now, known, language)
     })
 
-  claim Listing(found, now, known, language).unplaced(known).has(warning)
+  claim Listing(found, now, known, language).unplaced().has(warning)
     == any message in found.current { is_kept(warning, message, :unplaced, now, known, language) }
 
-  claim Listing(found, now, known, language).lingering_unplaced(known).has(warning)
+  claim Listing(found, now, known, language).lingering_unplaced().has(warning)
     == any message in found.unsettled { is_kept(warning, message, :unplaced, now, known, language) }
 }
 
@@ -282,8 +290,8 @@ pub proof fn same_messages_same_listing(
   claim one.alerts_at(shelter).has(warning) == other.alerts_at(shelter).has(warning)
   claim one.maybes_at(shelter).has(warning) == other.maybes_at(shelter).has(warning)
   claim one.lingering_at(shelter).has(warning) == other.lingering_at(shelter).has(warning)
-  claim one.unplaced(known).has(warning) == other.unplaced(known).has(warning)
-  claim one.lingering_unplaced(known).has(warning) == other.lingering_unplaced(known).has(warning)
+  claim one.unplaced().has(warning) == other.unplaced().has(warning)
+  claim one.lingering_unplaced().has(warning) == other.lingering_unplaced().has(warning)
 
   lifecycle.only_real_messages_matter(a, b, now)
   prove every message: Message { found_a.current.has(message) == found_b.current.has(message) }

@@ -129,7 +129,7 @@ pub fn review_lines(
   known: KnownCodes,
 ) -> List<Text> {
   if not found.needs_review() { return [] }
-  unplaced = worst_first(shown.unplaced(known).map(warning => {
+  unplaced = worst_first(shown.unplaced().map(warning => {
     reasons = warning.info.areas.filter_map(area => why_unplaced(area, known))
     describe(warning, if reasons.is_empty() { ["It names no area."] } else { reasons }, as_of)
   }))
@@ -139,9 +139,7 @@ pub fn review_lines(
     others.push("  Message {as_of.name(id)}, was ended by messages that end each other.")
   }
 
-  for warning in shown.lingering_unplaced(known) {
-    others.push(lingering_line(warning, found, as_of))
-  }
+  for warning in shown.lingering_unplaced() { others.push(lingering_line(warning, found, as_of)) }
 
   for entry in entries {
     if entry.contents is not :valid(_) {

@@ -8,11 +8,11 @@ import time
 SENT = "2027-01-06T00:00:00-00:00"
 
 
-def info(shape, language=""):
+def info(shape, language="", responses="", expires=""):
     return (
         f"<info><language>{language}</language>"
-        "<category>Met</category><event>Flood</event><urgency>Past</urgency>"
-        "<severity>Minor</severity><certainty>Likely</certainty>"
+        f"<category>Met</category><event>Flood</event>{responses}<urgency>Past</urgency>"
+        f"<severity>Minor</severity><certainty>Likely</certainty>{expires}"
         f"<area><areaDesc>Here</areaDesc>{shape}</area></info>"
     )
 
@@ -141,3 +141,14 @@ gym, far = geocode("UGC", "Z7"), geocode("UGC", "Z8")
 crowd = write("crowd", infos=info(gym, "es") * 100_000 + info(far, "fr") * 100_000 + info(gym, "fr"))
 report = check("200,000 infos", [*french, crowd], 0, "2 ALERT, 0 REVIEW, 0 CLEAR")
 assert "Language: es" not in report
+
+# So would trying each French info in turn, when each lasts longer and only the last says as much.
+avoid = "<responseType>Avoid</responseType>"
+ends = [
+    time.strftime("<expires>2028-%m-%dT%H:%M:%S-00:00</expires>", time.gmtime(i))
+    for i in range(100_000)
+]
+infos = [info(gym, "fr", "", end) + info(gym, "es", avoid, end) for end in ends]
+rising = write("rising", infos="".join(infos) + info(gym, "fr", avoid, ends[-8]))
+report = check("100,000 expiries", [*french, rising], 0, "1 ALERT, 0 REVIEW, 1 CLEAR")
+assert report.count("Language: es") == 7
