@@ -108,6 +108,48 @@ test "a row of the wrong width leaves no report" with scenarios {
   expect_result("{header}{gym}Fairground,38.68,-121.77,006113\n", [("flood.xml", flood)], expected)
 }
 
+const yolo_wind: List<(Text, Text)> = [
+  ("wind.xml", alert("wind", info("Wind", "County", code("SAME", "006113")))),
+]
+
+fn expect_refusal(rows: Str, message: Str) {
+  expect_result(
+    "name,latitude,longitude,SAME\n{rows}",
+    yolo_wind,
+    refusal("shelters.csv:{message}"),
+  )
+}
+
+const not_a_code =
+  "isn't a code, which has only ASCII letters and digits, or - _ . : after the first"
+
+test "a cell that doesn't hold codes leaves no report" with scenarios {
+  (cell, value) = each(
+    (`"006113, 006000"`, "006113,"),
+    ("006113;006000", "006113;006000"),
+    ("006*", "006*"),
+    ("N/A", "N/A"),
+  )
+  expect_refusal(
+    "Hall,38.56,-121.50,006113\nGym,38.55,-121.50,{cell}\n",
+    "3: \"{value}\" in the column SAME {not_a_code}",
+  )
+}
+
+test "nor do ditto marks, which pair up as one cell" with scenarios {
+  expect_refusal(
+    "Gym,38.55,-121.50,006113\nHall,38.56,-121.50,\"\nSchool,38.57,-121.50,\"\n",
+    "3: \"School,38.57,-121.50,\" in the column SAME {not_a_code}",
+  )
+}
+
+test "nor does a code that has lost its leading zeros" with scenarios {
+  expect_refusal(
+    "Gym,38.55,-121.50,6113\nHall,38.56,-121.50,006000 006113\n",
+    `2: "6113" in the column SAME is "006113" with leading zeros dropped`,
+  )
+}
+
 test "a county-wide warning covers the shelters that it names, and a drill doesn't" with scenarios {
   wind = info("High Wind", "Yolo County", code("same", "006113") + code("UGC", "CAZ017"))
   fire = info("Wildfire", "Placer County", code("SAME", "006061") + code("SAME", "006017"))
