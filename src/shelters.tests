@@ -43,3 +43,81 @@ test "code columns have names of their own, in the first row, and every row has 
 test "broken quoting is reported at its line" {
   expect fault_in("Gym,1,2\n\"Hall,1,2").starts_with("2: ")
 }
+
+const alphanumerics = "ABCDEFGHIJKLMNOPQRSTUVWXYZabcdefghijklmnopqrstuvwxyz0123456789"
+
+fn quoted(cell: Str) -> Text { "\"{cell.replace("\"", "\"\"")}\"" }
+
+test "a code starts with an ASCII letter or digit, and then may have - _ . or : too" {
+  for point in List.filled_by(0x180, n => n) + [0x200B, 0x2010, 0xFEFF, 0xFF11] {
+    c = Char.of(u32(point)) else panic("none of those is a surrogate")
+    if c.is_space() { continue }
+    may_start = alphanumerics.contains("{c}")
+    may_follow = may_start or "-_.:".contains("{c}")
+    for (value, is_valid) in [
+      ("{c}", may_start),
+      ("{c}7", may_start),
+      ("7{c}", may_follow),
+      ("7{c}7", may_follow),
+    ] {
+      fault = fault_in("name,lat,lon,A,B\nGym,1,2,,\nHall,1,2,x,{quoted("x {value} y")}")
+      start = if is_valid { "no fault" } else { "3: \"{value}\" in the column B isn't a code" }
+      expect fault.starts_with(start)
+    }
+  }
+}
+
+type Zeros = Int where 0 <= it <= 3
+
+table Stem | text: Str {
+  nothing  | ""
+  one      | "1"
+  ten      | "10"
+  spread   | "101"
+  capital  | "A"
+  small    | "a"
+}
+
+table Gap  | text: Str {
+  space    | " "
+  tab      | "\t"
+  no_break | "\u{A0}"
+  line     | "\n"
+  windows  | "\r\n"
+}
+
+data Value { zeros: Zeros, stem: Stem, gap: Gap }
+
+test "a list of codes is refused just where one is another of its column, short of zeros" (
+  rows: [[[Value?; 2]; 2]; 3],
+) {
+  var list = "name,lat,lon,A,B\n", listed = List<(Int, Text, Text)>()
+  for row in rows {
+    line = list.count("\n") + 1
+    list.add("Gym,1,2")
+    for i, slots in row {
+      var cell = ""
+      for value in slots.filter_map(slot => slot) {
+        code = "0".repeat(value.zeros) + value.stem.text
+        cell.add("{code}{value.gap.text}")
+        if code != "" { listed.push((line, ["A", "B"][i], code)) }
+      }
+
+      list.add(",{quoted(cell)}")
+    }
+
+    list.add("\n")
+  }
+
+  first_short = listed.first_where(((_, column, code)) => {
+    listed.any(
+      other => other.1 == column and ["0", "00", "000"].any(zeros => zeros + code == other.2)
+    )
+  })
+
+  if first_short is some((line, column, code)) {
+    expect fault_in(list).starts_with("{line}: \"{code}\" in the column {column} is \"0")
+  } else {
+    expect parse(list).size == rows.size
+  }
+}
