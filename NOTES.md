@@ -70,6 +70,8 @@ Codes
 - Any white space separates a cell's values, including tabs, line breaks and no-break spaces.
 - Spaces inside a scheme, a geocode's value or an `--elsewhere` value count, exactly as written. So an
   `--elsewhere` row gives one value, and no cell can list a value that has a space in it.
+- A value of only zeros can have lost some too, so a column can't have both 0 and 00. An empty cell
+  is never such a value. Only the first mistyped value is reported, once every row has been read.
 - A scheme can't have the name of another column, even one of the first three, whatever its capitals.
 - A list with code columns has its header once. A list of three columns may repeat it on any row.
 - `--elsewhere` may be given once, and its file may be empty or repeat a row.

@@ -81,6 +81,12 @@ A cell holds that shelter's values, separated by spaces, or is empty:
     Hilltop Church,38.75,-121.10,006061 006000,CAC061 CAZ067
     Fairground,38.20,-121.90,,CAC095 CAZ018
 
+A *code* begins with an ASCII letter or digit, and holds only those and `-`, `_`, `.` and `:`. The
+list is refused if a value isn't a code, such as `006113;006000` or `N/A`, or is another value of its
+column with leading zeros dropped, such as 6113 where any row has 006113. The error gives the file,
+the row's first line, the column and the value. **Any other mistyped code is trusted,** such as 006131
+for 006113, or 6113 where every row has lost its zeros, and can leave its shelter CLEAR.
+
 `--elsewhere` takes a file of `scheme,value` rows, with no header, for codes that only reach shelters
 that list them. There alone, a final `*` stands for any ending, or none, as in `SAME,032*`. Schemes
 are compared ignoring ASCII capitals, and values exactly, so 6113 isn't 006113.
@@ -187,8 +193,8 @@ is one info of an alert or update, and a *real* message is a valid one whose sta
 - **Reading.** The proofs take the validator's answer as given. That XML, CAP, CSV and times are
   read correctly and in full, that a good file is accepted and a bad one isn't, and that a fault has
   the right place are tested, including on damaged files. So are splitting a cell into values,
-  ignoring surrounding spaces and a scheme's capitals, reading a final `*`, and reading and matching
-  language tags.
+  telling what's a code, refusing a list with a mistyped one, ignoring surrounding spaces and a
+  scheme's capitals, reading a final `*`, and reading and matching language tags.
 - **Geometry.** The verdicts' proofs take it as given whether one shape covers a place. A polygon's
   inside is compared with a model on small grids, as is which ones are flagged. Which way one goes
   around the globe is only tested, and so is flagging one that could go either way or encloses

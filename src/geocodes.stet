@@ -7,6 +7,14 @@ pub fn Scheme.new(spelling: Str) -> Scheme { Scheme { spelling, key: spelling.lo
 
 pub data Geocode { scheme: Scheme, value: Text }
 
+const code_chars = ascii_set_where(c => c.is_letter() or c.is_digit() or c is '-' | '_' | '.' | ':')
+
+// Whether the value has the form of one code, and so isn't several, a pattern or a remark.
+pub fn is_code(value: Str) -> Bool {
+  first = value.bytes.first() else return false
+  (first.is_letter() or first.is_digit()) and value.bytes.all(c => code_chars.has(c))
+}
+
 // A shelter's values in one column of the list. A column's cells share its scheme.
 pub data Cell { scheme: Frozen<Scheme>, values: Set<Text> }
 

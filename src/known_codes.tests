@@ -1,7 +1,7 @@
 import ./samples { geocode }
 import ./shelters
 
-const list = "name,lat,lon,SAME,Zoné\nGym,1,2,006113 7*,CAZ017\nHall,1,2,,"
+const list = "name,lat,lon,SAME,Zoné\nGym,1,2,006113 7,CAZ017\nHall,1,2,,"
 
 fn knows(elsewhere: Str, scheme: Str, value: Str) -> Bool {
   listed = shelters.parse(list)
@@ -16,7 +16,7 @@ test knows {
   "", "ZONÉ", "CAZ017"                => false
   "", "Zoné", "caz017"                => false
   "", "SAME", ""                      => false
-  "", "SAME", "7*"                    => true
+  "", "SAME", "7"                     => true
   "", "SAME", "71"                    => false
   "\u{FEFF} same , 03 ", "SAME", "03" => true
   "SAME,03", "SAME", "032"            => false

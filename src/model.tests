@@ -65,6 +65,12 @@ fn Coding.cell(self, shelter: Str, column: Column) -> List<Value> {
   Value.all.filter(value => @ticks[row][Int(column)][Int(value)])
 }
 
+// Whether the column has both 01 and 1, so that the list is refused.
+fn Coding.drops_zeros(self, column: Column) -> Bool {
+  values = @cell("West", column) + @cell("East", column)
+  @header().has(column) and values.has(:padded) and values.has(:one)
+}
+
 fn Coding.elsewhere(self) -> List<Distant> {
   @distant.filter_map(slot => slot).filter(row => @header().has(row.column))
 }
@@ -462,8 +468,25 @@ fn last_sections(result: CommandResult) -> List<Text> {
   lines[start..].map(line => "{line}")
 }
 
-fn check_feed(posts: [Post], seed: u64, coding: Coding = Coding {}, choice: Choice = :no_choice) {
+// Expects a list to be refused for as long as it drops zeros, and returns one that doesn't.
+fn mended(take coding: Coding) -> Coding {
+  for column in Column.all {
+    if not coding.drops_zeros(column) { continue }
+    for is_backward in [false, true] {
+      result = run_command("--at {stamp(0)} {coding.save(is_backward)} 0.xml")
+      expect result.exit_code == 2 and result.stdout == ""
+      expect result.stderr.contains(`is "01" with leading zeros dropped`)
+    }
+
+    for edit row in coding.ticks { row[Int(column)][Int(Value.padded)] = false }
+  }
+
+  coding
+}
+
+fn check_feed(posts: [Post], seed: u64, drawn: Coding = Coding {}, choice: Choice = :no_choice) {
   scenarios.run(program.main, autostart: false, () => {
+    coding = mended(drawn)
     var files = List<Text>(), real_files = List<Text>(), rng = random.new(seed)
     for number, post in posts {
       write_file("{number}.xml", document(number, posts, coding))

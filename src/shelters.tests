@@ -9,8 +9,8 @@ test "shelters are read in order, with or without a header" {
 }
 
 test "further columns hold each shelter's codes" {
-  listed = parse("\nname,lat,lon, Same ,UGC\nGym,1,2,006*, b  a\tc\u{A0}a \nHall,1,2, ,\"A\nB\"")
-  expect listed[0].codes == [samples.cell("Same", ["006*"]), samples.cell("UGC", ["a", "b", "c"])]
+  listed = parse("\nname,lat,lon, Same ,UGC\nGym,1,2,006, b  a\tc\u{A0}a \nHall,1,2, ,\"A\nB\"")
+  expect listed[0].codes == [samples.cell("Same", ["006"]), samples.cell("UGC", ["a", "b", "c"])]
   expect listed[1].codes == [samples.cell("Same", []), samples.cell("UGC", ["A", "B"])]
 }
 

@@ -152,3 +152,9 @@ infos = [info(gym, "fr", "", end) + info(gym, "es", avoid, end) for end in ends]
 rising = write("rising", infos="".join(infos) + info(gym, "fr", avoid, ends[-8]))
 report = check("100,000 expiries", [*french, rising], 0, "1 ALERT, 0 REVIEW, 1 CLEAR")
 assert report.count("Language: es") == 7
+
+# Comparing each value with all the others, or with each of its shorter forms, would take minutes.
+with open("shelters.csv", "w") as file:
+    file.write(f"name,latitude,longitude,SAME\nZeros,9,9,{'0' * 4_000_000}A\n")
+    file.writelines(f"shelter {i},9,9,{i:07} 1{i:07}\n" for i in range(200_000))
+check("400,000 codes", [spot], 0, "0 ALERT, 0 REVIEW, 200001 CLEAR")
