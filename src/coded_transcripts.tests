@@ -320,6 +320,38 @@ test "codes that are given as elsewhere need no review" with scenarios {
   expect_result("{header}{gym}{church}", [("snow.xml", snow)], expected, elsewhere)
 }
 
+test "a * doesn't vouch for a geocode that holds several codes" with scenarios {
+  dust = info("Dust", "County", code("SAME", "032001") + code("Zone", "North Lake"))
+  wind = info("Wind", "County", code("SAME", "032001 006113"))
+  shelters = """
+    name,latitude,longitude,SAME,Zone
+    Gym,38.55,-121.50,006113,US-CA NSW_FW001 a.b:c 6113
+    """
+  expected = report(1, """
+    Shelters at 2027-01-06T10:00:00-08:00: 0 ALERT, 1 REVIEW, 0 CLEAR
+
+    REVIEW  Gym
+      No alert is known to cover it, but see "Needs review".
+
+    Needs review (each of these may apply to any shelter)
+      [Severe] Wind, until 2027-01-06T18:00:00-08:00
+        Area "County" has only geocodes (SAME 032001 006113).
+        Urgency: Immediate. Certainty: Observed.
+        Message: wind from county@example.org, sent 2027-01-06T07:00:00-08:00
+
+    Valid messages
+      dust.xml: Alert dust from county@example.org, sent 2027-01-06T07:00:00-08:00
+        In force.
+      wind.xml: Alert wind from county@example.org, sent 2027-01-06T07:00:00-08:00
+        In force.
+    """)
+  messages: List<(Text, Text)> = [
+    ("dust.xml", alert("dust", dust)),
+    ("wind.xml", alert("wind", wind)),
+  ]
+  expect_result(shelters, messages, expected, "SAME,032*\nZone,North Lake\n")
+}
+
 test "a scheme that the list lacks can't be given as elsewhere" with scenarios {
   expected = refusal(`elsewhere.csv:2: the shelter list has no scheme "FIPS6"`)
   expect_result("{header}{gym}", [("flood.xml", flood)], expected, "SAME,032*\nFIPS6,*\n")
