@@ -1,5 +1,5 @@
 // The geocodes that the coordinator has accounted for. They only reach the shelters that list them.
-import ./geocodes { Geocode, Scheme, have_same_codes, lists }
+import ./geocodes { Geocode, Scheme, have_same_codes, is_code, lists }
 import ./shelters { BadList, Shelter, for_each_row }
 
 // A row of --elsewhere. If it ended with *, `value` is what came before that.
@@ -29,7 +29,7 @@ pub fn parse_elsewhere(text: Str, shelters: [Shelter]) -> List<Pattern> fails Ba
 spec fn gives(pattern: Pattern, code: Geocode) -> Bool {
   pattern.scheme.key == code.scheme.key
     and if pattern.is_prefix {
-      code.value.starts_with(pattern.value)
+      is_code(code.value) and code.value.starts_with(pattern.value)
     } else {
       code.value == pattern.value
     }
@@ -123,6 +123,14 @@ pub fn KnownCodes.has(self, code: Geocode) -> Bool {
   if code.value == "" { return false }  // It names no place, so not even a bare * gives it.
   @exact.has((code.scheme.key, code.value))
     or @prefix_sizes.any(size => @prefixes.has((code.scheme.key, code.value.first_bytes(size))))
+}
+
+// A value that isn't one code may have a shelter's own in it, so it's only known if it's spelled out.
+pub proof fn no_star_vouches_for_other_text(shelters: [Shelter], elsewhere: [Pattern], code: Geocode) {
+  claim if KnownCodes(shelters, elsewhere).has(code) and not is_code(code.value) {
+    (any shelter in shelters { lists(shelter.codes, code) })
+      or any row in elsewhere { not row.is_prefix and row.value == code.value }
+  }
 }
 
 // The order of the rows, columns and values doesn't change which codes are known.

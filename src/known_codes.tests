@@ -49,3 +49,11 @@ test "each row has one of the list's schemes, and a value" {
   name = each("", "scheme", "name", "UGC")
   expect fault_in("{name},1") == "1: the shelter list has no scheme \"{name}\""
 }
+
+test "a * only stands for the rest of a code" {
+  value = each("03 1", "03\n1", "03,1", "03;1", "03/1", "03*", "03é", "03\u{200B}")
+  expect not knows(each("SAME,*", "SAME,03*", "SAME,\"{value}*\""), "SAME", value)
+  expect knows("SAME,\"{value}\"", "SAME", value) == not value.ends_with("*")
+  expect not knows("SAME,*", "SAME", each("\u{200B}", "-1"))
+  expect knows("SAME,03*", "SAME", "03-a_B.c:1")
+}

@@ -38,10 +38,12 @@ table Column | heading: Str | value_name: Str {
   ugc        | "UGC"        | "Ugc"
 }
 
-table Value | digits: Str {
-  one       | "1"
-  twelve    | "12"
-  padded    | "01"
+// Only a code can be listed in a cell, so the other comes last.
+table Value | digits: Str | is_code: Bool {
+  one       | "1"         | true
+  twelve    | "12"        | true
+  padded    | "01"        | true
+  pair      | "1 12"      | false
 }
 
 data Code { column: Column, value: Value }
@@ -62,7 +64,7 @@ fn Coding.header(self) -> List<Column> { Set.of(@columns.filter_map(slot => slot
 
 fn Coding.cell(self, shelter: Str, column: Column) -> List<Value> {
   row = if shelter == "West" { 0 } else { 1 }
-  Value.all.filter(value => @ticks[row][Int(column)][Int(value)])
+  Value.all.filter(value => value.is_code and @ticks[row][Int(column)][Int(value)])
 }
 
 // Whether the column has both 01 and 1, so that the list is refused.
@@ -88,8 +90,9 @@ fn Coding.names(self, code: Code, shelter: Str) -> Bool {
 fn Coding.is_known(self, code: Code) -> Bool {
   @names(code, "West") or @names(code, "East") or @elsewhere().any(row => {
     if row.column != code.column { return false }
-    value = row.value else return true
-    value == code.value or (row.has_star and value is :one and code.value is :twelve)
+    value = row.value else return code.value.is_code
+    if not row.has_star { return value == code.value }
+    code.value.is_code and (value == code.value or (value is :one and code.value is :twelve))
   })
 }
 
