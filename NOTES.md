@@ -26,6 +26,7 @@ None.
     5, 7, 10 or 15 needs the other.
 14. The same messages give me the same report in any order, whichever language I choose.
 15. A warning is left out for its language only where a counterpart that says as much takes its place.
+16. No `*` in `--elsewhere` makes a geocode known unless its value is a code.
 
 ## Other rules
 Time and references
@@ -75,7 +76,8 @@ Codes
 - A scheme can't have the name of another column, even one of the first three, whatever its capitals.
 - A list with code columns has its header once. A list of three columns may repeat it on any row.
 - `--elsewhere` may be given once, and its file may be empty or repeat a row.
-- A geocode whose value is blank is never known, even with `SAME,*` in `--elsewhere`.
+- A geocode's value is never split. One that isn't a code is valid, and is only known if an
+  `--elsewhere` row with no final `*` gives it exactly. One that's blank is never known.
 
 Languages
 - An info in another language is left out only where a *counterpart* is shown in its place: an info

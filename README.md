@@ -88,8 +88,9 @@ the row's first line, the column and the value. **Any other mistyped code is tru
 for 006113, or 6113 where every row has lost its zeros, and can leave its shelter CLEAR.
 
 `--elsewhere` takes a file of `scheme,value` rows, with no header, for codes that only reach shelters
-that list them. There alone, a final `*` stands for any ending, or none, as in `SAME,032*`. Schemes
-are compared ignoring ASCII capitals, and values exactly, so 6113 isn't 006113.
+that list them. There alone, a final `*` stands for any ending, or none, as in `SAME,032*`, but
+only in a geocode whose whole value is a code, and so not in `032001 006113`. Schemes are compared
+ignoring ASCII capitals, and values exactly, so 6113 isn't 006113.
 
     tmp/main --at 2027-01-06T12:00:00-08:00 --shelters example/shelters-with-codes.csv \
       --elsewhere example/elsewhere.csv example/wind.xml
@@ -164,7 +165,8 @@ is one info of an alert or update, and a *real* message is a valid one whose sta
 - **Loops.** A message counts as lost in a loop exactly when it's in a group that have all ended, and
   only by each other. That never happens if every reference is to an earlier second.
 - **Codes.** A geocode is known exactly when it has a value, and a shelter lists it or `--elsewhere`
-  gives it. A shelter is never CLEAR while a warning that's in force or may still apply has a geocode
+  gives it. No `*` gives a value that isn't a code, though telling what's a code is only tested.
+  A shelter is never CLEAR while a warning that's in force or may still apply has a geocode
   that names it, is unknown, or is in a scheme that's empty for it. The order of the rows, columns
   and values changes no verdict. Adding codes to either list leaves an ALERT shelter ALERT, and
   without `--language` it takes no alert away. With `--language`, a new code can make a counterpart

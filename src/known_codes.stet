@@ -120,13 +120,19 @@ fn listed_codes(shelters: [Shelter]) -> Set<(Text, Text)> {
 }
 
 pub fn KnownCodes.has(self, code: Geocode) -> Bool {
-  if code.value == "" { return false }  // It names no place, so not even a bare * gives it.
-  @exact.has((code.scheme.key, code.value))
-    or @prefix_sizes.any(size => @prefixes.has((code.scheme.key, code.value.first_bytes(size))))
+  if code.value == "" { return false }  // It names no place.
+  if @exact.has((code.scheme.key, code.value)) { return true }
+  is_code(code.value)
+    and @prefix_sizes.any(size => @prefixes.has((code.scheme.key, code.value.first_bytes(size))))
 }
 
-// A value that isn't one code may have a shelter's own in it, so it's only known if it's spelled out.
-pub proof fn no_star_vouches_for_other_text(shelters: [Shelter], elsewhere: [Pattern], code: Geocode) {
+// A value that isn't one code may have a shelter's own in it, so it's only known if it's spelled
+// out.
+pub proof fn no_star_vouches_for_other_text(
+  shelters: [Shelter],
+  elsewhere: [Pattern],
+  code: Geocode,
+) {
   claim if KnownCodes(shelters, elsewhere).has(code) and not is_code(code.value) {
     (any shelter in shelters { lists(shelter.codes, code) })
       or any row in elsewhere { not row.is_prefix and row.value == code.value }

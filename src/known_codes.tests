@@ -29,9 +29,10 @@ test knows {
   "SAME,*", "SAME", "0"               => true
   "SAME,0*2", "SAME", "032"           => false
   "SAME,0**", "SAME", "032"           => false
-  "SAME,0**", "SAME", "0*2"           => true
+  "SAME,0**", "SAME", "0*2"           => false
   "SAME,e*\nSAME,è*", "SAME", "é1"    => false
-  "SAME,e*\nSAME,é*", "SAME", "é1"    => true
+  "SAME,e*\nSAME,é*", "SAME", "é1"    => false
+  "SAME,e*\nSAME,é*", "SAME", "e1"    => true
   "SAME,1 2", "SAME", "1"             => false
 }
 
