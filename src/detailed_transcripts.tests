@@ -17,12 +17,15 @@ fn info(
   responses: Str = "",
   expires: Str = stamp(18),
   instruction: Str = "",
+  onset: Str = "",
+  description: Str = "",
+  areas: Str = north_bank,
 ) -> Text {
   """
     <info>{elements("language", language)}{elements("category", categories)}<event>{event}</event>
     {elements("responseType", responses)}<urgency>Immediate</urgency><severity>Severe</severity>
-    <certainty>Observed</certainty>{elements("expires", expires)}
-    {elements("instruction", instruction)}{north_bank}</info>
+    <certainty>Observed</certainty>{elements("onset", onset)}{elements("expires", expires)}
+    <description>{description}</description>{elements("instruction", instruction)}{areas}</info>
     """
 }
 
@@ -155,6 +158,78 @@ test "an info is only left out for one that says as much" with scenarios {
       d.xml: Alert d from county@example.org, sent 2027-01-06T08:00:00-08:00
         In force.
       e.xml: Alert e from county@example.org, sent 2027-01-06T08:00:00-08:00
+        In force.
+    """)
+}
+
+const hills = "<area><areaDesc>Hills</areaDesc></area>"
+
+test "warnings that differ only in onset or description are all listed" with scenarios {
+  messages: List<(Text, Text)> = [
+    alert("flood", [
+      info("Flood", onset: stamp(15), description: "River B"),
+      info("Flood", onset: stamp(11), description: "River A"),
+    ]),
+    ("smoke-1.xml", alert("smoke", [info("Smoke", responses: "Monitor", description: "Stay")]).1),
+    ("smoke-2.xml", alert("smoke", [info("Smoke", responses: "Monitor", description: "Leave")]).1),
+    alert("wind", [
+      info(
+        "Wind",
+        onset: "2027-01-06T20:00:00-00:00",
+        description: "Gusts of\n  90 km/h",
+        areas: hills,
+      ),
+    ]),
+  ]
+
+  expect_report("", messages, 1, """
+    Shelters at 2027-01-06T10:00:00-08:00: 1 ALERT, 0 REVIEW, 0 CLEAR
+
+    ALERT   Gym
+      [Severe] Flood, until 2027-01-06T18:00:00-08:00
+        Area: North bank
+        Urgency: Immediate. Certainty: Observed.
+        Onset: 2027-01-06T11:00:00-08:00
+        Description: River A
+        Message: flood from county@example.org, sent 2027-01-06T08:00:00-08:00
+      [Severe] Flood, until 2027-01-06T18:00:00-08:00
+        Area: North bank
+        Urgency: Immediate. Certainty: Observed.
+        Onset: 2027-01-06T15:00:00-08:00
+        Description: River B
+        Message: flood from county@example.org, sent 2027-01-06T08:00:00-08:00
+      [Severe] Smoke, until 2027-01-06T18:00:00-08:00
+        Area: North bank
+        Urgency: Immediate. Certainty: Observed.
+        Description: Leave
+        Response: Monitor
+        Message: smoke from county@example.org, sent 2027-01-06T08:00:00-08:00
+      [Severe] Smoke, until 2027-01-06T18:00:00-08:00
+        Area: North bank
+        Urgency: Immediate. Certainty: Observed.
+        Description: Stay
+        Response: Monitor
+        Message: smoke from county@example.org, sent 2027-01-06T08:00:00-08:00
+      Other alerts may apply: see "Needs review".
+
+    Needs review (each of these may apply to any shelter)
+      [Severe] Wind, until 2027-01-06T18:00:00-08:00
+        Area "Hills" has no polygon or circle.
+        Urgency: Immediate. Certainty: Observed.
+        Onset: 2027-01-06T12:00:00-08:00
+        Description: Gusts of 90 km/h
+        Message: wind from county@example.org, sent 2027-01-06T08:00:00-08:00
+
+    Valid messages
+      flood.xml: Alert flood from county@example.org, sent 2027-01-06T08:00:00-08:00
+        In force.
+      smoke-1.xml: Alert smoke from county@example.org, sent 2027-01-06T08:00:00-08:00
+        In force.
+        A different message has the same sender, identifier and time. Both count.
+      smoke-2.xml: Alert smoke from county@example.org, sent 2027-01-06T08:00:00-08:00
+        In force.
+        A different message has the same sender, identifier and time. Both count.
+      wind.xml: Alert wind from county@example.org, sent 2027-01-06T08:00:00-08:00
         In force.
     """)
 }
