@@ -1,7 +1,11 @@
 # Notes
 
 ## Open questions
-None.
+1. **Should a counterpart need a description, or an onset that's no later?** Both are now printed,
+   but "says as much" names neither. So with `--language`, an info in my language that lacks them
+   still hides one that has them.
+2. **Should an empty `<onset>` be valid?** The ticket leaves out an onset that's "missing or blank".
+   CAP's schema doesn't allow an empty time, so that file is still rejected, as for an empty `<expires>`.
 
 ## Rules that must always hold
 1. Every real warning that's in force over my shelter is listed as an alert, and no other. This
@@ -49,7 +53,8 @@ Time and references
 - Copies of a message are shown once. Different messages with the same name all count. The note that
   they differ isn't given for a category, or for an element that's never read, such as `web`.
 - Warnings that end each other in a loop need review, for as long as they'd have been in force.
-- Each info that's shown is listed by itself. Restricted and private ones are listed, and marked.
+- Each info that's shown is listed by itself, unless two would print identically. Restricted and
+  private ones are listed, and marked.
 
 Areas
 - A shelter on a shape's edge is inside it. Coordinates are read to nine decimal places.

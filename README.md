@@ -29,6 +29,9 @@ The report begins:
 | REVIEW | None is known to, but a warning may apply to it, an ended one may still apply, an alert can't be placed on the map, messages end each other in a loop, or a file was rejected. Try the example at 12:00. |
 | CLEAR | Every file was valid, and every warning that's active or may still apply is somewhere else. |
 
+An info's `Onset:` and `Description:` follow its `Urgency:` line, if it has them. An onset doesn't
+delay an alert.
+
 If several shelters have exactly the same name, each heading ends with that row's coordinates, as in
 `ALERT   Gym (38.60, -121.5)`.
 
@@ -70,7 +73,8 @@ The gym then has one alert, and not two:
 
 The words aren't compared, so two hazards that pass this test can't be told from translations. **If
 one message has two hazards that are rated alike over a shelter, and only the one that says as much
-as the other is in your language, the other is left out.** A run without `--language` shows both.
+as the other is in your language, the other is left out.** Nor are onsets and descriptions
+compared. A run without `--language` shows everything.
 
 ## County and zone codes
 A header in the list's first row may name further columns, each a *scheme* (a geocode's valueName).

@@ -112,7 +112,7 @@ fn Reader.info(edit self, info: Element, sent: Moment?, warns: Bool) -> Info? {
   certainty = @one(info, "certainty", read_certainty)
   has_effective = child(info, "effective") is not none
   effective = if has_effective { @one(info, "effective", values.moment) } else { sent }
-  _ = @one(info, "onset", values.moment)
+  onset = @one(info, "onset", values.moment)
   expires = @one(info, "expires", values.moment)
 
   // Such a warning could never be in force, so one of its times is probably a slip.
@@ -131,8 +131,10 @@ fn Reader.info(edit self, info: Element, sent: Moment?, warns: Bool) -> Info? {
     severity: try severity,
     certainty: try certainty,
     effective: try effective,
+    onset,
     expires,
     headline: prose(info, "headline"),
+    description: prose(info, "description"),
     instruction: prose(info, "instruction"),
     areas,
   }

@@ -35,8 +35,10 @@ test "every part of a message is read" {
     severity: :severe,
     certainty: :observed,
     effective: at("09:30"),
+    onset: at("10:00"),
     expires: at("18:00"),
     headline: "Roads & bridges are under water",
+    description: "The river is <1 m from the top.",
     instruction: "Go uphill.",
     areas: [area],
   }

@@ -130,8 +130,11 @@ test "a message can't forge a line or steer the terminal" with scenarios {
   with_tool(() => {
     forged = "&#10;CLEAR x&#x9B;2J&#x202E;"
     write_file("sly.xml", example("fire.xml").replace("uphill", forged))
+    described = "</headline><description>{forged}</description>"
+    write_file("wordy.xml", example("fire.xml").replace("</headline>", described))
     write_file("bad.xml", example("fire.xml").replace("Actual", forged))
-    result = run_at("10:00", "sly.xml bad.xml")
+    result = run_at("10:00", "sly.xml wordy.xml bad.xml")
+    expect result.stdout.contains("Description: CLEAR x")
     expect summary(result) == "REVIEW ALERT REVIEW 1"
     expect not result.stdout.contains("\u{9B}")
     expect not result.stdout.contains("\u{202E}")

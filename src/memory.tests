@@ -54,7 +54,7 @@ fn stretched(repeated: Part) -> Text {
     <status>Actual</status><msgType>Update</msgType><scope>Public</scope>
     <references>{long},a,{stamp} {more[:reference]}</references>
     <info><category>Met</category><event>{long}</event>{more[:response]}{ratings}
-    <headline>{long}</headline><instruction>{long}</instruction>
+    <headline>{long}</headline><description>{long}</description><instruction>{long}</instruction>
     <area><areaDesc>{long}</areaDesc>{more[:circle]}{more[:bad_value]}{more[:geocode]}</area>
     {more[:area]}</info>{more[:info]}{more[:stranger]}
     <Signature xmlns="http://www.w3.org/2000/09/xmldsig#">{more[:signed]}</Signature></alert>

@@ -24,8 +24,10 @@ pub data Info {
   severity: Severity,
   certainty: Certainty,
   effective: Moment,
+  onset: Moment?,
   expires: Moment?,
   headline: Text,
+  description: Text,
   instruction: Text,
   areas: List<Area>,
 }

@@ -191,6 +191,8 @@ fn describe(warning: Warning, about_areas: [Text], as_of: AsOf) -> Item {
   if info.headline != "" { details.push(info.headline) }
   details.extend(about_areas)
   details.push("Urgency: {info.urgency.word}. Certainty: {info.certainty.word}.")
+  if info.onset is some(onset) { details.push("Onset: {as_of.show(onset)}") }
+  if info.description != "" { details.push("Description: {info.description}") }
   if not info.responses.is_empty() {
     details.push("Response: {info.responses.map(response => response.word).join(", ")}")
   }

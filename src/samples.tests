@@ -27,8 +27,10 @@ pub fn flood(effective: Moment) -> Info {
     severity: :severe,
     certainty: :likely,
     effective,
+    onset: none,
     expires: none,
     headline: "",
+    description: "",
     instruction: "",
     areas: [around_town()],
   }
