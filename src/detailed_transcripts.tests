@@ -30,19 +30,25 @@ fn info(
 }
 
 // A file's name and its text.
-fn alert(identifier: Str, infos: [Text]) -> (Text, Text) {
+fn alert(identifier: Str, infos: [Text], scope: Str = "<scope>Public</scope>") -> (Text, Text) {
   text = """
     <alert xmlns="urn:oasis:names:tc:emergency:cap:1.2">
     <identifier>{identifier}</identifier><sender>county@example.org</sender><sent>{stamp(8)}</sent>
-    <status>Actual</status><msgType>Alert</msgType><scope>Public</scope>{infos.join("")}</alert>
+    <status>Actual</status><msgType>Alert</msgType>{scope}{infos.join("")}</alert>
     """
   ("{identifier}.xml", text)
 }
 
 // The messages are given both forward and backward.
-fn expect_report(options: Str, messages: [(Text, Text)], exit_code: u8, stdout: Str) {
+fn expect_report(
+  options: Str,
+  messages: [(Text, Text)],
+  exit_code: u8,
+  stdout: Str,
+  shelters: Str = "Gym,38.55,-121.50\n",
+) {
   scenarios.run(program.main, autostart: false, () => {
-    write_file("shelters.csv", "Gym,38.55,-121.50\n")
+    write_file("shelters.csv", shelters)
     for (file, text) in messages { write_file(file, text) }
     files = messages.map(message => message.0)
     for order in [files, files.reversed()] {
@@ -232,4 +238,54 @@ test "warnings that differ only in onset or description are all listed" with sce
       wind.xml: Alert wind from county@example.org, sent 2027-01-06T08:00:00-08:00
         In force.
     """)
+}
+
+test "what may apply, or may still apply, is marked if it isn't public" with scenarios {
+  county = """
+    <area><areaDesc>County</areaDesc>
+    <geocode><valueName>SAME</valueName><value>006113</value></geocode></area>
+    """
+  stop = """
+    <alert xmlns="urn:oasis:names:tc:emergency:cap:1.2">
+    <identifier>stop</identifier><sender>state@example.org</sender><sent>{stamp(9)}</sent>
+    <status>Actual</status><msgType>Cancel</msgType><scope>Public</scope>
+    <references>county@example.org,threat,{stamp(8)}</references></alert>
+    """
+  restricted = "<scope>Restricted</scope><restriction>Police only</restriction>"
+  private = "<scope>Private</scope><addresses>wardens</addresses>"
+  messages: List<(Text, Text)> = [
+    ("stop.xml", stop),
+    alert("threat", [info("Threat", areas: north_bank + hills)], restricted),
+    alert("wind", [info("Wind", areas: county)], private),
+  ]
+
+  shelters = "name,latitude,longitude,SAME\nGym,38.55,-121.50,\nHall,38.75,-121.10,006113\n"
+  expected = """
+    Shelters at 2027-01-06T10:00:00-08:00: 1 ALERT, 1 REVIEW, 0 CLEAR
+
+    REVIEW  Gym
+      May apply: Wind (wind from county@example.org, sent 2027-01-06T08:00:00-08:00), as this shelter has no SAME code. Not for the public: Private.
+      May still apply: Threat (threat from county@example.org, sent 2027-01-06T08:00:00-08:00), as only another sender ended it. Not for the public: Restricted.
+      No alert is known to cover it, but see "Needs review".
+
+    ALERT   Hall
+      [Severe] Wind, until 2027-01-06T18:00:00-08:00
+        Area: County (by geocode)
+        Urgency: Immediate. Certainty: Observed.
+        Not for the public: Private
+        Message: wind from county@example.org, sent 2027-01-06T08:00:00-08:00
+      Other alerts may apply: see "Needs review".
+
+    Needs review (each of these may apply to any shelter)
+      May still apply: Threat (threat from county@example.org, sent 2027-01-06T08:00:00-08:00), as only another sender ended it. Not for the public: Restricted.
+
+    Valid messages
+      stop.xml: Cancel stop from state@example.org, sent 2027-01-06T09:00:00-08:00
+        Applied.
+      threat.xml: Alert threat from county@example.org, sent 2027-01-06T08:00:00-08:00
+        Cancelled by stop from state@example.org, sent 2027-01-06T09:00:00-08:00.
+      wind.xml: Alert wind from county@example.org, sent 2027-01-06T08:00:00-08:00
+        In force.
+    """
+  expect_report("", messages, 1, expected, shelters)
 }
