@@ -155,6 +155,12 @@ fn in_order(parts: [Text], is_backward: Bool) -> Text {
   if is_backward { parts.reversed().join("") } else { parts.join("") }
 }
 
+table Audience | word: Str    | reason: Str {
+  everyone     | "Public"     | ""
+  staff        | "Restricted" | "<restriction>Staff</restriction>"
+  wardens      | "Private"    | "<addresses>wardens</addresses>"
+}
+
 // An info's language. `is_under` has each Choice that it's in.
 table Tongue | element: Str                 | is_under: List<Choice> {
   unmarked   | ""                           | [:english]
@@ -195,7 +201,14 @@ data Part {
   details: Details = Details {},
 }
 
-data Post { name: Name, truth: Truth, purpose: Purpose, spares: [Bool; 5], slots: [Part?; 3] }
+data Post {
+  name: Name,
+  truth: Truth,
+  purpose: Purpose,
+  spares: [Bool; 5],
+  slots: [Part?; 3],
+  audience: Audience = :everyone,
+}
 
 fn Part.places(self) -> List<Where> { @slots.filter_map(slot => slot) }
 fn Post.parts(self) -> List<Part> { @slots.filter_map(slot => slot) }
@@ -206,6 +219,11 @@ fn stamp(hour: Int) -> Text { "2027-01-06T0{hour}:00:00-00:00" }
 
 fn shown(name: Name) -> Text {
   "{name.identifier} from {name.sender}, sent 2027-01-06T0{name.sent}:00:00Z"
+}
+
+fn doubt_line(start: Str, event: Str, post: Post, reason: Str) -> Text {
+  mark = if post.audience is :everyone { "" } else { " Not for the public: {post.audience.word}." }
+  "{start}: {event} ({shown(post.name)}), as {reason}.{mark}"
 }
 
 // A post names every other one that was sent by then, except those that it spares.
@@ -251,7 +269,8 @@ fn document(number: Int, posts: [Post], coding: Coding) -> Text {
     <alert xmlns="urn:oasis:names:tc:emergency:cap:1.2">
     <identifier>{post.name.identifier}</identifier><sender>{post.name.sender}</sender>
     <sent>{sent}</sent><status>{if post.truth is :drill { "Test" } else { "Actual" }}</status>
-    <msgType>{["Alert", "Update", "Cancel", "Ack"][Int(post.purpose)]}</msgType><scope>Public</scope>
+    <msgType>{["Alert", "Update", "Cancel", "Ack"][Int(post.purpose)]}</msgType>
+    <scope>{post.audience.word}</scope>{post.audience.reason}
     <references>{named.join(" ")}</references>{infos}</alert>
     """
 }
@@ -312,13 +331,13 @@ fn Coding.may_concern(self, places: [Where], shelter: Str) -> Bool {
     or @is_unplaced(places)
 }
 
-// The event, the message's name and the places of each info that's in force, and isn't left out.
-fn World.active(self, is_enough: fn([Where]) -> Bool) -> List<(Text, Name, List<Where>)> {
-  var active = List<(Text, Name, List<Where>)>()
+// The event, the message and the places of each info that's in force, and isn't left out.
+fn World.active(self, is_enough: fn([Where]) -> Bool) -> List<(Text, Post, List<Where>)> {
+  var active = List<(Text, Post, List<Where>)>()
   for number, post in @posts {
     for i, part in post.parts() {
       if @stands(post) and @is_due(post, part) and not @is_left_out(post, part, is_enough) {
-        active.push(("event-{number}-{i}", post.name, part.places()))
+        active.push(("event-{number}-{i}", post, part.places()))
       }
     }
   }
@@ -368,7 +387,7 @@ fn World.leftovers(
     for i, part in post.parts() {
       if @is_left_out(post, part, is_enough) { continue }
       if @is_due(post, part) and is_wanted(part.places()) {
-        lines.push("May still apply: event-{number}-{i} ({shown(post.name)}), as {reason}.")
+        lines.push(doubt_line("May still apply", "event-{number}-{i}", post, reason))
       }
     }
   }
@@ -385,9 +404,9 @@ fn World.maybes_at(self, shelter: Str) -> List<Text> {
     },
   )
 
-  for (event, name, places) in @active(mine => @coding.may_concern(mine, shelter)) {
+  for (event, post, places) in @active(mine => @coding.may_concern(mine, shelter)) {
     if @coding.why_may_apply(places, shelter) is some(reason) {
-      lines.push("May apply: {event} ({shown(name)}), as {reason}.")
+      lines.push(doubt_line("May apply", event, post, reason))
     }
   }
 
@@ -471,6 +490,17 @@ fn last_sections(result: CommandResult) -> List<Text> {
   lines[start..].map(line => "{line}")
 }
 
+// Whatever part of the report has a warning's event, that entry says so if it isn't public.
+fn check_marks(result: CommandResult, posts: [Post]) {
+  for entry in result.stdout.replace("\n    ", " ").lines() {
+    for number, post in posts {
+      if not entry.contains("event-{number}-") { continue }
+      expect entry.contains("Not for the public: {post.audience.word}")
+        == (post.audience is not :everyone)
+    }
+  }
+}
+
 // Expects a list to be refused for as long as it drops zeros, and returns one that doesn't.
 fn mended(take coding: Coding) -> Coding {
   for column in Column.all {
@@ -503,6 +533,7 @@ fn check_feed(posts: [Post], seed: u64, drawn: Coding = Coding {}, choice: Choic
       in_every_language = run_command("{backward} {files.join(" ")}")
       options = "--at {stamp(now)} {coding.save(is_backward: false)} {choice.option}"
       result = run_command("{options} {files.join(" ")}")
+      check_marks(result, posts)
       expect outline_of(result) == world.outline(with_bad_files: true)
       expect labels_of(result) == labels_of(in_every_language)
       expect last_sections(result) == last_sections(in_every_language)
@@ -606,4 +637,11 @@ test "so do three infos that say more or less than each other" (
 // Most feeds have some doubt about every shelter. With one info, only the codes decide who's clear.
 test "so does one warning with codes" (slots: [Where?; 3], coding: Coding) with scenarios {
   check_feed(doubtfully_ended([Part { start: none, end: 3, slots }, none, none]), 0, coding)
+}
+
+test "so does one that isn't public" (place: Where, coding: Coding) with scenarios {
+  var posts =
+    doubtfully_ended([Part { start: none, end: 3, slots: [place, none, none] }, none, none])
+  posts[0].audience = each(:staff, :wardens)
+  check_feed(posts, 0, coding)
 }
