@@ -31,6 +31,7 @@
 14. The same messages give me the same report in any order, whichever language I choose.
 15. A warning is left out for its language only where a counterpart that says as much takes its place.
 16. No `*` in `--elsewhere` makes a geocode known unless its value is a code.
+17. Wherever the report shows a warning that isn't public, it's marked.
 
 ## Other rules
 Time and references
@@ -53,8 +54,9 @@ Time and references
 - Copies of a message are shown once. Different messages with the same name all count. The note that
   they differ isn't given for a category, or for an element that's never read, such as `web`.
 - Warnings that end each other in a loop need review, for as long as they'd have been in force.
-- Each info that's shown is listed by itself, unless two would print identically. Restricted and
-  private ones are listed, and marked.
+- Each info that's shown is listed by itself, unless two would print identically.
+- Restricted and private infos are listed like any other. A line that only names their message, as
+  under "Valid messages", shows no warning, and has no mark.
 
 Areas
 - A shelter on a shape's edge is inside it. Coordinates are read to nine decimal places.

@@ -30,7 +30,9 @@ The report begins:
 | CLEAR | Every file was valid, and every warning that's active or may still apply is somewhere else. |
 
 An info's `Onset:` and `Description:` follow its `Urgency:` line, if it has them. An onset doesn't
-delay an alert.
+delay an alert. Wherever a warning that isn't public is shown, it's marked `Not for the public:
+Restricted` or `Not for the public: Private`. On a "May apply" or "May still apply" line, that's the
+last sentence.
 
 If several shelters have exactly the same name, each heading ends with that row's coordinates, as in
 `ALERT   Gym (38.60, -121.5)`.
@@ -207,8 +209,9 @@ is one info of an alert or update, and a *real* message is a valid one whose sta
   nothing. Circles are compared with a walk over the ellipsoid, up to 1,000 km, and with known
   distances.
 - **The printed report.** That a heading has the right word (ALERT, REVIEW or CLEAR), name and
-  coordinates is only tested. So are the totals, the lines under each heading, the sections after the
-  shelters and the writing of the bytes. The whole command is compared with a model on generated
+  coordinates is only tested. So are the totals, the lines under each heading, which entries are
+  listed as one, the mark on a warning that isn't public, the sections after the shelters and the
+  writing of the bytes. The whole command is compared with a model on generated
   feeds of five messages from two senders, with up to three infos of three areas each, with loops,
   with up to two code columns, and in four languages. It must print the same bytes when the files are
   shuffled, and the same labels, faults and valid messages when the lists are reversed and no

@@ -108,7 +108,7 @@ fn may_apply_line(warning: Warning, shelter: Shelter, as_of: AsOf) -> Text {
     :no_code(scheme) => "this shelter has no {scheme.spelling} code"
   }
 
-  "  May apply: {warning.info.event} ({as_of.name(warning.id.value)}), as {reason}."
+  doubt_line("May apply", warning, reason, as_of)
 }
 
 fn lingering_line(warning: Warning, found: Situation, as_of: AsOf) -> Text {
@@ -118,7 +118,16 @@ fn lingering_line(warning: Warning, found: Situation, as_of: AsOf) -> Text {
     "only another sender ended it"
   }
 
-  "  May still apply: {warning.info.event} ({as_of.name(warning.id.value)}), as {reason}."
+  doubt_line("May still apply", warning, reason, as_of)
+}
+
+fn doubt_line(start: Str, warning: Warning, reason: Str, as_of: AsOf) -> Text {
+  line = "  {start}: {warning.info.event} ({as_of.name(warning.id.value)}), as {reason}."
+  if restriction_on(warning) is some(mark) { "{line} {mark}." } else { line }
+}
+
+fn restriction_on(warning: Warning) -> Text? {
+  if warning.scope is :public { none } else { "Not for the public: {warning.scope.word}" }
 }
 
 pub fn review_lines(
@@ -199,7 +208,7 @@ fn describe(warning: Warning, about_areas: [Text], as_of: AsOf) -> Item {
 
   if info.instruction != "" { details.push("Instruction: {info.instruction}") }
   if info.language is some(tag) { details.push("Language: {tag}") }
-  if warning.scope is not :public { details.push("Not for the public: {warning.scope.word}") }
+  if restriction_on(warning) is some(mark) { details.push(mark) }
   details.push("Message: {as_of.name(warning.id.value)}")
 
   title: List<Text> = ["  [{info.severity.word}] {info.event}, {until}"]
