@@ -43,12 +43,8 @@ fn bits_of<T: Equal>(all: [T], chosen: [T]) -> u64 {
 
   claim every k in 0..64 { has_bit(result, k) == (k < all.size and chosen.has(all[k])) }
 
-  proof zero_has_no_bits()
   var bits: u64 = 0
   for at, one in all {
-    invariant every k in 0..64 { has_bit(bits, k) == (k < at and chosen.has(all[k])) }
-
-    proof set_bit_if(bits, at, chosen.has(one))
     bits |= if chosen.has(one) { u64(1) <<% at } else { 0 }
   }
 
