@@ -5,7 +5,8 @@
    but "says as much" names neither. So with `--language`, an info in my language that lacks them
    still hides one that has them.
 2. **Should an empty `<onset>` be valid?** The ticket leaves out an onset that's "missing or blank".
-   CAP's schema doesn't allow an empty time, so that file is still rejected, as for an empty `<expires>`.
+   CAP's schema doesn't allow an empty time, so that file is still rejected, as it is for an empty
+   `<expires>`.
 
 ## Rules that must always hold
 1. Every real warning that's in force over my shelter is listed as an alert, and no other. This

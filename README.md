@@ -74,9 +74,9 @@ The gym then has one alert, and not two:
   instruction if the info has one, and expires no earlier. No expiry is the latest.
 
 The words aren't compared, so two hazards that pass this test can't be told from translations. **If
-one message has two hazards that are rated alike over a shelter, and only the one that says as much
-as the other is in your language, the other is left out.** Nor are onsets and descriptions
-compared. A run without `--language` shows everything.
+a message gives one hazard in your language, and that's a counterpart of a second hazard in another
+language, the second is left out.** A counterpart needn't have the info's onset or description
+either. A run without `--language` shows them all.
 
 ## County and zone codes
 A header in the list's first row may name further columns, each a *scheme* (a geocode's valueName).
@@ -174,13 +174,13 @@ is one info of an alert or update, and a *real* message is a valid one whose sta
   gives it. No `*` gives a value that isn't a code, though telling what's a code is only tested.
   A shelter is never CLEAR while a warning that's in force or may still apply has a geocode
   that names it, is unknown, or is in a scheme that's empty for it. The order of the rows, columns
-  and values changes no verdict. Adding codes to either list leaves an ALERT shelter ALERT, and
-  without `--language` it takes no alert away. With `--language`, a new code can make a counterpart
-  cover the shelter, which then hides an alert that was shown.
+  and values changes no verdict. Adding codes to either list, so long as it's still accepted, leaves
+  an ALERT shelter ALERT, and without `--language` it takes no alert away. With `--language`, a new
+  code can make a counterpart cover the shelter, which then hides an alert that was shown.
 - **Languages.** A warning is left out of a part of the report exactly where a counterpart that
   says as much takes its place. That the counterpart warns of the same hazard is neither proved nor
-  checked: see "One language". For each warning in force over a shelter, it keeps an alert with the
-  same message name and severity that says as much, and it gains none. A REVIEW shelter keeps a
+  checked: see "One language". For each warning in force over it, a shelter keeps an alert that says
+  as much, with the same severity and message name, and it gains none. A REVIEW shelter keeps a
   warning that may apply or may still apply, unless something needs review everywhere.
 - **Order and drills.** Reordering, renaming or repeating files doesn't change a verdict, which
   warnings are in force, may still apply or are left out, or which messages need review. Nor does

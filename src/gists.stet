@@ -75,8 +75,8 @@ proof fn bits_are_subset(a: u64, b: u64) {
   claim ((a & ~b) == 0) == (every k in 0..64 { not has_bit(a, k) or has_bit(b, k) }) by bits
 }
 
-// Some gists, without those that another can replace. So any number of infos that differ only in
-// their words, areas and expiry take one comparison.
+// The gists that were added, less any that another of them can replace. So any number of infos that
+// differ only in their words, areas and expiry take one comparison.
 pub type Fullest { gists: List<Gist> = [] }
 
 pub fn Fullest.new() -> Fullest {

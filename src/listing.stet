@@ -87,7 +87,7 @@ fn versions_in(
 }
 
 // The wanted warnings, except where one in the reader's language `is_in_place` and can replace
-// them. Any that's wanted is also in place.
+// them. `is_in_place` has to hold of any that's wanted.
 fn Versions.choose(
   self,
   is_in_place: fn(Version) -> Bool,
