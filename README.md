@@ -38,7 +38,7 @@ If several shelters have exactly the same name, each heading ends with that row'
 `ALERT   Gym (38.60, -121.5)`.
 
 After the shelters come what needs review, each fault with its file, line and column, and what
-became of each valid message. [NOTES.md](NOTES.md) has the finer rules and the open questions.
+became of each valid message. [NOTES.md](NOTES.md) has the finer rules.
 
 The exit code is 0 for a complete answer, with or without alerts, and 1 if the report has a "Needs
 review" section, or a "May apply" or "May still apply" line. It's 2 for a bad option, shelter list
