@@ -70,35 +70,6 @@ fn report(exit_code: u8, stdout: Str) -> CommandResult {
   CommandResult { exit_code, stdout: "{stdout}\n" }
 }
 
-test "only its own sender's cancellation settles an alert with no info" with scenarios {
-  messages: List<(Text, Text)> = [
-    ("a.xml", alert("blank-1", "")),
-    ("b.xml", alert("blank-2", "")),
-    ("city.xml", cancel("city", "blank-1")),
-    ("county.xml", cancel("county", "blank-2")),
-  ]
-
-  expect_result("Riverside Gym,38.6,-121.5\n", messages, report(1, """
-    Shelters at 2027-01-06T10:00:00-08:00: 0 ALERT, 1 REVIEW, 0 CLEAR
-
-    REVIEW  Riverside Gym
-      No alert is known to cover it, but see "Needs review".
-
-    Needs review (each of these may apply to any shelter)
-      Message blank-1 from county@example.org, sent 2027-01-06T07:00:00-08:00, doesn't say what or where.
-
-    Valid messages
-      a.xml: Alert blank-1 from county@example.org, sent 2027-01-06T07:00:00-08:00
-        Cancelled by city-1 from city@example.org, sent 2027-01-06T08:00:00-08:00.
-      b.xml: Alert blank-2 from county@example.org, sent 2027-01-06T07:00:00-08:00
-        Cancelled by county-1 from county@example.org, sent 2027-01-06T08:00:00-08:00.
-      city.xml: Cancel city-1 from city@example.org, sent 2027-01-06T08:00:00-08:00
-        Applied.
-      county.xml: Cancel county-1 from county@example.org, sent 2027-01-06T08:00:00-08:00
-        Applied.
-    """))
-}
-
 fn refusal(message: Str) -> CommandResult {
   CommandResult { exit_code: 2, stderr: "shelter-alerts: {message}\n" }
 }

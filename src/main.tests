@@ -1,5 +1,6 @@
 // These tests run the real main on a simulated machine that has the files in example/.
 import server/scenarios { CommandResult, run_command, start_command, write_file }
+import ./transcripts/helpers { refusal }
 
 const examples = embed "../example/"
 const every_message = "drill.xml fire-cancel.xml fire.xml flood-update.xml flood.xml wind.xml"
@@ -139,10 +140,6 @@ test "a message can't forge a line or steer the terminal" with scenarios {
     expect not result.stdout.contains("\u{9B}")
     expect not result.stdout.contains("\u{202E}")
   })
-}
-
-fn refusal(message: Str) -> CommandResult {
-  CommandResult { exit_code: 2, stderr: "shelter-alerts: {message}\n" }
 }
 
 test "without a time, shelters and messages there's no report" with scenarios {

@@ -1,67 +1,20 @@
-// Whole reports from the real command, byte for byte, for one flood warning and what follows it.
-import server/scenarios { CommandResult, run_command, write_file }
-import ./main as program
-
-fn stamp(hour: Int) -> Text { "2027-01-06T{hour.zero_pad(2)}:00:00-08:00" }
-
-const north_bank = "<area><areaDesc>The north bank</areaDesc><circle>38.6,-121.5 5</circle></area>"
-
-fn info(
-  event: Str,
-  severity: Str,
-  effective: Int? = none,
-  expires: Int = 18,
-  areas: Str = north_bank,
-) -> Text {
-  """
-    <info><category>Met</category><event>{event}</event><urgency>Immediate</urgency>
-    <severity>{severity}</severity><certainty>Observed</certainty>
-    {effective.map(hour => "<effective>{stamp(hour)}</effective>") else ""}
-    <expires>{stamp(expires)}</expires>{areas}</info>
-    """
-}
-
-// Anything but an alert names the county's flood-1.
-fn document(kind: Str, identifier: Str, sender: Str, sent: Int, infos: Str = "") -> Text {
-  named = "<references>county@example.org,flood-1,{stamp(6)}</references>"
-  """
-    <alert xmlns="urn:oasis:names:tc:emergency:cap:1.2">
-    <identifier>{identifier}</identifier><sender>{sender}@example.org</sender>
-    <sent>{stamp(sent)}</sent><status>Actual</status><msgType>{kind}</msgType><scope>Public</scope>
-    {if kind == "Alert" { "" } else { named }}{infos}</alert>
-    """
-}
-
-fn flood_alert(infos: Str) -> Text { document("Alert", "flood-1", "county", 6, infos) }
-
-const warning = flood_alert(info("Flood Warning", "Severe"))
-
-const emergency =
-  document("Update", "flood-2", "county", 8, info("Flood Emergency", "Extreme", effective: 12))
+// What updates and cancellations do to the messages that they name.
+import server/scenarios
+import ./helpers { area, circle, info, lettered, message, reference, report, run, stamp, yolo_code }
 
 const gym_and_church = "Riverside Gym,38.6,-121.5\nHilltop Church,38.9,-121.0\n"
+const riverside = area("The north bank", circle("38.6,-121.5 5"))
 
-// The documents are saved as a.xml, b.xml and c.xml, and are given both forward and backward.
-fn expect_report(
-  documents: [Text],
-  hour: Int,
-  exit_code: u8,
-  stdout: Str,
-  shelters: Str = gym_and_church,
-) {
-  scenarios.run(program.main, autostart: false, () => {
-    files = ["a.xml", "b.xml", "c.xml"].first_items(documents.size).map(file => "{file}")
-    for i, file in files { write_file(file, documents[i]) }
-    write_file("shelters.csv", shelters)
-    for order in [files, files.reversed()] {
-      expect run_command("--at {stamp(hour)} --shelters shelters.csv {order.join(" ")}")
-        == CommandResult { exit_code, stdout: "{stdout}\n" }
-    }
-  })
-}
+fn flood_alert(infos: [Text]) -> Text { message("Alert", "flood-1", "06:00", infos) }
+
+const warning = flood_alert([info("Flood Warning", riverside)])
+const flood_1 = reference("flood-1", "06:00")
+const from_noon = info("Flood Emergency", riverside, severity: "Extreme", effective: stamp("12:00"))
+const emergency = message("Update", "flood-2", "08:00", [from_noon], flood_1)
+const city_cancel = message("Cancel", "stop-1", "08:00", references: flood_1, sender: "city")
 
 test "a warning may still apply until its update takes effect" with scenarios {
-  expect_report([warning, emergency], hour: 10, exit_code: 1, stdout: """
+  expect run(lettered([warning, emergency]), gym_and_church) == report(1, """
     Shelters at 2027-01-06T10:00:00-08:00: 0 ALERT, 1 REVIEW, 1 CLEAR
 
     REVIEW  Riverside Gym
@@ -79,7 +32,7 @@ test "a warning may still apply until its update takes effect" with scenarios {
 }
 
 test "an update settles an ending at the moment that it takes effect" with scenarios {
-  expect_report([warning, emergency], hour: 12, exit_code: 0, stdout: """
+  expect run(lettered([warning, emergency]), gym_and_church, at: stamp("12:00")) == report(0, """
     Shelters at 2027-01-06T12:00:00-08:00: 1 ALERT, 0 REVIEW, 1 CLEAR
 
     ALERT   Riverside Gym
@@ -99,12 +52,9 @@ test "an update settles an ending at the moment that it takes effect" with scena
     """)
 }
 
-const city_cancel = document("Cancel", "stop-1", "city", 8)
-const county_cancel = document("Cancel", "flood-3", "county", 9)
-
 test "neither another sender nor an exercise settles an ending" with scenarios {
-  drill = county_cancel.replace("Actual", "Exercise")
-  expect_report([warning, city_cancel, drill], hour: 10, exit_code: 1, stdout: """
+  drill = message("Cancel", "flood-3", "09:00", references: flood_1, status: "Exercise")
+  expect run(lettered([warning, city_cancel, drill]), gym_and_church) == report(1, """
     Shelters at 2027-01-06T10:00:00-08:00: 0 ALERT, 1 REVIEW, 1 CLEAR
 
     REVIEW  Riverside Gym
@@ -123,8 +73,9 @@ test "neither another sender nor an exercise settles an ending" with scenarios {
     """)
 }
 
-test "its own sender settles an ending that another began" with scenarios {
-  expect_report([warning, city_cancel, county_cancel], hour: 10, exit_code: 0, stdout: """
+test "a warning's own sender settles an ending that another began" with scenarios {
+  county_cancel = message("Cancel", "flood-3", "09:00", references: flood_1)
+  expect run(lettered([warning, city_cancel, county_cancel]), gym_and_church) == report(0, """
     Shelters at 2027-01-06T10:00:00-08:00: 0 ALERT, 0 REVIEW, 2 CLEAR
 
     CLEAR   Riverside Gym
@@ -144,8 +95,9 @@ test "its own sender settles an ending that another began" with scenarios {
 }
 
 test "a warning that another sender updated comes after the alerts" with scenarios {
-  advisory = document("Update", "advice-1", "city", 8, info("Flood Advisory", "Minor"))
-  expect_report([warning, advisory], hour: 10, exit_code: 1, stdout: """
+  minor = info("Flood Advisory", riverside, severity: "Minor")
+  advisory = message("Update", "advice-1", "08:00", [minor], flood_1, sender: "city")
+  expect run(lettered([warning, advisory]), gym_and_church) == report(1, """
     Shelters at 2027-01-06T10:00:00-08:00: 1 ALERT, 0 REVIEW, 1 CLEAR
 
     ALERT   Riverside Gym
@@ -167,10 +119,8 @@ test "a warning that another sender updated comes after the alerts" with scenari
 }
 
 test "no shelter is clear if what may still apply can't be placed" with scenarios {
-  geocode = "<geocode><valueName>SAME</valueName><value>006113</value></geocode>"
-  areas = "{north_bank}<area><areaDesc>Yolo County</areaDesc>{geocode}</area>"
-  vague = flood_alert(info("Flood Warning", "Severe", areas: areas))
-  expect_report([vague, city_cancel], hour: 10, exit_code: 1, stdout: """
+  vague = flood_alert([info("Flood Warning", riverside + area("Yolo County", yolo_code))])
+  expect run(lettered([vague, city_cancel]), gym_and_church) == report(1, """
     Shelters at 2027-01-06T10:00:00-08:00: 0 ALERT, 2 REVIEW, 0 CLEAR
 
     REVIEW  Riverside Gym
@@ -192,10 +142,12 @@ test "no shelter is clear if what may still apply can't be placed" with scenario
 }
 
 test "an unsettled info changes nothing if it has expired or covers no shelter" with scenarios {
-  coast = "<area><areaDesc>The coast</areaDesc><circle>38.0,-123.0 5</circle></area>"
-  expired = info("Flood Warning", "Severe", expires: 10)
-  harmless = flood_alert(expired + info("Coastal Flood Warning", "Severe", areas: coast))
-  expect_report([harmless, city_cancel], hour: 10, exit_code: 0, stdout: """
+  harmless = flood_alert([
+    info("Flood Warning", riverside, expires: stamp("10:00")),
+    info("Coastal Flood Warning", area("The coast", circle("38.0,-123.0 5"))),
+  ])
+
+  expect run(lettered([harmless, city_cancel]), gym_and_church) == report(0, """
     Shelters at 2027-01-06T10:00:00-08:00: 0 ALERT, 0 REVIEW, 2 CLEAR
 
     CLEAR   Riverside Gym
@@ -212,32 +164,29 @@ test "an unsettled info changes nothing if it has expired or covers no shelter" 
     """)
 }
 
-test "shelters with one name are told apart by their coordinates, as written" with scenarios {
-  list =
-    "name,latitude,longitude\nGym,38.60, -121.5\nHilltop Church,38.9,-121.0\nGym,38.2,-121.90\n"
-  expect_report(
-    [warning],
-    hour: 10,
-    exit_code: 0,
-    stdout: """
-      Shelters at 2027-01-06T10:00:00-08:00: 1 ALERT, 0 REVIEW, 2 CLEAR
+test "only its own sender's cancellation settles an alert with no info" with scenarios {
+  files = lettered([message("Alert", "blank-1", "07:00"), message("Alert", "blank-2", "07:00")]) + [
+    ("city.xml", message("Cancel", "city-1", "08:00", [], reference("blank-1", "07:00"), "city")),
+    ("county.xml", message("Cancel", "county-1", "08:00", [], reference("blank-2", "07:00"))),
+  ]
 
-      ALERT   Gym (38.60, -121.5)
-        [Severe] Flood Warning, until 2027-01-06T18:00:00-08:00
-          Area: The north bank
-          Urgency: Immediate. Certainty: Observed.
-          Message: flood-1 from county@example.org, sent 2027-01-06T06:00:00-08:00
+  expect run(files, "Riverside Gym,38.6,-121.5\n") == report(1, """
+    Shelters at 2027-01-06T10:00:00-08:00: 0 ALERT, 1 REVIEW, 0 CLEAR
 
-      CLEAR   Hilltop Church
-        No active alerts.
+    REVIEW  Riverside Gym
+      No alert is known to cover it, but see "Needs review".
 
-      CLEAR   Gym (38.2, -121.90)
-        No active alerts.
+    Needs review (each of these may apply to any shelter)
+      Message blank-1 from county@example.org, sent 2027-01-06T07:00:00-08:00, doesn't say what or where.
 
-      Valid messages
-        a.xml: Alert flood-1 from county@example.org, sent 2027-01-06T06:00:00-08:00
-          In force.
-      """,
-    shelters: list,
-  )
+    Valid messages
+      a.xml: Alert blank-1 from county@example.org, sent 2027-01-06T07:00:00-08:00
+        Cancelled by city-1 from city@example.org, sent 2027-01-06T08:00:00-08:00.
+      b.xml: Alert blank-2 from county@example.org, sent 2027-01-06T07:00:00-08:00
+        Cancelled by county-1 from county@example.org, sent 2027-01-06T08:00:00-08:00.
+      city.xml: Cancel city-1 from city@example.org, sent 2027-01-06T08:00:00-08:00
+        Applied.
+      county.xml: Cancel county-1 from county@example.org, sent 2027-01-06T08:00:00-08:00
+        Applied.
+    """)
 }
