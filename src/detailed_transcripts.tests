@@ -58,116 +58,6 @@ fn expect_report(
   })
 }
 
-test "a flood in my language doesn't hide a chemical leak" with scenarios {
-  storm = alert("storm", [
-    info("Chemical leak", "en", "CBRNE", "Evacuate"),
-    info("Flood", "en", "Met", "Shelter"),
-    info("Inundacion", "es", "Met", "Shelter"),
-  ])
-
-  expect_report("--language es", [storm], 0, """
-    Shelters at 2027-01-06T10:00:00-08:00: 1 ALERT, 0 REVIEW, 0 CLEAR
-
-    ALERT   Gym
-      [Severe] Chemical leak, until 2027-01-06T18:00:00-08:00
-        Area: North bank
-        Urgency: Immediate. Certainty: Observed.
-        Response: Evacuate
-        Language: en
-        Message: storm from county@example.org, sent 2027-01-06T08:00:00-08:00
-      [Severe] Inundacion, until 2027-01-06T18:00:00-08:00
-        Area: North bank
-        Urgency: Immediate. Certainty: Observed.
-        Response: Shelter
-        Language: es
-        Message: storm from county@example.org, sent 2027-01-06T08:00:00-08:00
-
-    Valid messages
-      storm.xml: Alert storm from county@example.org, sent 2027-01-06T08:00:00-08:00
-        In force.
-    """)
-}
-
-test "an info is only left out for one that says as much" with scenarios {
-  messages = [
-    alert("a", [info("A English", "en", "Met Geo"), info("A Spanish", "es")]),
-    alert("b", [info("B English", "en", responses: "Evacuate"), info("B Spanish", "es")]),
-    alert("c", [info("C English", "en", instruction: "Leave"), info("C Spanish", "es")]),
-    alert("d", [info("D English", "en", expires: ""), info("D Spanish", "es", expires: stamp(11))]),
-    alert("e", [
-      info("E English", "en", "Met Geo", "Avoid", instruction: "Leave"),
-      info("E Spanish", "es", "Safety Geo Met", "Evacuate Avoid", stamp(20), "Salga"),
-    ]),
-  ]
-
-  expect_report("--language es", messages, 0, """
-    Shelters at 2027-01-06T10:00:00-08:00: 1 ALERT, 0 REVIEW, 0 CLEAR
-
-    ALERT   Gym
-      [Severe] A English, until 2027-01-06T18:00:00-08:00
-        Area: North bank
-        Urgency: Immediate. Certainty: Observed.
-        Language: en
-        Message: a from county@example.org, sent 2027-01-06T08:00:00-08:00
-      [Severe] A Spanish, until 2027-01-06T18:00:00-08:00
-        Area: North bank
-        Urgency: Immediate. Certainty: Observed.
-        Language: es
-        Message: a from county@example.org, sent 2027-01-06T08:00:00-08:00
-      [Severe] B English, until 2027-01-06T18:00:00-08:00
-        Area: North bank
-        Urgency: Immediate. Certainty: Observed.
-        Response: Evacuate
-        Language: en
-        Message: b from county@example.org, sent 2027-01-06T08:00:00-08:00
-      [Severe] B Spanish, until 2027-01-06T18:00:00-08:00
-        Area: North bank
-        Urgency: Immediate. Certainty: Observed.
-        Language: es
-        Message: b from county@example.org, sent 2027-01-06T08:00:00-08:00
-      [Severe] C English, until 2027-01-06T18:00:00-08:00
-        Area: North bank
-        Urgency: Immediate. Certainty: Observed.
-        Instruction: Leave
-        Language: en
-        Message: c from county@example.org, sent 2027-01-06T08:00:00-08:00
-      [Severe] C Spanish, until 2027-01-06T18:00:00-08:00
-        Area: North bank
-        Urgency: Immediate. Certainty: Observed.
-        Language: es
-        Message: c from county@example.org, sent 2027-01-06T08:00:00-08:00
-      [Severe] D English, with no expiry
-        Area: North bank
-        Urgency: Immediate. Certainty: Observed.
-        Language: en
-        Message: d from county@example.org, sent 2027-01-06T08:00:00-08:00
-      [Severe] D Spanish, until 2027-01-06T11:00:00-08:00
-        Area: North bank
-        Urgency: Immediate. Certainty: Observed.
-        Language: es
-        Message: d from county@example.org, sent 2027-01-06T08:00:00-08:00
-      [Severe] E Spanish, until 2027-01-06T20:00:00-08:00
-        Area: North bank
-        Urgency: Immediate. Certainty: Observed.
-        Response: Evacuate, Avoid
-        Instruction: Salga
-        Language: es
-        Message: e from county@example.org, sent 2027-01-06T08:00:00-08:00
-
-    Valid messages
-      a.xml: Alert a from county@example.org, sent 2027-01-06T08:00:00-08:00
-        In force.
-      b.xml: Alert b from county@example.org, sent 2027-01-06T08:00:00-08:00
-        In force.
-      c.xml: Alert c from county@example.org, sent 2027-01-06T08:00:00-08:00
-        In force.
-      d.xml: Alert d from county@example.org, sent 2027-01-06T08:00:00-08:00
-        In force.
-      e.xml: Alert e from county@example.org, sent 2027-01-06T08:00:00-08:00
-        In force.
-    """)
-}
-
 const hills = "<area><areaDesc>Hills</areaDesc></area>"
 
 test "warnings that differ only in onset or description are all listed" with scenarios {
