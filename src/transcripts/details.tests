@@ -1,84 +1,33 @@
-// Whole reports from the real command, byte for byte, for warnings that differ in their details.
-import server/scenarios { CommandResult, run_command, write_file }
-import ./main as program
+// What the report says about each warning and each message.
+import server/scenarios
+import ./helpers { File, area, info, message, north_bank, reference, report, run, stamp, yolo_code }
 
-fn stamp(hour: Int) -> Text { "2027-01-06T{hour.zero_pad(2)}:00:00-08:00" }
+const hills = area("Hills")
 
-fn elements(name: Str, words: Str) -> Text {
-  words.words().map(word => "<{name}>{word}</{name}>").join("")
+fn smoke(description: Str) -> Text {
+  message("Alert", "smoke", "08:00", [
+    info("Smoke", responses: "Monitor", description: description),
+  ])
 }
-
-const north_bank = "<area><areaDesc>North bank</areaDesc><circle>38.55,-121.50 5</circle></area>"
-
-fn info(
-  event: Str,
-  language: Str = "",
-  categories: Str = "Met",
-  responses: Str = "",
-  expires: Str = stamp(18),
-  instruction: Str = "",
-  onset: Str = "",
-  description: Str = "",
-  areas: Str = north_bank,
-) -> Text {
-  """
-    <info>{elements("language", language)}{elements("category", categories)}<event>{event}</event>
-    {elements("responseType", responses)}<urgency>Immediate</urgency><severity>Severe</severity>
-    <certainty>Observed</certainty>{elements("onset", onset)}{elements("expires", expires)}
-    <description>{description}</description>{elements("instruction", instruction)}{areas}</info>
-    """
-}
-
-// A file's name and its text.
-fn alert(identifier: Str, infos: [Text], scope: Str = "<scope>Public</scope>") -> (Text, Text) {
-  text = """
-    <alert xmlns="urn:oasis:names:tc:emergency:cap:1.2">
-    <identifier>{identifier}</identifier><sender>county@example.org</sender><sent>{stamp(8)}</sent>
-    <status>Actual</status><msgType>Alert</msgType>{scope}{infos.join("")}</alert>
-    """
-  ("{identifier}.xml", text)
-}
-
-// The messages are given both forward and backward.
-fn expect_report(
-  options: Str,
-  messages: [(Text, Text)],
-  exit_code: u8,
-  stdout: Str,
-  shelters: Str = "Gym,38.55,-121.50\n",
-) {
-  scenarios.run(program.main, autostart: false, () => {
-    write_file("shelters.csv", shelters)
-    for (file, text) in messages { write_file(file, text) }
-    files = messages.map(message => message.0)
-    for order in [files, files.reversed()] {
-      expect run_command("--at {stamp(10)} --shelters shelters.csv {options} {order.join(" ")}")
-        == CommandResult { exit_code, stdout: "{stdout}\n" }
-    }
-  })
-}
-
-const hills = "<area><areaDesc>Hills</areaDesc></area>"
 
 test "warnings that differ only in onset or description are all listed" with scenarios {
-  messages: List<(Text, Text)> = [
-    alert("flood", [
-      info("Flood", onset: stamp(15), description: "River B"),
-      info("Flood", onset: stamp(11), description: "River A"),
-    ]),
-    ("smoke-1.xml", alert("smoke", [info("Smoke", responses: "Monitor", description: "Stay")]).1),
-    ("smoke-2.xml", alert("smoke", [info("Smoke", responses: "Monitor", description: "Leave")]).1),
-    alert("wind", [
-      info(
-        "Wind",
-        onset: "2027-01-06T20:00:00-00:00",
-        description: "Gusts of\n  90 km/h",
-        areas: hills,
-      ),
-    ]),
+  flood = message("Alert", "flood", "08:00", [
+    info("Flood", onset: stamp("15:00"), description: "River B"),
+    info("Flood", onset: stamp("11:00"), description: "River A"),
+  ])
+
+  wind = message("Alert", "wind", "08:00", [
+    info("Wind", hills, onset: "2027-01-06T20:00:00-00:00", description: "Gusts of\n  90 km/h"),
+  ])
+
+  files: List<File> = [
+    ("flood.xml", flood),
+    ("smoke-1.xml", smoke("Stay")),
+    ("smoke-2.xml", smoke("Leave")),
+    ("wind.xml", wind),
   ]
 
-  expect_report("", messages, 1, """
+  expect run(files) == report(1, """
     Shelters at 2027-01-06T10:00:00-08:00: 1 ALERT, 0 REVIEW, 0 CLEAR
 
     ALERT   Gym
@@ -131,26 +80,18 @@ test "warnings that differ only in onset or description are all listed" with sce
 }
 
 test "what may apply, or may still apply, is marked if it isn't public" with scenarios {
-  county = """
-    <area><areaDesc>County</areaDesc>
-    <geocode><valueName>SAME</valueName><value>006113</value></geocode></area>
-    """
-  stop = """
-    <alert xmlns="urn:oasis:names:tc:emergency:cap:1.2">
-    <identifier>stop</identifier><sender>state@example.org</sender><sent>{stamp(9)}</sent>
-    <status>Actual</status><msgType>Cancel</msgType><scope>Public</scope>
-    <references>county@example.org,threat,{stamp(8)}</references></alert>
-    """
   restricted = "<scope>Restricted</scope><restriction>Police only</restriction>"
   private = "<scope>Private</scope><addresses>wardens</addresses>"
-  messages: List<(Text, Text)> = [
-    ("stop.xml", stop),
-    alert("threat", [info("Threat", areas: north_bank + hills)], restricted),
-    alert("wind", [info("Wind", areas: county)], private),
+  threat = info("Threat", north_bank + hills)
+  wind = info("Wind", area("County", yolo_code), description: "")
+  files: List<File> = [
+    ("stop.xml", message("Cancel", "stop", "09:00", [], reference("threat", "08:00"), "state")),
+    ("threat.xml", message("Alert", "threat", "08:00", [threat], scope: restricted)),
+    ("wind.xml", message("Alert", "wind", "08:00", [wind], scope: private)),
   ]
 
   shelters = "name,latitude,longitude,SAME\nGym,38.55,-121.50,\nHall,38.75,-121.10,006113\n"
-  expected = """
+  expect run(files, shelters) == report(1, """
     Shelters at 2027-01-06T10:00:00-08:00: 1 ALERT, 1 REVIEW, 0 CLEAR
 
     REVIEW  Gym
@@ -176,6 +117,5 @@ test "what may apply, or may still apply, is marked if it isn't public" with sce
         Cancelled by stop from state@example.org, sent 2027-01-06T09:00:00-08:00.
       wind.xml: Alert wind from county@example.org, sent 2027-01-06T08:00:00-08:00
         In force.
-    """
-  expect_report("", messages, 1, expected, shelters)
+    """)
 }
