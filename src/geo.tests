@@ -35,6 +35,11 @@ test "a circle covers its center, and one as large as the earth covers everythin
   expect Circle { center, radius: 20_004 * billion }.covers(place)
 }
 
+test "a huge circle errs far outward" {
+  expect circle("90", "0", "18630").covers(Point.parse("-90", "0"))
+  expect not circle("90", "0", "18620").covers(Point.parse("-90", "0"))
+}
+
 // The model walks over the ellipsoid in short steps, by the equations of a geodesic. Its angles are
 // latitude, longitude and bearing, in radians. It has its own copy of WGS 84's two defining
 // numbers.

@@ -44,6 +44,10 @@ test "broken quoting is reported at its line" {
   expect fault_in("Gym,1,2\n\"Hall,1,2").starts_with("2: ")
 }
 
+test "ditto marks for two names pair up as one name, so the list is a shelter short" {
+  expect parse("Gym,1,2\n\",3,4\n\",5,6\n").map(shelter => shelter.coordinates) == ["1, 2", "5, 6"]
+}
+
 const alphanumerics = "ABCDEFGHIJKLMNOPQRSTUVWXYZabcdefghijklmnopqrstuvwxyz0123456789"
 
 fn quoted(cell: Str) -> Text { "\"{cell.replace("\"", "\"\"")}\"" }

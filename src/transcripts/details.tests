@@ -1,6 +1,9 @@
 // What the report says about each warning and each message.
 import server/scenarios
-import ./helpers { File, area, info, message, north_bank, reference, report, run, stamp, yolo_code }
+import ./helpers {
+  File, area, info, lettered, message, north_bank, polygon, reference, report, run, stamp,
+  yolo_code,
+}
 
 const hills = area("Hills")
 
@@ -117,5 +120,66 @@ test "what may apply, or may still apply, is marked if it isn't public" with sce
         Cancelled by stop from state@example.org, sent 2027-01-06T09:00:00-08:00.
       wind.xml: Alert wind from county@example.org, sent 2027-01-06T08:00:00-08:00
         In force.
+    """)
+}
+
+test "the report says why each valid message gives no alert" with scenarios {
+  early = info("Flood", effective: stamp("09:00"))
+  near_miss = "county@example.org,old,2027-01-06T06:00:01-08:00"
+  files = lettered([
+    message("Alert", "old", "06:00", [info("Flood", expires: stamp("10:00"))]),
+    message("Alert", "old", "06:00", [info("Flood", categories: "Geo", expires: stamp("10:00"))]),
+    message("Ack", "ack", "07:00", references: reference("old", "06:00")),
+    message("Alert", "next", "10:00", [early]).replace("T10:00:00", "T10:00:01"),
+    message("Cancel", "stop-1", "08:00"),
+    message("Cancel", "stop-2", "08:00", references: near_miss),
+  ])
+
+  expect run(files) == report(0, """
+    Shelters at 2027-01-06T10:00:00-08:00: 0 ALERT, 0 REVIEW, 1 CLEAR
+
+    CLEAR   Gym
+      No active alerts.
+
+    Valid messages
+      a.xml: Alert old from county@example.org, sent 2027-01-06T06:00:00-08:00
+        Expired.
+      b.xml: Alert old from county@example.org, sent 2027-01-06T06:00:00-08:00
+        Expired.
+      c.xml: Ack ack from county@example.org, sent 2027-01-06T07:00:00-08:00
+        Changes nothing.
+      d.xml: Alert next from county@example.org, sent 2027-01-06T10:00:01-08:00
+        Ignored, as it hadn't been sent yet.
+      e.xml: Cancel stop-1 from county@example.org, sent 2027-01-06T08:00:00-08:00
+        Applied.
+        It names no earlier message, so it ends none.
+      f.xml: Cancel stop-2 from county@example.org, sent 2027-01-06T08:00:00-08:00
+        Applied.
+        It names old from county@example.org, sent 2027-01-06T06:00:01-08:00, which isn't a real message in these files.
+    """)
+}
+
+test "a shape gets only its first fault, and a bad identifier hides a late reference"
+    with scenarios {
+  unclosed = area("Bank", polygon("38,-122 38,-121 39,-221 39,-122"))
+  files = lettered([
+    message("Alert", "flood-1", "08:00", [info("Flood", unclosed, onset: "")]),
+    message("Update", "flood 2", "08:00", [info("Flood")], reference("flood-1", "09:00")),
+  ])
+
+  expect run(files) == report(1, """
+    Shelters at 2027-01-06T10:00:00-08:00: 0 ALERT, 1 REVIEW, 0 CLEAR
+
+    REVIEW  Gym
+      No alert is known to cover it, but see "Needs review".
+
+    Needs review (each of these may apply to any shelter)
+      File a.xml was rejected, and may hold a warning.
+      File b.xml was rejected, and may hold a warning.
+
+    Faults
+      a.xml:4:137: <onset> is wrong: "" isn't in the form 2002-05-24T16:49:00-07:00, with -00:00 for UTC
+      a.xml:5:32: <polygon> is wrong: at point 3, "39,-221" isn't on the map: the longitude must be a number from -180 to 180
+      b.xml:2:1: <identifier> is wrong: "flood 2" can't contain a space, a comma, < or &
     """)
 }

@@ -1,8 +1,10 @@
 // What updates and cancellations do to the messages that they name.
 import server/scenarios
-import ./helpers { area, circle, info, lettered, message, reference, report, run, stamp, yolo_code }
+import ./helpers {
+  area, circle, gym_and_church, info, lettered, message, reference, report, run, stamp, yolo_code,
+}
 
-const gym_and_church = "Riverside Gym,38.6,-121.5\nHilltop Church,38.9,-121.0\n"
+const two_shelters = "Riverside Gym,38.6,-121.5\nHilltop Church,38.9,-121.0\n"
 const riverside = area("The north bank", circle("38.6,-121.5 5"))
 
 fn flood_alert(infos: [Text]) -> Text { message("Alert", "flood-1", "06:00", infos) }
@@ -14,7 +16,7 @@ const emergency = message("Update", "flood-2", "08:00", [from_noon], flood_1)
 const city_cancel = message("Cancel", "stop-1", "08:00", references: flood_1, sender: "city")
 
 test "a warning may still apply until its update takes effect" with scenarios {
-  expect run(lettered([warning, emergency]), gym_and_church) == report(1, """
+  expect run(lettered([warning, emergency]), two_shelters) == report(1, """
     Shelters at 2027-01-06T10:00:00-08:00: 0 ALERT, 1 REVIEW, 1 CLEAR
 
     REVIEW  Riverside Gym
@@ -32,7 +34,7 @@ test "a warning may still apply until its update takes effect" with scenarios {
 }
 
 test "an update settles an ending at the moment that it takes effect" with scenarios {
-  expect run(lettered([warning, emergency]), gym_and_church, at: stamp("12:00")) == report(0, """
+  expect run(lettered([warning, emergency]), two_shelters, at: stamp("12:00")) == report(0, """
     Shelters at 2027-01-06T12:00:00-08:00: 1 ALERT, 0 REVIEW, 1 CLEAR
 
     ALERT   Riverside Gym
@@ -54,7 +56,7 @@ test "an update settles an ending at the moment that it takes effect" with scena
 
 test "neither another sender nor an exercise settles an ending" with scenarios {
   drill = message("Cancel", "flood-3", "09:00", references: flood_1, status: "Exercise")
-  expect run(lettered([warning, city_cancel, drill]), gym_and_church) == report(1, """
+  expect run(lettered([warning, city_cancel, drill]), two_shelters) == report(1, """
     Shelters at 2027-01-06T10:00:00-08:00: 0 ALERT, 1 REVIEW, 1 CLEAR
 
     REVIEW  Riverside Gym
@@ -75,7 +77,7 @@ test "neither another sender nor an exercise settles an ending" with scenarios {
 
 test "a warning's own sender settles an ending that another began" with scenarios {
   county_cancel = message("Cancel", "flood-3", "09:00", references: flood_1)
-  expect run(lettered([warning, city_cancel, county_cancel]), gym_and_church) == report(0, """
+  expect run(lettered([warning, city_cancel, county_cancel]), two_shelters) == report(0, """
     Shelters at 2027-01-06T10:00:00-08:00: 0 ALERT, 0 REVIEW, 2 CLEAR
 
     CLEAR   Riverside Gym
@@ -97,7 +99,7 @@ test "a warning's own sender settles an ending that another began" with scenario
 test "a warning that another sender updated comes after the alerts" with scenarios {
   minor = info("Flood Advisory", riverside, severity: "Minor")
   advisory = message("Update", "advice-1", "08:00", [minor], flood_1, sender: "city")
-  expect run(lettered([warning, advisory]), gym_and_church) == report(1, """
+  expect run(lettered([warning, advisory]), two_shelters) == report(1, """
     Shelters at 2027-01-06T10:00:00-08:00: 1 ALERT, 0 REVIEW, 1 CLEAR
 
     ALERT   Riverside Gym
@@ -120,7 +122,7 @@ test "a warning that another sender updated comes after the alerts" with scenari
 
 test "no shelter is clear if what may still apply can't be placed" with scenarios {
   vague = flood_alert([info("Flood Warning", riverside + area("Yolo County", yolo_code))])
-  expect run(lettered([vague, city_cancel]), gym_and_church) == report(1, """
+  expect run(lettered([vague, city_cancel]), two_shelters) == report(1, """
     Shelters at 2027-01-06T10:00:00-08:00: 0 ALERT, 2 REVIEW, 0 CLEAR
 
     REVIEW  Riverside Gym
@@ -147,7 +149,7 @@ test "an unsettled info changes nothing if it has expired or covers no shelter" 
     info("Coastal Flood Warning", area("The coast", circle("38.0,-123.0 5"))),
   ])
 
-  expect run(lettered([harmless, city_cancel]), gym_and_church) == report(0, """
+  expect run(lettered([harmless, city_cancel]), two_shelters) == report(0, """
     Shelters at 2027-01-06T10:00:00-08:00: 0 ALERT, 0 REVIEW, 2 CLEAR
 
     CLEAR   Riverside Gym
@@ -188,5 +190,61 @@ test "only its own sender's cancellation settles an alert with no info" with sce
         Applied.
       county.xml: Cancel county-1 from county@example.org, sent 2027-01-06T08:00:00-08:00
         Applied.
+    """)
+}
+
+test "an all-clear with no expiry is still an alert a year later" with scenarios {
+  over =
+    info("Flood over", responses: "AllClear", urgency: "Past", severity: "Minor", expires: none)
+  files = lettered([
+    message("Alert", "flood-1", "07:00", [info("Flood", expires: none)]),
+    message("Update", "flood-2", "09:00", [over], reference("flood-1", "07:00")),
+  ])
+
+  expect run(files, gym_and_church, at: "2028-01-06T10:00:00-08:00") == report(0, """
+    Shelters at 2028-01-06T10:00:00-08:00: 1 ALERT, 0 REVIEW, 1 CLEAR
+
+    ALERT   Gym
+      [Minor] Flood over, with no expiry
+        Area: North bank
+        Urgency: Past. Certainty: Observed.
+        Response: AllClear
+        Message: flood-2 from county@example.org, sent 2027-01-06T09:00:00-08:00
+
+    CLEAR   Church
+      No active alerts.
+
+    Valid messages
+      a.xml: Alert flood-1 from county@example.org, sent 2027-01-06T07:00:00-08:00
+        Replaced by flood-2 from county@example.org, sent 2027-01-06T09:00:00-08:00.
+      b.xml: Update flood-2 from county@example.org, sent 2027-01-06T09:00:00-08:00
+        In force.
+    """)
+}
+
+test "updates that end each other leave no shelter clear" with scenarios {
+  files = lettered([
+    message("Update", "one", "08:00", [info("Flood")], reference("two", "08:00")),
+    message("Update", "two", "08:00", [info("Flood")], reference("one", "08:00")),
+  ])
+
+  expect run(files, gym_and_church) == report(1, """
+    Shelters at 2027-01-06T10:00:00-08:00: 0 ALERT, 2 REVIEW, 0 CLEAR
+
+    REVIEW  Gym
+      No alert is known to cover it, but see "Needs review".
+
+    REVIEW  Church
+      No alert is known to cover it, but see "Needs review".
+
+    Needs review (each of these may apply to any shelter)
+      Message one from county@example.org, sent 2027-01-06T08:00:00-08:00, was ended by messages that end each other.
+      Message two from county@example.org, sent 2027-01-06T08:00:00-08:00, was ended by messages that end each other.
+
+    Valid messages
+      a.xml: Update one from county@example.org, sent 2027-01-06T08:00:00-08:00
+        Replaced by two from county@example.org, sent 2027-01-06T08:00:00-08:00.
+      b.xml: Update two from county@example.org, sent 2027-01-06T08:00:00-08:00
+        Replaced by one from county@example.org, sent 2027-01-06T08:00:00-08:00.
     """)
 }

@@ -24,6 +24,7 @@ pub fn area(description: Str, places: Str = "") -> Text {
 }
 
 pub const gym = "Gym,38.55,-121.50\n"
+pub const gym_and_church = "{gym}Church,38.75,-121.10\n"
 pub const around_gym = circle("38.55,-121.50 5")
 pub const north_bank = area("North bank", around_gym)
 pub const yolo_code = geocode("SAME", "006113")

@@ -1,8 +1,8 @@
 // Messages in several languages, and what --language leaves out of them.
 import server/scenarios
 import ./helpers {
-  File, area, around_gym, circle, info, lettered, message, north_bank, reference, report, run,
-  stamp, yolo_code,
+  File, area, around_gym, circle, gym_and_church, info, lettered, message, north_bank, reference,
+  report, run, stamp, yolo_code,
 }
 
 const noon = stamp("12:00")
@@ -426,5 +426,79 @@ test "an info is only left out for one that says as much" with scenarios {
         In force.
       e.xml: Alert e from county@example.org, sent 2027-01-06T08:00:00-08:00
         In force.
+    """)
+}
+
+test "a counterpart needs no onset or description" with scenarios {
+  english = info(
+    "Flood",
+    north_bank + hill,
+    "en",
+    onset: stamp("11:00"),
+    description: "The river is rising",
+  )
+  alert = message("Alert", "flood-1", "08:00", [english, info("Inundacion", language: "es")])
+  expect run(lettered([alert]), gym_and_church, language: "es") == report(0, """
+    Shelters at 2027-01-06T10:00:00-08:00: 2 ALERT, 0 REVIEW, 0 CLEAR
+
+    ALERT   Gym
+      [Severe] Inundacion, until 2027-01-06T18:00:00-08:00
+        Area: North bank
+        Urgency: Immediate. Certainty: Observed.
+        Language: es
+        Message: flood-1 from county@example.org, sent 2027-01-06T08:00:00-08:00
+
+    ALERT   Church
+      [Severe] Flood, until 2027-01-06T18:00:00-08:00
+        Area: The hill
+        Urgency: Immediate. Certainty: Observed.
+        Onset: 2027-01-06T11:00:00-08:00
+        Description: The river is rising
+        Language: en
+        Message: flood-1 from county@example.org, sent 2027-01-06T08:00:00-08:00
+
+    Valid messages
+      a.xml: Alert flood-1 from county@example.org, sent 2027-01-06T08:00:00-08:00
+        In force.
+    """)
+}
+
+test "what may still apply is left out of each part only for a counterpart in its place"
+    with scenarios {
+  county = area("The county")
+  both = "{reference("fire-1", "08:00")} {reference("flood-1", "08:00")}"
+  files = lettered([
+    message("Alert", "fire-1", "08:00", [
+      info("Fire", hill + county, "en"),
+      info("Incendio", county, "es"),
+    ]),
+    message("Alert", "flood-1", "08:00", [
+      info("Flood", north_bank + county, "en"),
+      info("Inundacion", north_bank, "es"),
+    ]),
+    message("Cancel", "stop", "09:00", references: both, sender: "state"),
+  ])
+
+  expect run(files, gym_and_church, language: "es") == report(1, """
+    Shelters at 2027-01-06T10:00:00-08:00: 0 ALERT, 2 REVIEW, 0 CLEAR
+
+    REVIEW  Gym
+      May still apply: Inundacion (flood-1 from county@example.org, sent 2027-01-06T08:00:00-08:00), as only another sender ended it.
+      No alert is known to cover it, but see "Needs review".
+
+    REVIEW  Church
+      No alert is known to cover it, but see "Needs review".
+
+    Needs review (each of these may apply to any shelter)
+      May still apply: Flood (flood-1 from county@example.org, sent 2027-01-06T08:00:00-08:00), as only another sender ended it.
+      May still apply: Incendio (fire-1 from county@example.org, sent 2027-01-06T08:00:00-08:00), as only another sender ended it.
+
+    Valid messages
+      a.xml: Alert fire-1 from county@example.org, sent 2027-01-06T08:00:00-08:00
+        Cancelled by stop from state@example.org, sent 2027-01-06T09:00:00-08:00.
+      b.xml: Alert flood-1 from county@example.org, sent 2027-01-06T08:00:00-08:00
+        Cancelled by stop from state@example.org, sent 2027-01-06T09:00:00-08:00.
+      c.xml: Cancel stop from state@example.org, sent 2027-01-06T09:00:00-08:00
+        Applied.
     """)
 }
