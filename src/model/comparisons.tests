@@ -3,7 +3,8 @@ import random
 import server/scenarios { CommandResult, run_command, write_file }
 import ../main as program
 import ./feeds {
-  Choice, Coding, Column, Details, Hour, Name, Part, Post, Posts, Tongue, Value, Where,
+  AreaKind, ChosenLanguage, Coding, Column, Details, Feed, Hour, Info, InfoLanguage, Message, Name,
+  Value,
 }
 import ./files { document, save_lists, stamp }
 import ./rules { World, drops_zeros, is_real }
@@ -37,12 +38,12 @@ fn last_sections(result: CommandResult) -> List<Text> {
 }
 
 // Whatever part of the report has a warning's event, that entry says so if it isn't public.
-fn check_marks(result: CommandResult, posts: [Post]) {
+fn check_marks(result: CommandResult, feed: [Message]) {
   for entry in result.stdout.replace("\n    ", " ").lines() {
-    for number, post in posts {
+    for number, message in feed {
       if not entry.contains("event-{number}-") { continue }
-      expect entry.contains("Not for the public: {post.audience.word}")
-        == (post.audience is not :everyone)
+      expect entry.contains("Not for the public: {message.audience.word}")
+        == (message.audience is not :everyone)
     }
   }
 }
@@ -57,29 +58,34 @@ fn mended(take coding: Coding) -> Coding {
       expect result.stderr.contains(`is "01" with leading zeros dropped`)
     }
 
-    for edit row in coding.ticks { row[Int(column)][Int(Value.padded)] = false }
+    for edit row in coding.is_listed { row[Int(column)][Int(Value.padded)] = false }
   }
 
   coding
 }
 
-fn check_feed(posts: [Post], seed: u64, drawn: Coding = Coding {}, choice: Choice = :no_choice) {
+fn check_feed(
+  feed: [Message],
+  seed: u64,
+  drawn: Coding = Coding {},
+  chosen: ChosenLanguage = :not_given,
+) {
   scenarios.run(program.main, autostart: false, () => {
     coding = mended(drawn)
     var files = List<Text>(), real_files = List<Text>(), rng = random.new(seed)
-    for number, post in posts {
-      write_file("{number}.xml", document(number, posts, coding))
+    for number, message in feed {
+      write_file("{number}.xml", document(number, feed, coding))
       files.push("{number}.xml")
-      if is_real(post) { real_files.push("{number}.xml") }
+      if is_real(message) { real_files.push("{number}.xml") }
     }
 
     for now in 0..=3 {
-      world = World { posts, now, coding, choice }
+      world = World { feed, now, coding, chosen }
       backward = "--at {stamp(now)} {save_lists(coding, is_backward: true)}"
       in_every_language = run_command("{backward} {files.join(" ")}")
-      options = "--at {stamp(now)} {save_lists(coding, is_backward: false)} {choice.option}"
+      options = "--at {stamp(now)} {save_lists(coding, is_backward: false)} {chosen.option}"
       result = run_command("{options} {files.join(" ")}")
-      check_marks(result, posts)
+      check_marks(result, feed)
       expect outline_of(result) == world.outline(with_bad_files: true)
       expect labels_of(result) == labels_of(in_every_language)
       expect last_sections(result) == last_sections(in_every_language)
@@ -88,7 +94,8 @@ fn check_feed(posts: [Post], seed: u64, drawn: Coding = Coding {}, choice: Choic
       rng.shuffle(edit files)
       expect run_command("{options} {files.join(" ")}") == result
 
-      // One bad file leaves no shelter clear, which would hide a doubt that's been missed.
+      // One bad file leaves no shelter clear, which would hide a reason for review that's been
+      // missed.
       if real_files.is_empty() { continue }
       expect outline_of(run_command("{options} {real_files.join(" ")}"))
         == world.outline(with_bad_files: false)
@@ -96,30 +103,32 @@ fn check_feed(posts: [Post], seed: u64, drawn: Coding = Coding {}, choice: Choic
   })
 }
 
-test "the report matches a model, and is the same in any order" (posts: Posts, seed: u64)
+test "any feed matches the model, and has the same report in any order" (feed: Feed, seed: u64)
     with scenarios {
-  check_feed(posts, seed)
+  check_feed(feed, seed)
 }
 
 // Few generated feeds have a loop, so this one is made of real revisions from the same second.
-test "so does a burst of updates and cancellations" (posts: Posts, seed: u64) with scenarios {
-  burst = posts.map(post => Post {
-    ..post,
-    name: Name { ..post.name, sent: 1 },
+test "a burst of updates and cancellations matches the model" (feed: Feed, seed: u64)
+    with scenarios {
+  burst = feed.map(message => Message {
+    ..message,
+    name: Name { ..message.name, sent: 1 },
     truth: :real,
-    purpose: if post.purpose is :cancel { :cancel } else { :update },
+    purpose: if message.purpose is :cancel { :cancel } else { :update },
   })
 
   check_feed(burst, seed)
 }
 
-// To leave more endings in doubt, each message here is real and valid, and the first is an alert
+// To leave more endings unsettled, each message here is real and valid, and the first is an alert
 // that all the others can name.
-test "so do the endings of an alert that never expires" (posts: Posts, seed: u64) with scenarios {
-  var story = posts.map(post => Post { ..post, truth: :real })
-  for edit post in story {
-    for edit slot in post.slots {
-      if edit slot is some(part) { part.end = none }
+test "the endings of an alert that never expires match the model" (feed: Feed, seed: u64)
+    with scenarios {
+  var story = feed.map(message => Message { ..message, truth: :real })
+  for edit message in story {
+    for edit slot in message.info_slots {
+      if edit slot is some(info) { info.expires = none }
     }
   }
 
@@ -128,66 +137,90 @@ test "so do the endings of an alert that never expires" (posts: Posts, seed: u64
   check_feed(story, seed)
 }
 
-test "so does a list with codes" (posts: Posts, seed: u64, coding: Coding) with scenarios {
-  check_feed(posts, seed, coding)
+test "a feed for a list with codes matches the model" (feed: Feed, seed: u64, coding: Coding)
+    with scenarios {
+  check_feed(feed, seed, coding)
 }
 
-test "so does a feed in one language" (posts: Posts, seed: u64, coding: Coding, choice: Choice)
-    with scenarios {
-  check_feed(posts, seed, coding, choice)
+test "a feed read in one language matches the model" (
+  feed: Feed,
+  seed: u64,
+  coding: Coding,
+  chosen: ChosenLanguage,
+) with scenarios {
+  check_feed(feed, seed, coding, chosen)
 }
 
 // An alert from hour 0, which another sender cancels at hour 2.
-fn doubtfully_ended(slots: [Part?; 3]) -> List<Post> {
-  alert = Post {
+fn cancelled_by_another(info_slots: [Info?; 3]) -> List<Message> {
+  alert = Message {
     name: Name { sender: :county, identifier: :a, sent: 0 },
     truth: :real,
     purpose: :alert,
-    spares: [false; 5],
-    slots,
+    leaves_unnamed: [false; 5],
+    info_slots,
   }
 
   [
     alert,
-    Post { ..alert, name: Name { sender: :state, identifier: :b, sent: 2 }, purpose: :cancel },
+    Message { ..alert, name: Name { sender: :state, identifier: :b, sent: 2 }, purpose: :cancel },
   ]
 }
 
 // Few generated messages have translations that are in effect together, so this one always does.
-test "so does one warning in three languages" (
-  places: [[Where?; 3]; 3],
+test "one warning in three languages matches the model" (
+  places: [[AreaKind?; 3]; 3],
   coding: Coding,
-  choice: Choice,
+  chosen: ChosenLanguage,
 ) with scenarios {
-  parts = [Tongue.unmarked, :canadian, :spanish].map(tongue => {
-    Part { start: none, end: 3, slots: places[Int(tongue)], tongue }
+  infos = [InfoLanguage.unmarked, :canadian, :spanish].map(language => {
+    Info { effective: none, expires: 3, area_slots: places[Int(language)], language }
   })
 
-  check_feed(doubtfully_ended([parts[0], parts[1], parts[2]]), 0, coding, choice)
+  check_feed(cancelled_by_another([infos[0], infos[1], infos[2]]), 0, coding, chosen)
 }
 
 // With two infos in English, one may say as much as the Spanish while only the other is in place.
-test "so do three infos that say more or less than each other" (
-  places: [Where; 3],
+test "three infos that say more or less than each other match the model" (
+  places: [AreaKind; 3],
   details: [Details; 3],
-  ends: [Hour?; 3],
+  expiries: [Hour?; 3],
 ) with scenarios {
-  parts = [Tongue.unmarked, :canadian, :spanish].map(tongue => {
-    i = Int(tongue)
-    Part { start: none, end: ends[i], slots: [places[i], none, none], tongue, details: details[i] }
+  infos = [InfoLanguage.unmarked, :canadian, :spanish].map(language => {
+    i = Int(language)
+    Info {
+      effective: none,
+      expires: expiries[i],
+      area_slots: [places[i], none, none],
+      language,
+      details: details[i],
+    }
   })
 
-  check_feed(doubtfully_ended([parts[0], parts[1], parts[2]]), 0, choice: each(:english, :spanish))
+  check_feed(
+    cancelled_by_another([infos[0], infos[1], infos[2]]),
+    0,
+    chosen: each(:english, :spanish),
+  )
 }
 
-// Most feeds have some doubt about every shelter. With one info, only the codes decide who's clear.
-test "so does one warning with codes" (slots: [Where?; 3], coding: Coding) with scenarios {
-  check_feed(doubtfully_ended([Part { start: none, end: 3, slots }, none, none]), 0, coding)
+// Most feeds need review everywhere. With one info, only the codes decide who's clear.
+test "one warning with codes matches the model" (area_slots: [AreaKind?; 3], coding: Coding)
+    with scenarios {
+  check_feed(
+    cancelled_by_another([Info { effective: none, expires: 3, area_slots }, none, none]),
+    0,
+    coding,
+  )
 }
 
-test "so does one that isn't public" (place: Where, coding: Coding) with scenarios {
-  var posts =
-    doubtfully_ended([Part { start: none, end: 3, slots: [place, none, none] }, none, none])
-  posts[0].audience = each(:staff, :wardens)
-  check_feed(posts, 0, coding)
+test "a warning that isn't public matches the model" (place: AreaKind, coding: Coding)
+    with scenarios {
+  var feed = cancelled_by_another([
+    Info { effective: none, expires: 3, area_slots: [place, none, none] },
+    none,
+    none,
+  ])
+  feed[0].audience = each(:staff, :wardens)
+  check_feed(feed, 0, coding)
 }

@@ -17,17 +17,18 @@ const wide_box = "<polygon>-1,-2 -1,2 1,2 1,-2 -1,-2</polygon>"
 const far_triangle = "<polygon>8,8 8,9 9,9 8,8</polygon>"
 const bow_tie = "<polygon>5,5 9,9 9,5 6,6 5,7 5,5</polygon>"
 
-// `is_coded` says whether it always has the geocode SAME 1.
-pub table Where | shapes: Str                   | reaches: Str | is_coded: Bool {
-  west          | west_circle                   | "West"       | false
-  both          | wide_box                      | "West East"  | false
-  elsewhere     | far_circle                    | ""           | false
-  two_rings     | "{far_triangle}{wide_box}"    | "West East"  | false
-  two_discs     | "{far_circle}{east_circle}"   | "East"       | false
-  two_kinds     | "{far_triangle}{west_circle}" | "West"       | false
-  codes_only    | ""                            | ""           | true
-  coded_disc    | east_circle                   | "East"       | true
-  crossed       | "{far_triangle}{bow_tie}"     | ""           | false
+// `reaches` has the shelters that its shapes cover, and `is_coded` says whether it always has the
+// geocode SAME 1.
+pub table AreaKind | shapes: Str                   | reaches: Str | is_coded: Bool {
+  west             | west_circle                   | "West"       | false
+  both             | wide_box                      | "West East"  | false
+  elsewhere        | far_circle                    | ""           | false
+  two_rings        | "{far_triangle}{wide_box}"    | "West East"  | false
+  two_discs        | "{far_circle}{east_circle}"   | "East"       | false
+  two_kinds        | "{far_triangle}{west_circle}" | "West"       | false
+  codes_only       | ""                            | ""           | true
+  coded_disc       | east_circle                   | "East"       | true
+  crossed          | "{far_triangle}{bow_tie}"     | ""           | false
 }
 
 pub table Column | heading: Str | value_name: Str {
@@ -46,30 +47,30 @@ pub table Value | digits: Str | is_code: Bool {
 pub data Code { column: Column, value: Value }
 
 // A row of --elsewhere. One with no value is just a *.
-pub data Distant { column: Column, value: Value?, has_star: Bool }
+pub data ElsewhereRow { column: Column, value: Value?, has_star: Bool }
 
-// The codes in play. `ticks` says what's listed, by shelter, column and value, and `added` has
-// further geocodes for each kind of Where. By default, the list has three columns.
+// The codes in play. `is_listed` is indexed by shelter, column and value, and `added_geocodes` by
+// AreaKind. By default, the list has three columns.
 pub data Coding {
   columns: [Column?; 2] = [none; 2],
-  ticks: [[[Bool; 3]; 2]; 2] = [[[false; 3]; 2]; 2],
-  distant: [Distant?; 3] = [none; 3],
-  added: [[Code?; 2]; 9] = [[none; 2]; 9],
+  is_listed: [[[Bool; 3]; 2]; 2] = [[[false; 3]; 2]; 2],
+  elsewhere_slots: [ElsewhereRow?; 3] = [none; 3],
+  added_geocodes: [[Code?; 2]; 9] = [[none; 2]; 9],
 }
 
 pub fn Coding.header(self) -> List<Column> { Set.of(@columns.filter_map(slot => slot)).keys() }
 
 pub fn Coding.cell(self, shelter: Str, column: Column) -> List<Value> {
   row = if shelter == "West" { 0 } else { 1 }
-  Value.all.filter(value => value.is_code and @ticks[row][Int(column)][Int(value)])
+  Value.all.filter(value => value.is_code and @is_listed[row][Int(column)][Int(value)])
 }
 
-pub fn Coding.elsewhere(self) -> List<Distant> {
-  @distant.filter_map(slot => slot).filter(row => @header().has(row.column))
+pub fn Coding.elsewhere(self) -> List<ElsewhereRow> {
+  @elsewhere_slots.filter_map(slot => slot).filter(row => @header().has(row.column))
 }
 
-pub fn Coding.codes_of(self, place: Where) -> List<Code> {
-  var codes = @added[Int(place)].filter_map(slot => slot)
+pub fn Coding.codes_of(self, place: AreaKind) -> List<Code> {
+  var codes = @added_geocodes[Int(place)].filter_map(slot => slot)
   if place.is_coded { codes.push(Code { column: :same, value: :one }) }
   codes
 }
@@ -80,19 +81,19 @@ pub table Audience | word: Str    | reason: Str {
   wardens          | "Private"    | "<addresses>wardens</addresses>"
 }
 
-// An info's language. `is_under` has each Choice that it's in.
-pub table Tongue | element: Str                 | is_under: List<Choice> {
-  unmarked       | ""                           | [:english]
-  canadian       | "<language>EN-ca</language>" | [:english, :canadian]
-  spanish        | "<language>es</language>"    | [:spanish]
-  estonian       | "<language>est</language>"   | []
+// `matches` has each chosen language that such an info is in.
+pub table InfoLanguage | element: Str                 | matches: List<ChosenLanguage> {
+  unmarked             | ""                           | [:english]
+  canadian             | "<language>EN-ca</language>" | [:english, :canadian]
+  spanish              | "<language>es</language>"    | [:spanish]
+  estonian             | "<language>est</language>"   | []
 }
 
-pub table Choice | option: Str {
-  no_choice      | ""
-  english        | "--language en"
-  canadian       | "--language en-CA"
-  spanish        | "--language ES"
+pub table ChosenLanguage | option: Str {
+  not_given              | ""
+  english                | "--language en"
+  canadian               | "--language en-CA"
+  spanish                | "--language ES"
 }
 
 pub table Hazard | categories: List<Text> {
@@ -114,35 +115,37 @@ pub data Details {
   has_instruction: Bool = false,
 }
 
-// One <info>, and a message. They have slots, since generated lists this deep stay too short.
-pub data Part {
-  start: Hour?,
-  end: Hour?,
-  slots: [Where?; 3],
-  tongue: Tongue = :unmarked,
+// An info and a message have slots, since generated lists this deep stay too short.
+pub data Info {
+  effective: Hour?,
+  expires: Hour?,
+  area_slots: [AreaKind?; 3],
+  language: InfoLanguage = :unmarked,
   is_urgent: Bool = false,
   details: Details = Details {},
 }
 
-pub data Post {
+pub data Message {
   name: Name,
   truth: Truth,
   purpose: Purpose,
-  spares: [Bool; 5],
-  slots: [Part?; 3],
+  leaves_unnamed: [Bool; 5],
+  info_slots: [Info?; 3],
   audience: Audience = :everyone,
 }
 
-pub fn Part.places(self) -> List<Where> { @slots.filter_map(slot => slot) }
-pub fn Post.parts(self) -> List<Part> { @slots.filter_map(slot => slot) }
+pub fn Info.places(self) -> List<AreaKind> { @area_slots.filter_map(slot => slot) }
+pub fn Message.infos(self) -> List<Info> { @info_slots.filter_map(slot => slot) }
 
-pub type Posts = [Post; 5]
+pub type Feed = [Message; 5]
 
-// A post names every other one that was sent by then, except those that it spares.
-pub fn named_by(post: Post, posts: [Post]) -> List<Name> {
+// A message names every other one that was sent by then, unless `leaves_unnamed` marks it.
+pub fn named_by(message: Message, feed: [Message]) -> List<Name> {
   var names = List<Name>()
-  for i, other in posts {
-    if other.name != post.name and other.name.sent <= post.name.sent and not post.spares[i] {
+  for i, other in feed {
+    if other.name != message.name
+        and other.name.sent <= message.name.sent
+        and not message.leaves_unnamed[i] {
       names.push(other.name)
     }
   }

@@ -1,6 +1,8 @@
 // The model: what the report should say about a generated feed. It's written from the spec, and
 // calls none of the program's rules.
-import ./feeds { Choice, Code, Coding, Column, Hour, Name, Part, Post, Where, named_by }
+import ./feeds {
+  AreaKind, ChosenLanguage, Code, Coding, Column, Hour, Info, Message, Name, named_by,
+}
 
 // Whether the column has both 01 and 1, so that the list is refused.
 pub fn drops_zeros(coding: Coding, column: Column) -> Bool {
@@ -21,12 +23,12 @@ fn Coding.is_known(self, code: Code) -> Bool {
   })
 }
 
-fn Coding.covers(self, place: Where, shelter: Str) -> Bool {
+fn Coding.covers(self, place: AreaKind, shelter: Str) -> Bool {
   if place.shapes != "" { return place.reaches.contains(shelter) }
   @codes_of(place).any(code => @names(code, shelter))
 }
 
-fn Coding.why_may_apply(self, places: [Where], shelter: Str) -> Text? {
+fn Coding.why_may_apply(self, places: [AreaKind], shelter: Str) -> Text? {
   if places.any(place => @covers(place, shelter)) { return none }
   codes = places.flat_map(place => @codes_of(place))
   if codes.any(code => @names(code, shelter)) {
@@ -40,7 +42,7 @@ fn Coding.why_may_apply(self, places: [Where], shelter: Str) -> Text? {
   "this shelter has no {(try gaps.first()).heading} code"
 }
 
-fn Coding.is_unplaced(self, places: [Where]) -> Bool {
+fn Coding.is_unplaced(self, places: [AreaKind]) -> Bool {
   places.is_empty()
     or places.any(place => place is :crossed or @codes_of(place).any(code => not @is_known(code)))
 }
@@ -49,74 +51,97 @@ fn shown(name: Name) -> Text {
   "{name.identifier} from {name.sender}, sent 2027-01-06T0{name.sent}:00:00Z"
 }
 
-fn doubt_line(start: Str, event: Str, post: Post, reason: Str) -> Text {
-  mark = if post.audience is :everyone { "" } else { " Not for the public: {post.audience.word}." }
-  "{start}: {event} ({shown(post.name)}), as {reason}.{mark}"
+fn doubt_line(start: Str, event: Str, message: Message, reason: Str) -> Text {
+  mark = if message.audience is :everyone {
+    ""
+  } else {
+    " Not for the public: {message.audience.word}."
+  }
+
+  "{start}: {event} ({shown(message.name)}), as {reason}.{mark}"
 }
 
-fn is_invalid(post: Post) -> Bool {
-  is_backward = post.parts().any(part => (part.end else 9) < (part.start else post.name.sent))
-  post.truth is :broken or (post.purpose is :alert | :update and is_backward)
+fn Info.start(self, message: Message) -> Int { @effective else message.name.sent }
+
+// An info that never expires outlasts every Hour.
+fn Info.end(self) -> Int { @expires else Int.max_value() }
+
+fn is_invalid(message: Message) -> Bool {
+  is_backward = message.infos().any(info => info.end() < info.start(message))
+  message.truth is :broken or (message.purpose is :alert | :update and is_backward)
 }
 
-pub fn is_real(post: Post) -> Bool { not is_invalid(post) and post.truth is not :drill }
+pub fn is_real(message: Message) -> Bool { not is_invalid(message) and message.truth is not :drill }
 
 // What's been sent, the hour that's asked about, the codes and the reader's language.
-pub data World { posts: List<Post>, now: Hour, coding: Coding, choice: Choice }
+pub data World { feed: List<Message>, now: Hour, coding: Coding, chosen: ChosenLanguage }
 
-fn World.counts(self, post: Post) -> Bool { is_real(post) and post.name.sent <= @now }
+fn World.counts(self, message: Message) -> Bool { is_real(message) and message.name.sent <= @now }
 
-fn World.warns(self, post: Post) -> Bool { @counts(post) and post.purpose is :alert | :update }
+fn World.warns(self, message: Message) -> Bool {
+  @counts(message) and message.purpose is :alert | :update
+}
 
-fn World.enders_of(self, post: Post) -> List<Post> {
-  @posts.filter(other => {
-    @counts(other) and other.purpose is :update | :cancel and named_by(other, @posts).has(post.name)
+fn World.enders_of(self, message: Message) -> List<Message> {
+  @feed.filter(other => {
+    @counts(other)
+      and other.purpose is :update | :cancel
+      and named_by(other, @feed).has(message.name)
   })
 }
 
-fn World.stands(self, post: Post) -> Bool { @warns(post) and @enders_of(post).is_empty() }
+fn World.stands(self, message: Message) -> Bool {
+  @warns(message) and @enders_of(message).is_empty()
+}
 
-// Whether following what ended the post, and what ended that, can lead to a last word.
-fn World.has_last_word(self, post: Post, steps: Int = 5) -> Bool {
-  enders = @enders_of(post)
+// Whether following what ended the message, and what ended that, can lead to a last word.
+fn World.has_last_word(self, message: Message, steps: Int = 5) -> Bool {
+  enders = @enders_of(message)
   enders.is_empty() or (steps > 0 and enders.any(other => @has_last_word(other, steps - 1)))
 }
 
-fn World.is_due(self, post: Post, part: Part) -> Bool {
-  (part.start else post.name.sent) <= @now < (part.end else 9)
+fn World.is_due(self, message: Message, info: Info) -> Bool {
+  info.start(message) <= @now < info.end()
 }
 
-fn Part.says_as_much(self, other: Part) -> Bool {
+fn Info.says_as_much(self, other: Info) -> Bool {
   other.details.hazard.categories.all(word => @details.hazard.categories.has(word))
     and other.details.advice.responses.all(word => @details.advice.responses.has(word))
     and (@details.has_instruction or not other.details.has_instruction)
-    and (@end else 9) >= (other.end else 9)
+    and @end() >= other.end()
 }
 
-// Whether the part translates one in the reader's language, whose places make it needless.
-fn World.is_left_out(self, post: Post, part: Part, is_enough: fn([Where]) -> Bool) -> Bool {
-  not part.tongue.is_under.has(@choice) and post.parts().any(mine => {
-    mine.tongue.is_under.has(@choice)
-      and mine.is_urgent == part.is_urgent
-      and mine.says_as_much(part)
-      and @is_due(post, mine)
+// Whether the info translates one in the reader's language, whose places are enough to replace it.
+fn World.is_left_out(
+  self,
+  message: Message,
+  info: Info,
+  is_enough: fn([AreaKind]) -> Bool,
+) -> Bool {
+  not info.language.matches.has(@chosen) and message.infos().any(mine => {
+    mine.language.matches.has(@chosen)
+      and mine.is_urgent == info.is_urgent
+      and mine.says_as_much(info)
+      and @is_due(message, mine)
       and is_enough(mine.places())
   })
 }
 
-fn Coding.may_concern(self, places: [Where], shelter: Str) -> Bool {
+fn Coding.may_concern(self, places: [AreaKind], shelter: Str) -> Bool {
   places.any(place => @covers(place, shelter))
     or @why_may_apply(places, shelter) is not none
     or @is_unplaced(places)
 }
 
 // The event, the message and the places of each info that's in force, and isn't left out.
-fn World.active(self, is_enough: fn([Where]) -> Bool) -> List<(Text, Post, List<Where>)> {
-  var active = List<(Text, Post, List<Where>)>()
-  for number, post in @posts {
-    for i, part in post.parts() {
-      if @stands(post) and @is_due(post, part) and not @is_left_out(post, part, is_enough) {
-        active.push(("event-{number}-{i}", post, part.places()))
+fn World.active(self, is_enough: fn([AreaKind]) -> Bool) -> List<(Text, Message, List<AreaKind>)> {
+  var active = List<(Text, Message, List<AreaKind>)>()
+  for number, message in @feed {
+    for i, info in message.infos() {
+      if @stands(message)
+          and @is_due(message, info)
+          and not @is_left_out(message, info, is_enough) {
+        active.push(("event-{number}-{i}", message, info.places()))
       }
     }
   }
@@ -137,36 +162,36 @@ fn World.alerts_at(self, shelter: Str) -> List<Text> {
   lines
 }
 
-fn World.own_enders_of(self, post: Post) -> List<Post> {
-  @enders_of(post).filter(other => other.name.sender == post.name.sender)
+fn World.own_enders_of(self, message: Message) -> List<Message> {
+  @enders_of(message).filter(other => other.name.sender == message.name.sender)
 }
 
-fn World.is_settled(self, post: Post) -> Bool {
-  @own_enders_of(post).any(other => {
-    is_early = other.parts().any(part => @now < (part.start else other.name.sent))
+fn World.is_settled(self, message: Message) -> Bool {
+  @own_enders_of(message).any(other => {
+    is_early = other.infos().any(info => @now < info.start(other))
     other.purpose is :cancel or not is_early
   })
 }
 
 // The line of each info that may still apply, if its places are wanted.
-fn World.leftovers(
+fn World.lingering_lines(
   self,
-  is_enough: fn([Where]) -> Bool,
-  is_wanted: fn([Where]) -> Bool,
+  is_enough: fn([AreaKind]) -> Bool,
+  is_wanted: fn([AreaKind]) -> Bool,
 ) -> List<Text> {
   var lines = List<Text>()
-  for number, post in @posts {
-    if not @warns(post) or @stands(post) or @is_settled(post) { continue }
-    reason = if @own_enders_of(post).is_empty() {
+  for number, message in @feed {
+    if not @warns(message) or @stands(message) or @is_settled(message) { continue }
+    reason = if @own_enders_of(message).is_empty() {
       "only another sender ended it"
     } else {
       "its update hasn't fully taken effect"
     }
 
-    for i, part in post.parts() {
-      if @is_left_out(post, part, is_enough) { continue }
-      if @is_due(post, part) and is_wanted(part.places()) {
-        lines.push(doubt_line("May still apply", "event-{number}-{i}", post, reason))
+    for i, info in message.infos() {
+      if @is_left_out(message, info, is_enough) { continue }
+      if @is_due(message, info) and is_wanted(info.places()) {
+        lines.push(doubt_line("May still apply", "event-{number}-{i}", message, reason))
       }
     }
   }
@@ -174,8 +199,8 @@ fn World.leftovers(
   lines
 }
 
-fn World.maybes_at(self, shelter: Str) -> List<Text> {
-  var lines = @leftovers(
+fn World.doubts_at(self, shelter: Str) -> List<Text> {
+  var lines = @lingering_lines(
     mine => @coding.may_concern(mine, shelter),
     places => {
       places.any(place => @coding.covers(place, shelter))
@@ -183,29 +208,30 @@ fn World.maybes_at(self, shelter: Str) -> List<Text> {
     },
   )
 
-  for (event, post, places) in @active(mine => @coding.may_concern(mine, shelter)) {
+  for (event, message, places) in @active(mine => @coding.may_concern(mine, shelter)) {
     if @coding.why_may_apply(places, shelter) is some(reason) {
-      lines.push(doubt_line("May apply", event, post, reason))
+      lines.push(doubt_line("May apply", event, message, reason))
     }
   }
 
   lines.sorted()
 }
 
-fn World.doubts(self, with_bad_files: Bool) -> List<Text> {
-  var others = @leftovers(mine => @coding.is_unplaced(mine), places => @coding.is_unplaced(places))
-  for number, post in @posts {
-    name = shown(post.name)
-    if with_bad_files and is_invalid(post) {
+fn World.review_entries(self, with_bad_files: Bool) -> List<Text> {
+  var others =
+    @lingering_lines(mine => @coding.is_unplaced(mine), places => @coding.is_unplaced(places))
+  for number, message in @feed {
+    name = shown(message.name)
+    if with_bad_files and is_invalid(message) {
       others.push_unique("File {number}.xml was rejected, and may hold a warning.")
     }
 
-    if @warns(post) and not @is_settled(post) and post.parts().is_empty() {
+    if @warns(message) and not @is_settled(message) and message.infos().is_empty() {
       others.push_unique("Message {name}, doesn't say what or where.")
     }
 
-    matters = post.parts().is_empty() or post.parts().any(part => @is_due(post, part))
-    if @warns(post) and matters and not @has_last_word(post) {
+    matters = message.infos().is_empty() or message.infos().any(info => @is_due(message, info))
+    if @warns(message) and matters and not @has_last_word(message) {
       others.push_unique("Message {name}, was ended by messages that end each other.")
     }
   }
@@ -220,23 +246,23 @@ fn World.doubts(self, with_bad_files: Bool) -> List<Text> {
 
 // Each shelter's heading with its events and their areas, what needs review, and the exit code.
 pub fn World.outline(self, with_bad_files: Bool) -> List<Text> {
-  doubts = @doubts(with_bad_files)
+  for_review = @review_entries(with_bad_files)
   var outline = List<Text>(), exit_code = 0
   for shelter in ["West", "East"] {
     alerts = @alerts_at(shelter)
-    maybes = @maybes_at(shelter)
-    is_doubtful = doubts.size + maybes.size > 0
-    if is_doubtful { exit_code = 1 }
-    label = if alerts.size > 0 { "ALERT " } else if is_doubtful { "REVIEW" } else { "CLEAR " }
+    doubts = @doubts_at(shelter)
+    is_incomplete = for_review.size + doubts.size > 0
+    if is_incomplete { exit_code = 1 }
+    label = if alerts.size > 0 { "ALERT " } else if is_incomplete { "REVIEW" } else { "CLEAR " }
     outline.push("{label}  {shelter}")
     outline.append(alerts)
-    outline.append(maybes)
-    if label == "ALERT " and doubts.size > 0 { outline.push("Other alerts may apply") }
-    if label == "REVIEW" and doubts.size > 0 { outline.push("No alert is known") }
+    outline.append(doubts)
+    if label == "ALERT " and for_review.size > 0 { outline.push("Other alerts may apply") }
+    if label == "REVIEW" and for_review.size > 0 { outline.push("No alert is known") }
   }
 
-  if doubts.size > 0 { outline.push("Needs review") }
-  outline.append(doubts)
+  if for_review.size > 0 { outline.push("Needs review") }
+  outline.append(for_review)
   outline.push("exit {exit_code}")
   outline
 }
