@@ -82,7 +82,7 @@ test "no long text is copied for each of a message's many parts" {
   expect process(stretched(part)) == part.is_allowed
 }
 
-test "nor for each of its infos that may still apply" {
+test "no long text is copied for each of a message's infos that may still apply" {
   lingering = tasks.isolated(limits: limits, () => {
     :valid(ended) = inbox.validate(stretched(:info)) else panic("it's valid")
     feed = [ended, message(:cancel, id("c", 2), [ended.id])]
