@@ -209,14 +209,6 @@ fn references_by_revision(feed: [Message], now: Moment) -> Map<MessageId, List<M
   named_by
 }
 
-// Neither the order of the messages nor repeating some changes which ones stand.
-pub proof fn order_is_ignored(a: [Message], b: [Message], now: Moment) {
-  require every message in a { b.has(message) }
-  require every message in b { a.has(message) }
-
-  claim every message in current_messages(a, now) { current_messages(b, now).has(message) }
-}
-
 // Once a message has ended, no more time and no further messages can bring it back.
 pub proof fn ended_stays_ended(feed: [Message], more: [Message], now: Moment, later: Moment) {
   require now <= later
@@ -235,18 +227,17 @@ pub proof fn settled_stays_settled(feed: [Message], more: [Message], now: Moment
   }
 }
 
-// Adding or removing messages that aren't real changes nothing.
-pub proof fn drills_change_nothing(a: [Message], b: [Message], now: Moment) {
-  require every message in a { message.status is not :actual or b.has(message) }
-  require every message in b { message.status is not :actual or a.has(message) }
-
-  claim every message in current_messages(a, now) { current_messages(b, now).has(message) }
-}
-
 // The two may differ in their order, in repeats, and in any messages that aren't real.
 pub spec fn have_same_real_messages(a: [Message], b: [Message]) -> Bool {
   (every message in a { message.status is not :actual or b.has(message) })
     and every message in b { message.status is not :actual or a.has(message) }
+}
+
+// Neither drills, nor the order of the messages, nor repeating some changes which ones stand.
+pub proof fn drills_change_nothing(a: [Message], b: [Message], now: Moment) {
+  require have_same_real_messages(a, b)
+
+  claim every message in current_messages(a, now) { current_messages(b, now).has(message) }
 }
 
 pub proof fn only_real_messages_matter(a: [Message], b: [Message], now: Moment) {

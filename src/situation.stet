@@ -371,26 +371,6 @@ spec fn is_elsewhere(info: Info, shelter: Shelter, known: KnownCodes) -> Bool {
   is_mapped(info, known) and not may_reach(info, shelter)
 }
 
-// No shelter wrongly looks clear: every file was valid, and every warning that stands is known to
-// be for another time or another place.
-pub proof fn clear_is_safe(
-  feed: [Message],
-  rejected_files: Size,
-  now: Moment,
-  known: KnownCodes,
-  shelter: Shelter,
-) {
-  claim if Situation(feed, rejected_files, now, known).verdict(shelter) is :clear {
-    rejected_files == 0 and every message in feed {
-      if stands(message, feed, now) {
-        message.infos.size > 0 and every info in message.infos {
-          not is_in_effect(info, now) or is_elsewhere(info, shelter, known)
-        }
-      }
-    }
-  }
-}
-
 // Its own sender cancelled it, or replaced it by an update that has fully taken effect.
 spec fn is_withdrawn(message: Message, feed: [Message], now: Moment) -> Bool {
   any other in feed {
@@ -400,8 +380,8 @@ spec fn is_withdrawn(message: Message, feed: [Message], now: Moment) -> Bool {
   }
 }
 
-// Nor does a warning just vanish. If it may be over a shelter that's called clear, it was
-// withdrawn.
+// No shelter wrongly looks clear, and no warning just vanishes: every file was valid, and every
+// warning was withdrawn, or is known to be for another time or another place.
 pub proof fn clear_means_withdrawn(
   feed: [Message],
   rejected_files: Size,
@@ -410,7 +390,7 @@ pub proof fn clear_means_withdrawn(
   shelter: Shelter,
 ) {
   claim if Situation(feed, rejected_files, now, known).verdict(shelter) is :clear {
-    every message in feed {
+    rejected_files == 0 and every message in feed {
       if is_real_warning(message, now) and not is_withdrawn(message, feed, now) {
         message.infos.size > 0 and every info in message.infos {
           not is_in_effect(info, now) or is_elsewhere(info, shelter, known)
