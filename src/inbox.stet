@@ -4,7 +4,8 @@ import ./faults { Fault }
 import ./known_codes { KnownCodes }
 import ./lifecycle
 import ./messages { Message }
-import ./situation { Situation, Warning, agree, describes }
+import ./situation { Situation, agree, describes }
+import ./warnings { Warning }
 import ./xml
 
 pub type Contents = valid(Message) | invalid(List<Fault>) | unreadable(Text)

@@ -3,16 +3,16 @@
 // language is shown in its place. Verdicts are made without this module.
 part listing_rules
 
+import ./coverage { may_reach, reaches }
 import ./gists { Fullest, Gist, are_rated_alike, says_as_much }
 import ./known_codes { KnownCodes }
 import ./languages { Language, is_in }
 import ./lifecycle { is_in_effect }
 import ./messages { Info, Message }
+import ./placement { is_mapped }
 import ./shelters { Shelter }
-import ./situation {
-  Situation, Warning, comes_from, describes, is_doubtful_at, is_in_force, is_mapped, may_reach,
-  reaches,
-}
+import ./situation { Situation, describes, is_doubtful_at, is_in_force }
+import ./warnings { Warning, comes_from, warnings_of }
 
 // A warning, with what's asked about it at every shelter.
 data Version { warning: Warning, gist: Gist, is_unplaced: Bool }
@@ -38,7 +38,7 @@ fn Versions.new(message: Message, now: Moment, known: KnownCodes, language: Lang
     }
   }
 
-  all = situation.warnings_of(message, now).map(warning => Version(warning, known))
+  all = warnings_of(message, now).map(warning => Version(warning, known))
   mine = all.filter(one => is_in(one.warning.info, language))
   others = all.filter(one => not is_in(one.warning.info, language))
 

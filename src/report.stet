@@ -1,12 +1,15 @@
 // Lays out the report. Every list but the shelters is sorted, so that the order of the files
 // leaves no trace.
+import ./coverage { covers, has_shapes }
 import ./inbox { Entry }
 import ./known_codes { KnownCodes }
 import ./listing { Listing }
 import ./messages { Area, Severity }
+import ./placement { doubt_about }
 import ./shelters { Shelter }
-import ./situation { Situation, Verdict, Warning, covers, doubt_about, has_shapes }
+import ./situation { Situation, Verdict }
 import ./values { prose }
+import ./warnings { Warning }
 import ./wording { AsOf }
 
 // The lines about one warning.

@@ -1,109 +1,16 @@
 // What a feed means for a shelter: it's under a warning, it needs review, or it's clear.
-import ./geocodes { Geocode, Scheme, have_same_codes, leaves_empty, lists, lists_any }
+part situation_rules
+
+import ./coverage { may_reach, reaches }
+import ./geocodes { Geocode, Scheme, have_same_codes, leaves_empty, lists }
 import ./known_codes { KnownCodes }
 import ./lifecycle {
   ends, have_same_real_messages, is_in_effect, is_lost, is_real_warning, is_unsettled, stands,
 }
-import ./messages { Area, Info, Message, MessageId, Scope }
-import ./polygons { Flaw }
+import ./messages { Area, Info, Message, MessageId }
+import ./placement { is_mapped }
 import ./shelters { Shelter }
-
-// One info block that's in effect, with the message that it came in. A message's warnings share
-// its name.
-pub data Warning { id: Frozen<MessageId>, scope: Scope, info: Info }
-
-// Why an area may reach any shelter.
-pub type Doubt = no_shape | geocodes | no_radius | bad_polygon(Flaw)
-
-spec fn is_placed(area: Area, known: KnownCodes) -> Bool {
-  area.polygons.size + area.circles.size + area.geocodes.size > 0
-    and area.geocodes.all(code => known.has(code))
-    and area.circles.all(circle => circle.radius > 0)
-    and area.polygons.all(polygon => polygon.flaw is none)
-}
-
-pub spec fn is_mapped(info: Info, known: KnownCodes) -> Bool {
-  info.areas.size > 0 and every area in info.areas { is_placed(area, known) }
-}
-
-pub spec fn reaches(area: Area, shelter: Shelter) -> Bool {
-  (any polygon in area.polygons { polygon.covers(shelter.place) })
-    or (any circle in area.circles { circle.covers(shelter.place) })
-    or (area.polygons.size + area.circles.size == 0 and names(area, shelter))
-}
-
-spec fn names(area: Area, shelter: Shelter) -> Bool {
-  any code in area.geocodes { lists(shelter.codes, code) }
-}
-
-// Whether the area has a geocode in a scheme whose cell is empty for the shelter.
-spec fn might_name(area: Area, shelter: Shelter) -> Bool {
-  any code in area.geocodes { leaves_empty(shelter.codes, code.scheme) }
-}
-
-// Whether the info covers the shelter, or may apply to it.
-pub spec fn may_reach(info: Info, shelter: Shelter) -> Bool {
-  any area in info.areas {
-    reaches(area, shelter) or names(area, shelter) or might_name(area, shelter)
-  }
-}
-
-pub fn has_shapes(area: Area) -> Bool { not (area.polygons.is_empty() and area.circles.is_empty()) }
-
-pub fn doubt_about(area: Area, known: KnownCodes) -> Doubt? {
-  claim (result is none) == is_placed(area, known)
-
-  has_unknown = area.geocodes.any(code => not known.has(code))
-  if not has_shapes(area) and (has_unknown or area.geocodes.is_empty()) { return :no_shape }
-  for polygon in area.polygons {
-    if polygon.flaw is some(flaw) { return :bad_polygon(flaw) }
-  }
-
-  if area.circles.any(circle => circle.radius == 0) { return :no_radius }
-  if has_unknown { :geocodes } else { none }
-}
-
-pub fn covers(area: Area, shelter: Shelter) -> Bool {
-  claim result == reaches(area, shelter)
-
-  if not has_shapes(area) { return lists_any(shelter.codes, area.geocodes) }
-  area.polygons.any(polygon => polygon.covers(shelter.place))
-    or area.circles.any(circle => circle.covers(shelter.place))
-}
-
-pub fn Warning.covers(self, shelter: Shelter) -> Bool {
-  claim result == any area in @info.areas { reaches(area, shelter) }
-
-  @info.areas.any(area => covers(area, shelter))
-}
-
-// Why a warning may apply to a shelter, even if it doesn't cover it.
-pub type Suspicion = named | no_code(Frozen<Scheme>)
-
-pub fn Warning.suspicion_at(self, shelter: Shelter) -> Suspicion? {
-  claim (result is some(:named)) == any area in @info.areas { names(area, shelter) }
-  claim (result is not none)
-    == any area in @info.areas { names(area, shelter) or might_name(area, shelter) }
-
-  if @info.areas.any(area => lists_any(shelter.codes, area.geocodes)) { return :named }
-  for cell in shelter.codes {
-    if @info.areas.any(area => cell.is_missing_for(area.geocodes)) { return :no_code(cell.scheme) }
-  }
-
-  none
-}
-
-pub fn Warning.may_cover(self, shelter: Shelter) -> Bool {
-  claim result == may_reach(@info, shelter)
-
-  @covers(shelter) or @suspicion_at(shelter) is not none
-}
-
-pub fn Warning.is_on_the_map(self, known: KnownCodes) -> Bool {
-  claim result == is_mapped(@info, known)
-
-  not @info.areas.is_empty() and @info.areas.all(area => doubt_about(area, known) is none)
-}
+import ./warnings { Warning, comes_from, has_all_of, warnings_in }
 
 pub type Situation {
   pub readonly warnings: List<Warning>,
@@ -122,118 +29,32 @@ pub type Situation {
   pub readonly unsettled: List<Message>,
 }
 
-// Whether `warning` is an info that's in effect, from a message that stands.
-pub spec fn is_in_force(warning: Warning, feed: [Message], now: Moment) -> Bool {
-  is_in_effect(warning.info, now)
-    and any message in feed { stands(message, feed, now) and comes_from(warning, message) }
+pub type Verdict = alert | review | clear
+
+pub fn Situation.verdict(self, shelter: Shelter) -> Verdict {
+  claim (result is :alert) == any warning in @warnings { warning.covers(shelter) }
+  claim result is :alert or (result is :review) == (@needs_review() or @has_doubt_at(shelter))
+
+  if @warnings.any(warning => warning.covers(shelter)) { return :alert }
+  if @needs_review() or @has_doubt_at(shelter) { :review } else { :clear }
 }
 
-// The same, from a message whose ending isn't settled.
-pub spec fn may_still_apply(warning: Warning, feed: [Message], now: Moment) -> Bool {
-  is_in_effect(warning.info, now) and any message in feed {
-    is_unsettled(message, feed, now) and comes_from(warning, message)
-  }
+// Whether there's a doubt about every place.
+pub fn Situation.needs_review(self) -> Bool {
+  @rejected_files > 0
+    or @unplaced.size > 0
+    or @lingering_unplaced.size > 0
+    or @blank.size > 0
+    or @looped.size > 0
 }
 
-pub spec fn comes_from(warning: Warning, message: Message) -> Bool {
-  message.id == warning.id.value
-    and message.scope == warning.scope
-    and message.infos.has(warning.info)
-}
+// Whether a warning may apply to the shelter, or may still apply.
+pub fn Situation.has_doubt_at(self, shelter: Shelter) -> Bool {
+  claim result == is_doubtful_at(self, shelter)
 
-spec fn is_warned(shelter: Shelter, feed: [Message], now: Moment) -> Bool {
-  any warning: Warning {
-    is_in_force(warning, feed, now) and any area in warning.info.areas { reaches(area, shelter) }
-  }
-}
-
-spec fn may_be_warned(shelter: Shelter, feed: [Message], now: Moment) -> Bool {
-  any warning: Warning {
-    (is_in_force(warning, feed, now) or may_still_apply(warning, feed, now))
-      and may_reach(warning.info, shelter)
-  }
-}
-
-// Whether some message may apply to places that we can't name.
-spec fn is_in_doubt(feed: [Message], now: Moment, known: KnownCodes) -> Bool {
-  (any id: MessageId { is_blank(id, feed, now) or is_looped(id, feed, now) })
-    or any warning: Warning {
-      (is_in_force(warning, feed, now) or may_still_apply(warning, feed, now))
-        and not is_mapped(warning.info, known)
-    }
-}
-
-spec fn is_blank(id: MessageId, feed: [Message], now: Moment) -> Bool {
-  any message in feed {
-    message.id == id
-      and (stands(message, feed, now) or is_unsettled(message, feed, now))
-      and message.infos.size == 0
-  }
-}
-
-spec fn is_looped(id: MessageId, feed: [Message], now: Moment) -> Bool {
-  any message in feed {
-    message.id == id and is_lost(message, feed, now) and would_matter(message, now)
-  }
-}
-
-spec fn would_matter(message: Message, now: Moment) -> Bool {
-  message.infos.size == 0 or any info in message.infos { is_in_effect(info, now) }
-}
-
-// All that a Situation has to say about a feed of valid messages.
-pub spec fn describes(
-  found: Situation,
-  feed: [Message],
-  any_rejected: Bool,
-  now: Moment,
-  known: KnownCodes,
-) -> Bool {
-  (every warning: Warning {
-    found.warnings.has(warning) == is_in_force(warning, feed, now)
+  @lingering.any(warning => warning.may_cover(shelter)) or @warnings.any(warning => {
+    warning.suspicion_at(shelter) is not none and not warning.covers(shelter)
   })
-    and (every warning: Warning {
-      found.unplaced.has(warning)
-        == (found.warnings.has(warning) and not is_mapped(warning.info, known))
-    })
-    and (every warning: Warning {
-      found.lingering.has(warning) == may_still_apply(warning, feed, now)
-    })
-    and (every warning: Warning {
-      found.lingering_unplaced.has(warning)
-        == (found.lingering.has(warning) and not is_mapped(warning.info, known))
-    })
-    and (every id: MessageId {
-      found.ended_by_own_sender.has(id) == lifecycle.is_ended_by_own_sender(id, feed, now)
-    })
-    and (every id: MessageId { found.blank.has(id) == is_blank(id, feed, now) })
-    and (every id: MessageId { found.looped.has(id) == is_looped(id, feed, now) })
-    and has_messages_of(found, feed, now)
-    and found.needs_review() == (any_rejected or is_in_doubt(feed, now, known))
-    and every shelter: Shelter {
-      found.verdict(shelter) == right_verdict(shelter, feed, any_rejected, now, known)
-    }
-}
-
-spec fn has_messages_of(found: Situation, feed: [Message], now: Moment) -> Bool {
-  (every message: Message {
-    found.current.has(message) == (feed.has(message) and stands(message, feed, now))
-  })
-    and every message: Message {
-      found.unsettled.has(message) == (feed.has(message) and is_unsettled(message, feed, now))
-    }
-}
-
-spec fn right_verdict(
-  shelter: Shelter,
-  feed: [Message],
-  any_rejected: Bool,
-  now: Moment,
-  known: KnownCodes,
-) -> Verdict {
-  if is_warned(shelter, feed, now) { return :alert }
-  if may_be_warned(shelter, feed, now) { return :review }
-  if any_rejected or is_in_doubt(feed, now, known) { :review } else { :clear }
 }
 
 // `feed` has the valid messages.
@@ -292,230 +113,6 @@ pub fn Situation.new(
   found
 }
 
-// Whether `warnings` has each of the message's infos that's in effect.
-spec fn has_all_of(warnings: [Warning], message: Message, now: Moment) -> Bool {
-  every info in message.infos {
-    if is_in_effect(info, now) {
-      warnings.has(Warning { id: Frozen.of(message.id), scope: message.scope, info })
-    }
-  }
-}
-
-fn warnings_in(chosen: [Message], now: Moment) -> List<Warning> {
-  claim every message in chosen { has_all_of(result, message, now) }
-  claim every warning in result {
-    is_in_effect(warning.info, now) and any message in chosen { comes_from(warning, message) }
-  }
-
-  var warnings = List<Warning>()
-  for message in chosen { warnings.append(warnings_of(message, now)) }
-  warnings
-}
-
-pub fn warnings_of(message: Message, now: Moment) -> List<Warning> {
-  claim has_all_of(result, message, now)
-  claim every warning: Warning {
-    result.has(warning) == (is_in_effect(warning.info, now) and comes_from(warning, message))
-  }
-
-  var warnings = List<Warning>()
-  id = Frozen.of(message.id)
-  for info in message.infos {
-    if is_in_effect(info, now) { warnings.push(Warning { id, scope: message.scope, info }) }
-  }
-
-  warnings
-}
-
 fn blank_ids(chosen: [Message]) -> List<MessageId> {
   chosen.filter(message => message.infos.is_empty()).map(message => message.id)
-}
-
-// Whether there's a doubt about every place.
-pub fn Situation.needs_review(self) -> Bool {
-  @rejected_files > 0
-    or @unplaced.size > 0
-    or @lingering_unplaced.size > 0
-    or @blank.size > 0
-    or @looped.size > 0
-}
-
-// Whether a warning may apply to the shelter, or may still apply.
-pub fn Situation.has_doubt_at(self, shelter: Shelter) -> Bool {
-  claim result == is_doubtful_at(self, shelter)
-
-  @lingering.any(warning => warning.may_cover(shelter)) or @warnings.any(warning => {
-    warning.suspicion_at(shelter) is not none and not warning.covers(shelter)
-  })
-}
-
-pub spec fn is_doubtful_at(found: Situation, shelter: Shelter) -> Bool {
-  (any warning in found.lingering { may_reach(warning.info, shelter) })
-    or any warning in found.warnings {
-      may_reach(warning.info, shelter)
-        and not any area in warning.info.areas { reaches(area, shelter) }
-    }
-}
-
-pub type Verdict = alert | review | clear
-
-pub fn Situation.verdict(self, shelter: Shelter) -> Verdict {
-  claim (result is :alert) == any warning in @warnings { warning.covers(shelter) }
-  claim result is :alert or (result is :review) == (@needs_review() or @has_doubt_at(shelter))
-
-  if @warnings.any(warning => warning.covers(shelter)) { return :alert }
-  if @needs_review() or @has_doubt_at(shelter) { :review } else { :clear }
-}
-
-spec fn is_elsewhere(info: Info, shelter: Shelter, known: KnownCodes) -> Bool {
-  is_mapped(info, known) and not may_reach(info, shelter)
-}
-
-// Its own sender cancelled it, or replaced it by an update that has fully taken effect.
-spec fn is_withdrawn(message: Message, feed: [Message], now: Moment) -> Bool {
-  any other in feed {
-    ends(other, message.id, now)
-      and other.id.sender == message.id.sender
-      and (other.kind is :cancel or every next in other.infos { next.effective <= now })
-  }
-}
-
-// No shelter wrongly looks clear, and no warning just vanishes: every file was valid, and every
-// warning was withdrawn, or is known to be for another time or another place.
-pub proof fn clear_means_withdrawn(
-  feed: [Message],
-  rejected_files: Size,
-  now: Moment,
-  known: KnownCodes,
-  shelter: Shelter,
-) {
-  claim if Situation(feed, rejected_files, now, known).verdict(shelter) is :clear {
-    rejected_files == 0 and every message in feed {
-      if is_real_warning(message, now) and not is_withdrawn(message, feed, now) {
-        message.infos.size > 0 and every info in message.infos {
-          not is_in_effect(info, now) or is_elsewhere(info, shelter, known)
-        }
-      }
-    }
-  }
-}
-
-// No geocode is overlooked. If a shelter is clear, each one in a warning that hasn't been withdrawn
-// is known, doesn't name it, and isn't in a scheme that was left empty for it.
-pub proof fn clear_rules_out_every_geocode(
-  feed: [Message],
-  rejected_files: Size,
-  now: Moment,
-  known: KnownCodes,
-  shelter: Shelter,
-) {
-  claim if Situation(feed, rejected_files, now, known).verdict(shelter) is :clear {
-    every message in feed {
-      every info in message.infos {
-        if is_real_warning(message, now)
-            and not is_withdrawn(message, feed, now)
-            and is_in_effect(info, now) {
-          every area in info.areas {
-            every code in area.geocodes {
-              known.has(code)
-                and not lists(shelter.codes, code)
-                and not leaves_empty(shelter.codes, code.scheme)
-            }
-          }
-        }
-      }
-    }
-  }
-}
-
-// Listing more codes takes no alert away from a shelter, and nor does any change to what's known.
-pub proof fn codes_take_no_alert_away(
-  feed: [Message],
-  rejected_files: Size,
-  now: Moment,
-  known: KnownCodes,
-  shelter: Shelter,
-  new_known: KnownCodes,
-  new_shelter: Shelter,
-) {
-  require new_shelter.place == shelter.place
-  require every code: Geocode {
-    if lists(shelter.codes, code) { lists(new_shelter.codes, code) }
-  }
-
-  claim every warning in Situation(feed, rejected_files, now, known).warnings {
-    Situation(feed, rejected_files, now, new_known).warnings.has(warning)
-      and if warning.covers(shelter) { warning.covers(new_shelter) }
-  }
-}
-
-// The order of a shelter's columns and values doesn't change its verdict. The rest of the lists
-// only matter by which codes they make known, and known_codes.order_is_ignored covers that.
-pub proof fn same_codes_same_verdict(
-  feed: [Message],
-  rejected_files: Size,
-  now: Moment,
-  a_known: KnownCodes,
-  a: Shelter,
-  b_known: KnownCodes,
-  b: Shelter,
-) {
-  require a.place == b.place, have_same_codes(a.codes, b.codes)
-  require every code: Geocode { a_known.has(code) == b_known.has(code) }
-
-  claim Situation(feed, rejected_files, now, a_known).verdict(a)
-    == Situation(feed, rejected_files, now, b_known).verdict(b)
-
-  prove every code: Geocode { lists(a.codes, code) == lists(b.codes, code) }
-  prove every scheme: Scheme {
-    leaves_empty(a.codes, scheme) == leaves_empty(b.codes, scheme)
-  }
-
-  prove every area: Area { reaches(area, a) == reaches(area, b) }
-  prove every info: Info { may_reach(info, a) == may_reach(info, b) }
-  prove every info: Info { is_mapped(info, a_known) == is_mapped(info, b_known) }
-}
-
-// Whether both give every shelter the same verdict, from the same warnings and the same doubts.
-pub spec fn agree(a: Situation, b: Situation) -> Bool {
-  (every shelter: Shelter { a.verdict(shelter) == b.verdict(shelter) })
-    and (every warning: Warning { a.warnings.has(warning) == b.warnings.has(warning) })
-    and (every warning: Warning { a.unplaced.has(warning) == b.unplaced.has(warning) })
-    and (every warning: Warning { a.lingering.has(warning) == b.lingering.has(warning) })
-    and (every warning: Warning {
-      a.lingering_unplaced.has(warning) == b.lingering_unplaced.has(warning)
-    })
-    and (every id: MessageId {
-      a.ended_by_own_sender.has(id) == b.ended_by_own_sender.has(id)
-    })
-    and (every id: MessageId { a.blank.has(id) == b.blank.has(id) })
-    and (every id: MessageId { a.looped.has(id) == b.looped.has(id) })
-    and a.needs_review() == b.needs_review()
-}
-
-// Only the real messages matter, so neither their order, nor repeating some, nor adding drills
-// changes the answer.
-pub proof fn same_messages_same_answer(
-  found_a: Situation,
-  a: [Message],
-  found_b: Situation,
-  b: [Message],
-  any_rejected: Bool,
-  now: Moment,
-  known: KnownCodes,
-) {
-  require have_same_real_messages(a, b)
-  require describes(found_a, a, any_rejected, now, known),
-    describes(found_b, b, any_rejected, now, known)
-
-  claim agree(found_a, found_b)
-
-  lifecycle.only_real_messages_matter(a, b, now)
-  prove every warning: Warning { is_in_force(warning, a, now) == is_in_force(warning, b, now) }
-  prove every warning: Warning {
-    may_still_apply(warning, a, now) == may_still_apply(warning, b, now)
-  }
-
-  prove every id: MessageId { is_blank(id, a, now) == is_blank(id, b, now) }
-  prove every id: MessageId { is_looped(id, a, now) == is_looped(id, b, now) }
 }

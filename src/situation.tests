@@ -1,4 +1,5 @@
 import ./geo { Circle, Point }
+import ./messages { Scope }
 import ./polygons { Polygon }
 import ./samples { around_town, cell, flood, geocode, hour, id, message, no_codes, town }
 
