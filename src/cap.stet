@@ -1,4 +1,4 @@
-// Validates a CAP 1.2 file. It gives either a Message or all the faults, so an invalid message
+// Validates a CAP 1.2 file. It gives either a Message or a list of faults, so an invalid message
 // can't reach the rules.
 import unicode
 import ./encodings
@@ -53,7 +53,8 @@ fn read_alert(bytes: [u8]) -> Element {
   root
 }
 
-// Each method reads all of its element before it gives up, so that every fault is recorded.
+// Each method goes on past a fault, but some faults hide others. A shape gets only its first, and
+// references are only compared with a message whose identifier, sender and time could be read.
 type Reader { faults: List<Fault> = [] }
   claim every method { @faults.size >= old @faults.size }
 

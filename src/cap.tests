@@ -148,7 +148,7 @@ test "each element may be left out, repeated or moved only as the schema allows"
   }
 }
 
-test "all the faults are listed in order, with their places" {
+test "a file's faults are listed in order, with their places" {
   document = changed("circle", "37,-120", changed("status", "actual", changed("event", none)))
   expect faults_in(document) == """
     7:3: <status> is wrong: "actual" isn't one of Actual, Exercise, System, Test, Draft

@@ -77,15 +77,15 @@ proof fn bits_are_subset(a: u64, b: u64) {
 
 // The gists that were added, less any that another of them can replace. So any number of infos that
 // differ only in their words, areas and expiry take one comparison.
-pub type Fullest { gists: List<Gist> = [] }
+pub type FullestGists { gists: List<Gist> = [] }
 
-pub fn Fullest.new() -> Fullest {
+pub fn FullestGists.new() -> FullestGists {
   claim every other: Gist { not result.can_replace(other) }
 
-  Fullest {}
+  FullestGists {}
 }
 
-pub fn Fullest.add(edit self, gist: Gist) {
+pub fn FullestGists.add(edit self, gist: Gist) {
   claim every other: Gist {
     @can_replace(other) == ((old self).can_replace(other) or gist.can_replace(other))
   }
@@ -95,6 +95,6 @@ pub fn Fullest.add(edit self, gist: Gist) {
   @gists.push(gist)
 }
 
-pub fn Fullest.can_replace(self, other: Gist) -> Bool {
+pub fn FullestGists.can_replace(self, other: Gist) -> Bool {
   @gists.any(gist => gist.can_replace(other))
 }

@@ -79,7 +79,7 @@ pub proof fn same_files_same_answer(a: [Entry], b: [Entry], now: Moment, known: 
 }
 
 // A rejected file calls for review, but it never adds a warning or takes one away, and never
-// settles an ending or puts one in doubt.
+// settles or unsettles an ending.
 pub proof fn bad_files_neither_warn_nor_cancel(
   a: [Entry],
   b: [Entry],

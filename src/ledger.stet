@@ -10,7 +10,7 @@ type Ledger {
   as_of: AsOf,
   ended: Set<MessageId>,
   first_endings: Map<MessageId, Frozen<Ending>> = Map(),
-  versions: Map<MessageId, Set<Message>> = Map(),  // Only real messages.
+  namesakes: Map<MessageId, Set<Message>> = Map(),  // The real messages that have each name.
 }
 
 pub fn lines(entries: [Entry], as_of: AsOf) -> List<Text> {
@@ -29,7 +29,7 @@ fn Ledger.new(feed: [Message], as_of: AsOf) -> Ledger {
   for message in feed {
     if is_revision(message, as_of.now) { revisions.push(message) }
     if message.status is :actual {
-      ledger.versions.get_or_insert(message.id, Set()).add(without_categories(message))
+      ledger.namesakes.get_or_insert(message.id, Set()).add(without_categories(message))
     }
   }
 
@@ -81,14 +81,14 @@ fn Ledger.timing(self, message: Message) -> Text {
 
 fn Ledger.oddities(self, message: Message) -> List<Text> {
   var notes = List<Text>()
-  if message.status is :actual and @versions[message.id].size > 1 {
+  if message.status is :actual and @namesakes[message.id].size > 1 {
     notes.push("A different message has the same sender, identifier and time. Both count.")
   }
 
   if not is_revision(message, @as_of.now) { return notes }
   if message.references.is_empty() { notes.push("It names no earlier message, so it ends none.") }
   for id in message.references {
-    if not @versions.has(id) {
+    if not @namesakes.has(id) {
       notes.push("It names {@as_of.name(id)}, which isn't a real message in these files.")
     }
   }

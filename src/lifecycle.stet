@@ -60,7 +60,7 @@ pub fn is_in_effect(info: Info, now: Moment) -> Bool {
   if info.expires is some(end) { info.effective <= now < end } else { info.effective <= now }
 }
 
-// Whether `revision` puts an ending beyond doubt. It too may have expired or ended since.
+// Whether `revision` makes an ending final. It too may have expired or ended since.
 pub spec fn settles(revision: Message, id: MessageId, now: Moment) -> Bool {
   ends(revision, id, now)
     and revision.id.sender == id.sender
@@ -217,7 +217,7 @@ pub proof fn ended_stays_ended(feed: [Message], more: [Message], now: Moment, la
   claim every message in current_messages(more, later) { not ended_ids(feed, now).has(message.id) }
 }
 
-// Nor can they put a settled ending back in doubt.
+// Nor can they unsettle a settled ending.
 pub proof fn settled_stays_settled(feed: [Message], more: [Message], now: Moment, later: Moment) {
   require now <= later
   require every message in feed { more.has(message) }

@@ -4,12 +4,12 @@
 part listing_rules
 
 import ./coverage { may_reach, reaches }
-import ./gists { Fullest, Gist, are_rated_alike, says_as_much }
+import ./gists { FullestGists, Gist, are_rated_alike, says_as_much }
 import ./known_codes { KnownCodes }
 import ./languages { Language, is_in }
 import ./lifecycle { is_in_effect }
 import ./messages { Info, Message }
-import ./placement { is_mapped }
+import ./placement { is_placed }
 import ./shelters { Shelter }
 import ./situation { Situation, describes, is_doubtful_at, is_in_force }
 import ./warnings { Warning, comes_from, warnings_of }
@@ -18,7 +18,7 @@ import ./warnings { Warning, comes_from, warnings_of }
 data Version { warning: Warning, gist: Gist, is_unplaced: Bool }
 
 fn Version.new(warning: Warning, known: KnownCodes) -> Version {
-  Version { warning, gist: Gist(warning.info), is_unplaced: not warning.is_on_the_map(known) }
+  Version { warning, gist: Gist(warning.info), is_unplaced: not warning.is_placed(known) }
 }
 
 // Whether it raises a doubt about the shelter, under it or in "Needs review".
@@ -99,7 +99,7 @@ fn Versions.choose(
     result.has(warning) == is_chosen(self, warning, is_in_place, is_wanted)
   }
 
-  var shown = List<read Warning>(), counterparts = Fullest()
+  var shown = List<read Warning>(), counterparts = FullestGists()
   for at, mine in @mine {
     invariant every gist: Gist {
       counterparts.can_replace(gist)
@@ -196,7 +196,7 @@ pub fn Listing.maybes_at(self, shelter: Shelter) -> List<read Warning> {
   choose(
     @in_force,
     mine => mine.raises_doubt_at(shelter),
-    one => one.warning.suspicion_at(shelter) is not none and not one.warning.covers(shelter),
+    one => one.warning.why_may_apply(shelter) is not none and not one.warning.covers(shelter),
   )
 }
 
@@ -248,7 +248,7 @@ pub fn Listing.lingering_unplaced(self) -> List<read Warning> {
 }
 
 // Whether the shelter has a "May apply" or "May still apply" line.
-pub fn Listing.has_doubt_at(self, shelter: Shelter) -> Bool {
+pub fn Listing.shows_doubt_at(self, shelter: Shelter) -> Bool {
   claim every known: KnownCodes {
     if (every versions in @in_force { is_flagged_rightly(versions, known) })
         and every versions in @lingering { is_flagged_rightly(versions, known) } {

@@ -7,8 +7,8 @@ type Topic = covers(Shelter) | may_concern(Shelter) | unplaced
 spec fn fits(info: Info, topic: Topic, known: KnownCodes) -> Bool {
   match topic {
     :covers(shelter) => any area in info.areas { reaches(area, shelter) }
-    :may_concern(shelter) => may_reach(info, shelter) or not is_mapped(info, known)
-    :unplaced => not is_mapped(info, known)
+    :may_concern(shelter) => may_reach(info, shelter) or not is_placed(info, known)
+    :unplaced => not is_placed(info, known)
   }
 }
 
@@ -63,8 +63,8 @@ spec fn is_chosen(
 }
 
 spec fn is_flagged_rightly(versions: Versions, known: KnownCodes) -> Bool {
-  (every one in versions.mine { one.is_unplaced == not is_mapped(one.warning.info, known) })
-    and every one in versions.others { one.is_unplaced == not is_mapped(one.warning.info, known) }
+  (every one in versions.mine { one.is_unplaced == not is_placed(one.warning.info, known) })
+    and every one in versions.others { one.is_unplaced == not is_placed(one.warning.info, known) }
 }
 
 spec fn are_versions_of(
@@ -202,14 +202,14 @@ pub proof fn no_doubt_is_lost(
   require describes(found, feed, any_rejected, now, known)
 
   claim if found.verdict(shelter) is not :alert and not found.needs_review() {
-    Listing(found, now, known, language).has_doubt_at(shelter) == found.has_doubt_at(shelter)
+    Listing(found, now, known, language).shows_doubt_at(shelter) == found.has_doubt_at(shelter)
   }
 
   claim if language is none {
-    Listing(found, now, known, language).has_doubt_at(shelter) == found.has_doubt_at(shelter)
+    Listing(found, now, known, language).shows_doubt_at(shelter) == found.has_doubt_at(shelter)
   }
 
-  prove Listing(found, now, known, language).has_doubt_at(shelter)
+  prove Listing(found, now, known, language).shows_doubt_at(shelter)
     == keeps_doubt(found, shelter, now, known, language)
 
   doubts_are_kept(found, shelter, now, known, language)
@@ -258,9 +258,9 @@ proof fn doubts_are_kept(
 
   claim if is_doubtful_at(found, shelter)
       and (every warning in found.warnings {
-        is_mapped(warning.info, known) and not warning.covers(shelter)
+        is_placed(warning.info, known) and not warning.covers(shelter)
       })
-      and every warning in found.lingering { is_mapped(warning.info, known) } {
+      and every warning in found.lingering { is_placed(warning.info, known) } {
     keeps_doubt(found, shelter, now, known, language)
   }
 

@@ -76,8 +76,8 @@ fn print(lines: [Text]) {
 }
 
 // Whether the report has a "Needs review" section, or a "May apply" or "May still apply" line.
-spec fn has_doubts(listed: [Shelter], found: Situation, shown: Listing) -> Bool {
-  found.needs_review() or any shelter in listed { shown.has_doubt_at(shelter) }
+spec fn is_incomplete(listed: [Shelter], found: Situation, shown: Listing) -> Bool {
+  found.needs_review() or any shelter in listed { shown.shows_doubt_at(shelter) }
 }
 
 fn run(options: Options) -> u8 {
@@ -126,7 +126,7 @@ fn run(options: Options) -> u8 {
     last inbox.assess(_, _, _) returned found
       and last read_shelters(_) returned listed
       and last Listing.new(_, _, _, _) returned shown
-      and result == if has_doubts(listed, found, shown) { 1 } else { 0 }
+      and result == if is_incomplete(listed, found, shown) { 1 } else { 0 }
   }
 
   as_of = AsOf.parse(options.at) else fail Failure.bad_input(
@@ -142,7 +142,7 @@ fn run(options: Options) -> u8 {
   print(report.review_lines(entries, found, shown, as_of, known))
   print(report.fault_lines(entries))
   print(ledger.lines(entries, as_of))
-  if found.needs_review() or listed.any(shelter => shown.has_doubt_at(shelter)) { 1 } else { 0 }
+  if found.needs_review() or listed.any(shelter => shown.shows_doubt_at(shelter)) { 1 } else { 0 }
 }
 
 fn report_error(exit_code: u8, message: Str) -> u8 {

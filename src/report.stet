@@ -5,7 +5,7 @@ import ./inbox { Entry }
 import ./known_codes { KnownCodes }
 import ./listing { Listing }
 import ./messages { Area, Severity }
-import ./placement { doubt_about }
+import ./placement { why_unplaced }
 import ./shelters { Shelter }
 import ./situation { Situation, Verdict }
 import ./values { prose }
@@ -105,8 +105,8 @@ fn doubts_at(shelter: Shelter, found: Situation, shown: Listing, as_of: AsOf) ->
 }
 
 fn may_apply_line(warning: Warning, shelter: Shelter, as_of: AsOf) -> Text {
-  suspicion = warning.suspicion_at(shelter) else panic("a warning only may apply for a reason")
-  reason = match suspicion {
+  why = warning.why_may_apply(shelter) else panic("a warning only may apply for a reason")
+  reason = match why {
     :named => "its geocodes name this shelter, though its shapes don't cover it"
     :no_code(scheme) => "this shelter has no {scheme.spelling} code"
   }
@@ -142,7 +142,7 @@ pub fn review_lines(
 ) -> List<Text> {
   if not found.needs_review() { return [] }
   unplaced = worst_first(shown.unplaced().map(warning => {
-    reasons = warning.info.areas.filter_map(area => why_unplaced(area, known))
+    reasons = warning.info.areas.filter_map(area => unplaced_line(area, known))
     describe(warning, if reasons.is_empty() { ["It names no area."] } else { reasons }, as_of)
   }))
 
@@ -182,10 +182,10 @@ fn faults_of(entry: Entry) -> List<Text> {
   }
 }
 
-fn why_unplaced(area: Area, known: KnownCodes) -> Text? {
+fn unplaced_line(area: Area, known: KnownCodes) -> Text? {
   unknown = area.geocodes.filter(code => not known.has(code))
   codes = unknown.map(code => "{prose(code.scheme.spelling)} {prose(code.value)}").join(", ")
-  reason = match try doubt_about(area, known) {
+  reason = match try why_unplaced(area, known) {
     :no_shape if area.geocodes.is_empty() => "has no polygon or circle"
     :no_shape => "has only geocodes ({codes})"
     :geocodes => "has geocodes that may reach beyond its shapes ({codes})"

@@ -142,15 +142,15 @@ test "a warning may apply to a shelter that it names, or that has no code in its
     == ["    Area: County (by geocode)"]
 }
 
-test "each kind of doubt is explained" {
+test "each reason that an area can't be placed is explained" {
   bare = Area { ..around_town(), circles: [] }
   dot = Area { ..bare, circles: [geo.Circle { center: town, radius: 0 }] }
   flat = Area { ..bare, polygons: [polygons.Polygon([town, town])] }
   coded = Area { ..around_town(), geocodes: [geocode("SAME", "1")] }
-  expect why_unplaced(bare, no_codes) == `Area "Town" has no polygon or circle.`
-  expect why_unplaced(dot, no_codes) == `Area "Town" has a circle with no radius.`
-  expect why_unplaced(flat, no_codes) == `Area "Town" has a polygon that encloses nothing.`
-  expect why_unplaced(coded, no_codes)
+  expect unplaced_line(bare, no_codes) == `Area "Town" has no polygon or circle.`
+  expect unplaced_line(dot, no_codes) == `Area "Town" has a circle with no radius.`
+  expect unplaced_line(flat, no_codes) == `Area "Town" has a polygon that encloses nothing.`
+  expect unplaced_line(coded, no_codes)
     == `Area "Town" has geocodes that may reach beyond its shapes (SAME 1).`
   nowhere = Message { ..message(:alert, id("a", 1)), infos: [Info { ..flood(hour(1)), areas: [] }] }
   expect report_on([nowhere]).contains("\n    It names no area.\n")

@@ -8,7 +8,7 @@ import ./lifecycle {
   ends, have_same_real_messages, is_in_effect, is_lost, is_real_warning, is_unsettled, stands,
 }
 import ./messages { Area, Info, Message, MessageId }
-import ./placement { is_mapped }
+import ./placement { is_placed }
 import ./shelters { Shelter }
 import ./warnings { Warning, comes_from, has_all_of, warnings_in }
 
@@ -39,7 +39,7 @@ pub fn Situation.verdict(self, shelter: Shelter) -> Verdict {
   if @needs_review() or @has_doubt_at(shelter) { :review } else { :clear }
 }
 
-// Whether there's a doubt about every place.
+// Whether something needs review that may apply to any shelter.
 pub fn Situation.needs_review(self) -> Bool {
   @rejected_files > 0
     or @unplaced.size > 0
@@ -48,12 +48,12 @@ pub fn Situation.needs_review(self) -> Bool {
     or @looped.size > 0
 }
 
-// Whether a warning may apply to the shelter, or may still apply.
+// A doubt is a warning that may apply to a shelter, or may still apply.
 pub fn Situation.has_doubt_at(self, shelter: Shelter) -> Bool {
   claim result == is_doubtful_at(self, shelter)
 
   @lingering.any(warning => warning.may_cover(shelter)) or @warnings.any(warning => {
-    warning.suspicion_at(shelter) is not none and not warning.covers(shelter)
+    warning.why_may_apply(shelter) is not none and not warning.covers(shelter)
   })
 }
 
@@ -84,9 +84,9 @@ pub fn Situation.new(
   })
 
   found = Situation {
-    unplaced: warnings.filter(warning => not warning.is_on_the_map(known)),
+    unplaced: warnings.filter(warning => not warning.is_placed(known)),
     warnings,
-    lingering_unplaced: lingering.filter(warning => not warning.is_on_the_map(known)),
+    lingering_unplaced: lingering.filter(warning => not warning.is_placed(known)),
     lingering,
     ended_by_own_sender: lifecycle.ids_ended_by_own_sender(feed, now),
     blank: blank_ids(current) + blank_ids(unsettled),
@@ -108,7 +108,7 @@ pub fn Situation.new(
   prove every id: MessageId { found.blank.has(id) == is_blank(id, feed, now) }
   prove every id: MessageId { found.looped.has(id) == is_looped(id, feed, now) }
   prove found.looped.size == 0 or is_looped(found.looped[0], feed, now)
-  prove found.needs_review() == (rejected_files > 0 or is_in_doubt(feed, now, known))
+  prove found.needs_review() == (rejected_files > 0 or calls_for_review(feed, now, known))
 
   found
 }

@@ -28,11 +28,11 @@ spec fn may_be_warned(shelter: Shelter, feed: [Message], now: Moment) -> Bool {
 }
 
 // Whether some message may apply to places that we can't name.
-spec fn is_in_doubt(feed: [Message], now: Moment, known: KnownCodes) -> Bool {
+spec fn calls_for_review(feed: [Message], now: Moment, known: KnownCodes) -> Bool {
   (any id: MessageId { is_blank(id, feed, now) or is_looped(id, feed, now) })
     or any warning: Warning {
       (is_in_force(warning, feed, now) or may_still_apply(warning, feed, now))
-        and not is_mapped(warning.info, known)
+        and not is_placed(warning.info, known)
     }
 }
 
@@ -67,14 +67,14 @@ pub spec fn describes(
   })
     and (every warning: Warning {
       found.unplaced.has(warning)
-        == (found.warnings.has(warning) and not is_mapped(warning.info, known))
+        == (found.warnings.has(warning) and not is_placed(warning.info, known))
     })
     and (every warning: Warning {
       found.lingering.has(warning) == may_still_apply(warning, feed, now)
     })
     and (every warning: Warning {
       found.lingering_unplaced.has(warning)
-        == (found.lingering.has(warning) and not is_mapped(warning.info, known))
+        == (found.lingering.has(warning) and not is_placed(warning.info, known))
     })
     and (every id: MessageId {
       found.ended_by_own_sender.has(id) == lifecycle.is_ended_by_own_sender(id, feed, now)
@@ -82,7 +82,7 @@ pub spec fn describes(
     and (every id: MessageId { found.blank.has(id) == is_blank(id, feed, now) })
     and (every id: MessageId { found.looped.has(id) == is_looped(id, feed, now) })
     and has_messages_of(found, feed, now)
-    and found.needs_review() == (any_rejected or is_in_doubt(feed, now, known))
+    and found.needs_review() == (any_rejected or calls_for_review(feed, now, known))
     and every shelter: Shelter {
       found.verdict(shelter) == right_verdict(shelter, feed, any_rejected, now, known)
     }
@@ -106,7 +106,7 @@ spec fn right_verdict(
 ) -> Verdict {
   if is_warned(shelter, feed, now) { return :alert }
   if may_be_warned(shelter, feed, now) { return :review }
-  if any_rejected or is_in_doubt(feed, now, known) { :review } else { :clear }
+  if any_rejected or calls_for_review(feed, now, known) { :review } else { :clear }
 }
 
 pub spec fn is_doubtful_at(found: Situation, shelter: Shelter) -> Bool {
@@ -118,7 +118,7 @@ pub spec fn is_doubtful_at(found: Situation, shelter: Shelter) -> Bool {
 }
 
 spec fn is_elsewhere(info: Info, shelter: Shelter, known: KnownCodes) -> Bool {
-  is_mapped(info, known) and not may_reach(info, shelter)
+  is_placed(info, known) and not may_reach(info, shelter)
 }
 
 // Its own sender cancelled it, or replaced it by an update that has fully taken effect.
@@ -223,10 +223,10 @@ pub proof fn same_codes_same_verdict(
 
   prove every area: Area { reaches(area, a) == reaches(area, b) }
   prove every info: Info { may_reach(info, a) == may_reach(info, b) }
-  prove every info: Info { is_mapped(info, a_known) == is_mapped(info, b_known) }
+  prove every info: Info { is_placed(info, a_known) == is_placed(info, b_known) }
 }
 
-// Whether both give every shelter the same verdict, from the same warnings and the same doubts.
+// Whether both give every shelter the same verdict, and have the same warnings and messages.
 pub spec fn agree(a: Situation, b: Situation) -> Bool {
   (every shelter: Shelter { a.verdict(shelter) == b.verdict(shelter) })
     and (every warning: Warning { a.warnings.has(warning) == b.warnings.has(warning) })

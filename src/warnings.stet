@@ -4,7 +4,7 @@ import ./geocodes { Scheme, lists_any }
 import ./known_codes { KnownCodes }
 import ./lifecycle { is_in_effect }
 import ./messages { Info, Message, MessageId, Scope }
-import ./placement { doubt_about, is_mapped }
+import ./placement { is_placed, why_unplaced }
 import ./shelters { Shelter }
 
 // One info block that's in effect, with the message that it came in. A message's warnings share
@@ -18,9 +18,9 @@ pub fn Warning.covers(self, shelter: Shelter) -> Bool {
 }
 
 // Why a warning may apply to a shelter, even if it doesn't cover it.
-pub type Suspicion = named | no_code(Frozen<Scheme>)
+pub type MayApplyReason = named | no_code(Frozen<Scheme>)
 
-pub fn Warning.suspicion_at(self, shelter: Shelter) -> Suspicion? {
+pub fn Warning.why_may_apply(self, shelter: Shelter) -> MayApplyReason? {
   claim (result is some(:named)) == any area in @info.areas { names(area, shelter) }
   claim (result is not none)
     == any area in @info.areas { names(area, shelter) or might_name(area, shelter) }
@@ -36,13 +36,13 @@ pub fn Warning.suspicion_at(self, shelter: Shelter) -> Suspicion? {
 pub fn Warning.may_cover(self, shelter: Shelter) -> Bool {
   claim result == may_reach(@info, shelter)
 
-  @covers(shelter) or @suspicion_at(shelter) is not none
+  @covers(shelter) or @why_may_apply(shelter) is not none
 }
 
-pub fn Warning.is_on_the_map(self, known: KnownCodes) -> Bool {
-  claim result == is_mapped(@info, known)
+pub fn Warning.is_placed(self, known: KnownCodes) -> Bool {
+  claim result == is_placed(@info, known)
 
-  not @info.areas.is_empty() and @info.areas.all(area => doubt_about(area, known) is none)
+  not @info.areas.is_empty() and @info.areas.all(area => why_unplaced(area, known) is none)
 }
 
 pub spec fn comes_from(warning: Warning, message: Message) -> Bool {
