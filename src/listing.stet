@@ -9,60 +9,67 @@ import ./known_codes { KnownCodes }
 import ./languages { Language, is_in }
 import ./lifecycle { is_in_effect }
 import ./messages { Info, Message }
-import ./placement { is_placed }
 import ./shelters { Shelter }
 import ./situation { Situation, describes, is_doubtful_at, is_in_force }
 import ./warnings { Warning, comes_from, warnings_of }
 
-// A warning, with what's asked about it at every shelter.
-data Version { warning: Warning, gist: Gist, is_unplaced: Bool }
+// A part of the report that lists warnings. The last two are under "Needs review".
+pub type Topic =
+  | alerts(read Shelter)
+  | may_apply(read Shelter)
+  | may_still_apply(read Shelter)
+  | unplaced
+  | lingering_unplaced
 
-fn Version.new(warning: Warning, known: KnownCodes) -> Version {
-  Version { warning, gist: Gist(warning.info), is_unplaced: not warning.is_placed(known) }
+fn Topic.is_about_lingering(self) -> Bool { self is :may_still_apply(_) | :lingering_unplaced }
+
+// Whether the warning is listed here, unless it's left out for its language.
+fn Topic.lists(self, warning: Warning) -> Bool {
+  claim result == belongs(warning, self)
+
+  match self {
+    :alerts(shelter) => warning.covers(shelter)
+    :may_apply(shelter) =>
+      warning.why_may_apply(shelter) is not none and not warning.covers(shelter)
+    :may_still_apply(shelter) => warning.may_cover(shelter)
+    :unplaced | :lingering_unplaced => not warning.is_placed
+  }
 }
 
-// Whether it raises a doubt about the shelter, under it or in "Needs review".
-fn Version.raises_doubt_at(self, shelter: Shelter) -> Bool {
-  @is_unplaced or @warning.may_cover(shelter)
+// Whether a counterpart can take a warning's place here. For a doubt, it may do that from another
+// part of the report, as one of the shelter's alerts or under "Needs review".
+fn Topic.accepts(self, counterpart: Warning) -> Bool {
+  claim result == is_in_place(counterpart, self)
+
+  match self {
+    :may_apply(shelter) | :may_still_apply(shelter) =>
+      not counterpart.is_placed or counterpart.may_cover(shelter)
+    :alerts(_) | :unplaced | :lingering_unplaced => @lists(counterpart)
+  }
 }
+
+// A warning that may be shown, with the gist that's compared at every shelter.
+data Candidate { warning: Warning, gist: Gist }
 
 // The warnings of one message, in the reader's language and in any other.
-data Versions { mine: List<Version>, others: List<Version> }
+data ByLanguage { mine: List<Candidate>, others: List<Candidate> }
 
-fn Versions.new(message: Message, now: Moment, known: KnownCodes, language: Language?) -> Versions {
-  claim is_flagged_rightly(result, known)
+fn ByLanguage.new(
+  message: Message,
+  now: Moment,
+  known: KnownCodes,
+  language: Language?,
+) -> ByLanguage {
   claim every topic: Topic {
     every warning: Warning {
-      offers(result, warning, topic, known)
-        == is_kept(warning, message, topic, now, known, language)
+      offers(result, warning, topic) == is_kept(warning, message, topic, now, known, language)
     }
   }
 
-  all = warnings_of(message, now).map(warning => Version(warning, known))
+  all = warnings_of(message, now, known)
+    .map(warning => Candidate { warning, gist: Gist(warning.info) })
   mine = all.filter(one => is_in(one.warning.info, language))
   others = all.filter(one => not is_in(one.warning.info, language))
-
-  prove every one in all {
-    one.gist == Gist(one.warning.info)
-      and comes_from(one.warning, message)
-      and is_in_effect(one.warning.info, now)
-  }
-
-  prove every warning: Warning {
-    if comes_from(warning, message) and is_in_effect(warning.info, now) {
-      if is_in(warning.info, language) {
-        any one in mine { one.warning == warning }
-      } else {
-        any one in others { one.warning == warning }
-      }
-    }
-  }
-
-  prove every info in message.infos {
-    if is_in_effect(info, now) and is_in(info, language) {
-      any one in mine { one.warning.info == info }
-    }
-  }
 
   prove every a: Info {
     every b: Info {
@@ -72,49 +79,30 @@ fn Versions.new(message: Message, now: Moment, known: KnownCodes, language: Lang
     gists.gists_compare_as_infos_do(a, b)
   }
 
-  Versions { mine, others }
+  ByLanguage { mine, others }
 }
 
-fn versions_in(
-  chosen: [Message],
-  now: Moment,
-  known: KnownCodes,
-  language: Language?,
-) -> List<Versions> {
-  claim are_versions_of(result, chosen, now, known, language)
-
-  chosen.map(message => Versions(message, now, known, language))
-}
-
-// The wanted warnings, except where one in the reader's language `is_in_place` and can replace
-// them. `is_in_place` has to hold of any that's wanted.
-fn Versions.choose(
-  self,
-  is_in_place: fn(Version) -> Bool,
-  is_wanted: fn(Version) -> Bool,
-) -> List<read Warning> {
+fn ByLanguage.choose(self, topic: Topic) -> List<read Warning> {
   from self
 
-  claim every warning: Warning {
-    result.has(warning) == is_chosen(self, warning, is_in_place, is_wanted)
-  }
+  claim every warning: Warning { result.has(warning) == offers(self, warning, topic) }
 
   var shown = List<read Warning>(), counterparts = FullestGists()
   for at, mine in @mine {
     invariant every gist: Gist {
-      counterparts.can_replace(gist)
-        == any one in @mine[..at] { is_in_place(one) and one.gist.can_replace(gist) }
-    }
-
-    invariant every warning: Warning {
-      shown.has(warning) == any one in @mine[..at] {
-        one.warning == warning and is_in_place(one) and is_wanted(one)
+      counterparts.can_replace(gist) == any one in @mine[..at] {
+        is_in_place(one.warning, topic) and one.gist.can_replace(gist)
       }
     }
 
-    if not is_in_place(mine) { continue }
+    invariant every warning: Warning {
+      shown.has(warning)
+        == (belongs(warning, topic) and any one in @mine[..at] { one.warning == warning })
+    }
+
+    if not topic.accepts(mine.warning) { continue }
     counterparts.add(mine.gist)
-    if is_wanted(mine) { shown.push(mine.warning) }
+    if topic.lists(mine.warning) { shown.push(mine.warning) }
   }
 
   spec in_mine = shown
@@ -122,34 +110,21 @@ fn Versions.choose(
     invariant every warning: Warning {
       shown.has(warning)
         == (in_mine.has(warning) or any one in @others[..at] {
-          one.warning == warning and not counterparts.can_replace(one.gist) and is_wanted(one)
+          one.warning == warning
+            and not counterparts.can_replace(one.gist)
+            and belongs(warning, topic)
         })
     }
 
-    if not counterparts.can_replace(other.gist) and is_wanted(other) { shown.push(other.warning) }
+    if not counterparts.can_replace(other.gist) and topic.lists(other.warning) {
+      shown.push(other.warning)
+    }
   }
 
   shown
 }
 
-fn choose(
-  all: [Versions],
-  is_in_place: fn(Version) -> Bool,
-  is_wanted: fn(Version) -> Bool,
-) -> List<read Warning> {
-  from all
-
-  claim every warning: Warning {
-    result.has(warning)
-      == any versions in all { is_chosen(versions, warning, is_in_place, is_wanted) }
-  }
-
-  var shown = List<read Warning>()
-  for versions in all { shown.append(versions.choose(is_in_place, is_wanted)) }
-  shown
-}
-
-pub type Listing { in_force: List<Versions>, lingering: List<Versions> }
+pub type Listing { in_force: List<ByLanguage>, lingering: List<ByLanguage> }
 
 pub fn Listing.new(
   found: Situation,
@@ -158,111 +133,31 @@ pub fn Listing.new(
   language: Language?,
 ) -> Listing {
   Listing {
-    in_force: versions_in(found.current, now, known, language),
-    lingering: versions_in(found.unsettled, now, known, language),
+    in_force: found.current.map(message => ByLanguage(message, now, known, language)),
+    lingering: found.unsettled.map(message => ByLanguage(message, now, known, language)),
   }
 }
 
-pub fn Listing.alerts_at(self, shelter: Shelter) -> List<read Warning> {
+pub fn Listing.warnings(self, topic: Topic) -> List<read Warning> {
   from self
 
-  claim every known: KnownCodes {
-    every warning: Warning {
-      result.has(warning)
-        == any versions in @in_force { offers(versions, warning, :covers(shelter), known) }
-    }
+  claim every warning: Warning { result.has(warning) == is_offered(self, warning, topic) }
+
+  var shown = List<read Warning>()
+  for message in if topic.is_about_lingering() { @lingering } else { @in_force } {
+    shown.append(message.choose(topic))
   }
 
-  choose(@in_force, mine => mine.warning.covers(shelter), one => one.warning.covers(shelter))
-}
-
-// The warnings that may apply to the shelter, but don't cover it.
-pub fn Listing.maybes_at(self, shelter: Shelter) -> List<read Warning> {
-  from self
-
-  claim every known: KnownCodes {
-    every warning: Warning {
-      if every versions in @in_force { is_flagged_rightly(versions, known) } {
-        result.has(warning)
-          == (warning.may_cover(shelter)
-            and not warning.covers(shelter)
-            and any versions in @in_force {
-              offers(versions, warning, :may_concern(shelter), known)
-            })
-      }
-    }
-  }
-
-  choose(
-    @in_force,
-    mine => mine.raises_doubt_at(shelter),
-    one => one.warning.why_may_apply(shelter) is not none and not one.warning.covers(shelter),
-  )
-}
-
-pub fn Listing.lingering_at(self, shelter: Shelter) -> List<read Warning> {
-  from self
-
-  claim every known: KnownCodes {
-    every warning: Warning {
-      if every versions in @lingering { is_flagged_rightly(versions, known) } {
-        result.has(warning)
-          == (warning.may_cover(shelter) and any versions in @lingering {
-            offers(versions, warning, :may_concern(shelter), known)
-          })
-      }
-    }
-  }
-
-  choose(@lingering, mine => mine.raises_doubt_at(shelter), one => one.warning.may_cover(shelter))
-}
-
-pub fn Listing.unplaced(self) -> List<read Warning> {
-  from self
-
-  claim every known: KnownCodes {
-    every warning: Warning {
-      if every versions in @in_force { is_flagged_rightly(versions, known) } {
-        result.has(warning)
-          == any versions in @in_force { offers(versions, warning, :unplaced, known) }
-      }
-    }
-  }
-
-  choose(@in_force, mine => mine.is_unplaced, one => one.is_unplaced)
-}
-
-pub fn Listing.lingering_unplaced(self) -> List<read Warning> {
-  from self
-
-  claim every known: KnownCodes {
-    every warning: Warning {
-      if every versions in @lingering { is_flagged_rightly(versions, known) } {
-        result.has(warning)
-          == any versions in @lingering { offers(versions, warning, :unplaced, known) }
-      }
-    }
-  }
-
-  choose(@lingering, mine => mine.is_unplaced, one => one.is_unplaced)
+  shown
 }
 
 // Whether the shelter has a "May apply" or "May still apply" line.
 pub fn Listing.shows_doubt_at(self, shelter: Shelter) -> Bool {
-  claim every known: KnownCodes {
-    if (every versions in @in_force { is_flagged_rightly(versions, known) })
-        and every versions in @lingering { is_flagged_rightly(versions, known) } {
-      result == any warning: Warning {
-        warning.may_cover(shelter)
-          and ((any versions in @lingering {
-            offers(versions, warning, :may_concern(shelter), known)
-          })
-            or (not warning.covers(shelter) and any versions in @in_force {
-              offers(versions, warning, :may_concern(shelter), known)
-            }))
-      }
-    }
+  claim result == any warning: Warning {
+    is_offered(self, warning, :may_still_apply(shelter))
+      or is_offered(self, warning, :may_apply(shelter))
   }
 
-  not @lingering_at(shelter).is_empty() or not @maybes_at(shelter).is_empty()
+  not @warnings(:may_still_apply(shelter)).is_empty()
+    or not @warnings(:may_apply(shelter)).is_empty()
 }

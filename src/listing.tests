@@ -24,7 +24,7 @@ fn events(warnings: [read Warning]) -> List<Text> {
   warnings.map(warning => warning.info.event).sorted()
 }
 
-fn alerts(feed: [Message]) -> List<Text> { events(in_english(feed).alerts_at(gym())) }
+fn alerts(feed: [Message]) -> List<Text> { events(in_english(feed).warnings(:alerts(gym()))) }
 
 test "a translation is left out, even if it has more areas and ends sooner" {
   wider = Info { ..french, areas: [far_away, around_town()], expires: hour(9) }
@@ -90,7 +90,11 @@ fn bilingual(mine: Reach, other: Reach) -> Message {
 // The gym's alerts, what may apply to it, and what needs review.
 fn in_force(mine: Reach, other: Reach) -> Text {
   shown = in_english([bilingual(mine, other)])
-  parts = [shown.alerts_at(gym()), shown.maybes_at(gym()), shown.unplaced()]
+  parts = [
+    shown.warnings(:alerts(gym())),
+    shown.warnings(:may_apply(gym())),
+    shown.warnings(:unplaced),
+  ]
   parts.map(part => events(part).join(" ")).join("|")
 }
 
@@ -113,7 +117,7 @@ test in_force {
 fn ended(mine: Reach, other: Reach) -> Text {
   cancel = message(:cancel, MessageId { ..id("c", 2), sender: "city" }, [id("a", 1)])
   shown = in_english([bilingual(mine, other), cancel])
-  "{events(shown.lingering_at(gym())).join(" ")}|{events(shown.lingering_unplaced()).join(" ")}"
+  "{events(shown.warnings(:may_still_apply(gym()))).join(" ")}|{events(shown.warnings(:lingering_unplaced)).join(" ")}"
 }
 
 test ended {

@@ -1,14 +1,25 @@
 // What a listing has to show, and the proofs that it does. Nothing here runs.
 part of listing
 
-// What a part of the report says of a warning.
-type Topic = covers(Shelter) | may_concern(Shelter) | unplaced
+spec fn is_over(warning: Warning, shelter: Shelter) -> Bool {
+  any area in warning.info.areas { reaches(area, shelter) }
+}
 
-spec fn fits(info: Info, topic: Topic, known: KnownCodes) -> Bool {
+spec fn belongs(warning: Warning, topic: Topic) -> Bool {
   match topic {
-    :covers(shelter) => any area in info.areas { reaches(area, shelter) }
-    :may_concern(shelter) => may_reach(info, shelter) or not is_placed(info, known)
-    :unplaced => not is_placed(info, known)
+    :alerts(shelter) => is_over(warning, shelter)
+    :may_apply(shelter) => may_reach(warning.info, shelter) and not is_over(warning, shelter)
+    :may_still_apply(shelter) => may_reach(warning.info, shelter)
+    :unplaced | :lingering_unplaced => not warning.is_placed
+  }
+}
+
+spec fn is_in_place(mine: Warning, topic: Topic) -> Bool {
+  match topic {
+    :alerts(shelter) => is_over(mine, shelter)
+    :may_apply(shelter) | :may_still_apply(shelter) =>
+      may_reach(mine.info, shelter) or not mine.is_placed
+    :unplaced | :lingering_unplaced => not mine.is_placed
   }
 }
 
@@ -20,7 +31,7 @@ spec fn is_counterpart(mine: Info, other: Info, now: Moment, language: Language?
     and says_as_much(mine, other)
 }
 
-// Whether the warning fits the topic, and no counterpart in its message does.
+// Whether the warning belongs under the topic, and no counterpart in its message is in its place.
 spec fn is_kept(
   warning: Warning,
   message: Message,
@@ -29,56 +40,41 @@ spec fn is_kept(
   known: KnownCodes,
   language: Language?,
 ) -> Bool {
-  comes_from(warning, message)
+  comes_from(warning, message, known)
     and is_in_effect(warning.info, now)
-    and fits(warning.info, topic, known)
-    and not any mine in message.infos {
-      is_counterpart(mine, warning.info, now, language) and fits(mine, topic, known)
+    and belongs(warning, topic)
+    and not any mine: Warning {
+      comes_from(mine, message, known)
+        and is_counterpart(mine.info, warning.info, now, language)
+        and is_in_place(mine, topic)
     }
 }
 
-spec fn offers(versions: Versions, warning: Warning, topic: Topic, known: KnownCodes) -> Bool {
-  fits(warning.info, topic, known)
-    and ((any mine in versions.mine { mine.warning == warning }) or any other in versions.others {
-      other.warning == warning and not any mine in versions.mine {
-        fits(mine.warning.info, topic, known) and mine.gist.can_replace(other.gist)
+spec fn offers(message: ByLanguage, warning: Warning, topic: Topic) -> Bool {
+  belongs(warning, topic)
+    and ((any mine in message.mine { mine.warning == warning }) or any other in message.others {
+      other.warning == warning and not any mine in message.mine {
+        is_in_place(mine.warning, topic) and mine.gist.can_replace(other.gist)
       }
     })
 }
 
-spec fn is_chosen(
-  versions: Versions,
-  warning: Warning,
-  is_in_place: fn(Version) -> Bool,
-  is_wanted: fn(Version) -> Bool,
-) -> Bool {
-  (any mine in versions.mine {
-    mine.warning == warning and is_in_place(mine) and is_wanted(mine)
-  })
-    or any other in versions.others {
-      other.warning == warning and is_wanted(other) and not any mine in versions.mine {
-        is_in_place(mine) and mine.gist.can_replace(other.gist)
-      }
+spec fn is_offered(shown: Listing, warning: Warning, topic: Topic) -> Bool {
+  match topic {
+    :alerts(_) | :may_apply(_) | :unplaced => any message in shown.in_force {
+      offers(message, warning, topic)
     }
+    :may_still_apply(_) | :lingering_unplaced => any message in shown.lingering {
+      offers(message, warning, topic)
+    }
+  }
 }
 
-spec fn is_flagged_rightly(versions: Versions, known: KnownCodes) -> Bool {
-  (every one in versions.mine { one.is_unplaced == not is_placed(one.warning.info, known) })
-    and every one in versions.others { one.is_unplaced == not is_placed(one.warning.info, known) }
-}
-
-spec fn are_versions_of(
-  all: [Versions],
-  chosen: [Message],
-  now: Moment,
-  known: KnownCodes,
-  language: Language?,
-) -> Bool {
-  (every versions in all { is_flagged_rightly(versions, known) }) and every topic: Topic {
-    every warning: Warning {
-      (any versions in all { offers(versions, warning, topic, known) })
-        == any message in chosen { is_kept(warning, message, topic, now, known, language) }
-    }
+// Whether the message's warnings are those that the topic is about.
+spec fn is_source(message: Message, topic: Topic, feed: [Message], now: Moment) -> Bool {
+  match topic {
+    :alerts(_) | :may_apply(_) | :unplaced => lifecycle.stands(message, feed, now)
+    :may_still_apply(_) | :lingering_unplaced => lifecycle.is_unsettled(message, feed, now)
   }
 }
 
@@ -86,55 +82,18 @@ spec fn are_versions_of(
 // their place.
 pub proof fn only_translations_are_left_out(
   found: Situation,
+  feed: [Message],
+  any_rejected: Bool,
   now: Moment,
   known: KnownCodes,
   language: Language?,
-  shelter: Shelter,
+  topic: Topic,
   warning: Warning,
 ) {
-  claim Listing(found, now, known, language).alerts_at(shelter).has(warning)
-    == any message in found.current {
-      is_kept(warning, message, :covers(shelter), now, known, language)
-    }
+  require describes(found, feed, any_rejected, now, known)
 
-  claim Listing(found, now, known, language).maybes_at(shelter).has(warning)
-    == (warning.may_cover(shelter)
-      and not warning.covers(shelter)
-      and any message in found.current {
-        is_kept(warning, message, :may_concern(shelter), now, known, language)
-      })
-
-  claim Listing(found, now, known, language).lingering_at(shelter).has(warning)
-    == (warning.may_cover(shelter) and any message in found.unsettled {
-      is_kept(warning, message, :may_concern(shelter), now, known, language)
-    })
-
-  claim Listing(found, now, known, language).unplaced().has(warning)
-    == any message in found.current { is_kept(warning, message, :unplaced, now, known, language) }
-
-  claim Listing(found, now, known, language).lingering_unplaced().has(warning)
-    == any message in found.unsettled { is_kept(warning, message, :unplaced, now, known, language) }
-}
-
-// Either a warning or a counterpart of it is kept.
-proof fn something_is_kept(
-  chosen: [Message],
-  topic: Topic,
-  now: Moment,
-  known: KnownCodes,
-  language: Language?,
-) {
-  claim every message in chosen {
-    every warning: Warning {
-      if comes_from(warning, message)
-          and is_in_effect(warning.info, now)
-          and fits(warning.info, topic, known) {
-        is_kept(warning, message, topic, now, known, language) or any mine in message.infos {
-          is_counterpart(mine, warning.info, now, language)
-            and is_kept(Warning { ..warning, info: mine }, message, topic, now, known, language)
-        }
-      }
-    }
+  claim Listing(found, now, known, language).warnings(topic).has(warning) == any message in feed {
+    is_source(message, topic, feed, now) and is_kept(warning, message, topic, now, known, language)
   }
 }
 
@@ -161,31 +120,12 @@ pub proof fn no_alert_is_lost(
 ) {
   require describes(found, feed, any_rejected, now, known)
 
-  claim if Listing(found, now, known, language).alerts_at(shelter).has(warning) {
-    is_in_force(warning, feed, now) and warning.covers(shelter)
+  claim if Listing(found, now, known, language).warnings(:alerts(shelter)).has(warning) {
+    is_in_force(warning, feed, now, known) and warning.covers(shelter)
   }
 
-  claim if is_in_force(warning, feed, now) and warning.covers(shelter) {
-    has_one_like(Listing(found, now, known, language).alerts_at(shelter), warning)
-  }
-
-  prove every other: Warning {
-    Listing(found, now, known, language).alerts_at(shelter).has(other)
-      == any message in found.current {
-        is_kept(other, message, :covers(shelter), now, known, language)
-      }
-  }
-
-  if is_in_force(warning, feed, now)
-      and warning.covers(shelter)
-      and found.current.first_where(one => comes_from(warning, one)) is some(message) {
-    spec mine = message.infos.first_where(info => {
-      is_counterpart(info, warning.info, now, language) and fits(info, :covers(shelter), known)
-    })
-
-    spec kept = Warning { ..warning, info: mine else warning.info }
-    prove is_kept(kept, message, :covers(shelter), now, known, language)
-    prove Listing(found, now, known, language).alerts_at(shelter).has(kept)
+  claim if is_in_force(warning, feed, now, known) and warning.covers(shelter) {
+    has_one_like(Listing(found, now, known, language).warnings(:alerts(shelter)), warning)
   }
 }
 
@@ -208,64 +148,6 @@ pub proof fn no_doubt_is_lost(
   claim if language is none {
     Listing(found, now, known, language).shows_doubt_at(shelter) == found.has_doubt_at(shelter)
   }
-
-  prove Listing(found, now, known, language).shows_doubt_at(shelter)
-    == keeps_doubt(found, shelter, now, known, language)
-
-  doubts_are_kept(found, shelter, now, known, language)
-}
-
-spec fn keeps_doubt(
-  found: Situation,
-  shelter: Shelter,
-  now: Moment,
-  known: KnownCodes,
-  language: Language?,
-) -> Bool {
-  any warning: Warning {
-    warning.may_cover(shelter)
-      and ((any message in found.unsettled {
-        is_kept(warning, message, :may_concern(shelter), now, known, language)
-      })
-        or (not warning.covers(shelter) and any message in found.current {
-          is_kept(warning, message, :may_concern(shelter), now, known, language)
-        }))
-  }
-}
-
-spec fn are_warnings_of(warnings: [Warning], chosen: [Message], now: Moment) -> Bool {
-  every warning: Warning {
-    warnings.has(warning)
-      == (is_in_effect(warning.info, now)
-        and any message in chosen { comes_from(warning, message) })
-  }
-}
-
-proof fn doubts_are_kept(
-  found: Situation,
-  shelter: Shelter,
-  now: Moment,
-  known: KnownCodes,
-  language: Language?,
-) {
-  require are_warnings_of(found.warnings, found.current, now),
-    are_warnings_of(found.lingering, found.unsettled, now)
-
-  claim if keeps_doubt(found, shelter, now, known, language) { is_doubtful_at(found, shelter) }
-  claim if language is none and is_doubtful_at(found, shelter) {
-    keeps_doubt(found, shelter, now, known, language)
-  }
-
-  claim if is_doubtful_at(found, shelter)
-      and (every warning in found.warnings {
-        is_placed(warning.info, known) and not warning.covers(shelter)
-      })
-      and every warning in found.lingering { is_placed(warning.info, known) } {
-    keeps_doubt(found, shelter, now, known, language)
-  }
-
-  something_is_kept(found.current, :may_concern(shelter), now, known, language)
-  something_is_kept(found.unsettled, :may_concern(shelter), now, known, language)
 }
 
 // Neither the order of the messages, nor repeating some, nor adding drills changes what's shown.
@@ -278,27 +160,17 @@ pub proof fn same_messages_same_listing(
   now: Moment,
   known: KnownCodes,
   language: Language?,
-  shelter: Shelter,
+  topic: Topic,
   warning: Warning,
 ) {
   require lifecycle.have_same_real_messages(a, b)
   require describes(found_a, a, any_rejected, now, known),
     describes(found_b, b, any_rejected, now, known)
 
-  spec one = Listing(found_a, now, known, language)
-  spec other = Listing(found_b, now, known, language)
-  claim one.alerts_at(shelter).has(warning) == other.alerts_at(shelter).has(warning)
-  claim one.maybes_at(shelter).has(warning) == other.maybes_at(shelter).has(warning)
-  claim one.lingering_at(shelter).has(warning) == other.lingering_at(shelter).has(warning)
-  claim one.unplaced().has(warning) == other.unplaced().has(warning)
-  claim one.lingering_unplaced().has(warning) == other.lingering_unplaced().has(warning)
+  claim Listing(found_a, now, known, language).warnings(topic).has(warning)
+    == Listing(found_b, now, known, language).warnings(topic).has(warning)
 
   lifecycle.only_real_messages_matter(a, b, now)
-  prove every message: Message { found_a.current.has(message) == found_b.current.has(message) }
-  prove every message: Message {
-    found_a.unsettled.has(message) == found_b.unsettled.has(message)
-  }
-
-  only_translations_are_left_out(found_a, now, known, language, shelter, warning)
-  only_translations_are_left_out(found_b, now, known, language, shelter, warning)
+  only_translations_are_left_out(found_a, a, any_rejected, now, known, language, topic, warning)
+  only_translations_are_left_out(found_b, b, any_rejected, now, known, language, topic, warning)
 }

@@ -86,7 +86,7 @@ fn lines_under(
 }
 
 fn alerts_at(shelter: Shelter, shown: Listing, as_of: AsOf) -> List<Text> {
-  worst_first(shown.alerts_at(shelter).map(warning => {
+  worst_first(shown.warnings(:alerts(shelter)).map(warning => {
     areas = warning.info.areas.filter_map(area => {
       if not covers(area, shelter) { return none }
       "Area: {area.description}{if has_shapes(area) { "" } else { " (by geocode)" }}"
@@ -97,8 +97,12 @@ fn alerts_at(shelter: Shelter, shown: Listing, as_of: AsOf) -> List<Text> {
 }
 
 fn doubts_at(shelter: Shelter, found: Situation, shown: Listing, as_of: AsOf) -> List<Text> {
-  var lines = shown.maybes_at(shelter).map(warning => may_apply_line(warning, shelter, as_of))
-  for warning in shown.lingering_at(shelter) { lines.push(lingering_line(warning, found, as_of)) }
+  var lines =
+    shown.warnings(:may_apply(shelter)).map(warning => may_apply_line(warning, shelter, as_of))
+  for warning in shown.warnings(:may_still_apply(shelter)) {
+    lines.push(lingering_line(warning, found, as_of))
+  }
+
   lines.sort()
   lines.dedup()
   lines
@@ -141,7 +145,7 @@ pub fn review_lines(
   known: KnownCodes,
 ) -> List<Text> {
   if not found.needs_review() { return [] }
-  unplaced = worst_first(shown.unplaced().map(warning => {
+  unplaced = worst_first(shown.warnings(:unplaced).map(warning => {
     reasons = warning.info.areas.filter_map(area => unplaced_line(area, known))
     describe(warning, if reasons.is_empty() { ["It names no area."] } else { reasons }, as_of)
   }))
@@ -151,7 +155,9 @@ pub fn review_lines(
     others.push("  Message {as_of.name(id)}, was ended by messages that end each other.")
   }
 
-  for warning in shown.lingering_unplaced() { others.push(lingering_line(warning, found, as_of)) }
+  for warning in shown.warnings(:lingering_unplaced) {
+    others.push(lingering_line(warning, found, as_of))
+  }
 
   for entry in entries {
     if entry.contents is not :valid(_) {

@@ -14,10 +14,10 @@ import ./warnings { Warning, comes_from, has_all_of, warnings_in }
 
 pub type Situation {
   pub readonly warnings: List<Warning>,
-  pub readonly unplaced: List<Warning>,
   // Warnings that have ended but may still apply, as their ending isn't settled.
   pub readonly lingering: List<Warning>,
-  pub readonly lingering_unplaced: List<Warning>,
+  // Whether any of those can't be placed, which is asked for every shelter.
+  has_unplaced: Bool,
   pub readonly ended_by_own_sender: Set<MessageId>,
   // Messages that stand, or whose ending isn't settled, but have no info to say where they apply.
   pub readonly blank: List<MessageId>,
@@ -41,11 +41,7 @@ pub fn Situation.verdict(self, shelter: Shelter) -> Verdict {
 
 // Whether something needs review that may apply to any shelter.
 pub fn Situation.needs_review(self) -> Bool {
-  @rejected_files > 0
-    or @unplaced.size > 0
-    or @lingering_unplaced.size > 0
-    or @blank.size > 0
-    or @looped.size > 0
+  @rejected_files > 0 or @has_unplaced or @blank.size > 0 or @looped.size > 0
 }
 
 // A doubt is a warning that may apply to a shelter, or may still apply.
@@ -68,25 +64,24 @@ pub fn Situation.new(
 
   // No warning is left out.
   claim every message in feed {
-    if stands(message, feed, now) { has_all_of(result.warnings, message, now) }
+    if stands(message, feed, now) { has_all_of(result.warnings, message, now, known) }
   }
 
   claim every message in feed {
-    if is_unsettled(message, feed, now) { has_all_of(result.lingering, message, now) }
+    if is_unsettled(message, feed, now) { has_all_of(result.lingering, message, now, known) }
   }
 
   current = lifecycle.current_messages(feed, now)
-  warnings = warnings_in(current, now)
+  warnings = warnings_in(current, now, known)
   unsettled = lifecycle.unsettled_messages(feed, now)
-  lingering = warnings_in(unsettled, now)
+  lingering = warnings_in(unsettled, now, known)
   looped = lifecycle.lost_in_loops(feed, now).filter(message => {
     message.infos.is_empty() or message.infos.any(info => is_in_effect(info, now))
   })
 
   found = Situation {
-    unplaced: warnings.filter(warning => not warning.is_placed(known)),
+    has_unplaced: warnings.any(one => not one.is_placed) or lingering.any(one => not one.is_placed),
     warnings,
-    lingering_unplaced: lingering.filter(warning => not warning.is_placed(known)),
     lingering,
     ended_by_own_sender: lifecycle.ids_ended_by_own_sender(feed, now),
     blank: blank_ids(current) + blank_ids(unsettled),
@@ -98,11 +93,11 @@ pub fn Situation.new(
 
   // The lists are tied to the feed one at a time, which keeps the proof quick.
   prove every warning: Warning {
-    found.warnings.has(warning) == is_in_force(warning, feed, now)
+    found.warnings.has(warning) == is_in_force(warning, feed, now, known)
   }
 
   prove every warning: Warning {
-    found.lingering.has(warning) == may_still_apply(warning, feed, now)
+    found.lingering.has(warning) == may_still_apply(warning, feed, now, known)
   }
 
   prove every id: MessageId { found.blank.has(id) == is_blank(id, feed, now) }

@@ -2,27 +2,34 @@
 part of situation
 
 // Whether `warning` is an info that's in effect, from a message that stands.
-pub spec fn is_in_force(warning: Warning, feed: [Message], now: Moment) -> Bool {
-  is_in_effect(warning.info, now)
-    and any message in feed { stands(message, feed, now) and comes_from(warning, message) }
+pub spec fn is_in_force(warning: Warning, feed: [Message], now: Moment, known: KnownCodes) -> Bool {
+  is_in_effect(warning.info, now) and any message in feed {
+    stands(message, feed, now) and comes_from(warning, message, known)
+  }
 }
 
 // The same, from a message whose ending isn't settled.
-pub spec fn may_still_apply(warning: Warning, feed: [Message], now: Moment) -> Bool {
+pub spec fn may_still_apply(
+  warning: Warning,
+  feed: [Message],
+  now: Moment,
+  known: KnownCodes,
+) -> Bool {
   is_in_effect(warning.info, now) and any message in feed {
-    is_unsettled(message, feed, now) and comes_from(warning, message)
+    is_unsettled(message, feed, now) and comes_from(warning, message, known)
   }
 }
 
-spec fn is_warned(shelter: Shelter, feed: [Message], now: Moment) -> Bool {
+spec fn is_warned(shelter: Shelter, feed: [Message], now: Moment, known: KnownCodes) -> Bool {
   any warning: Warning {
-    is_in_force(warning, feed, now) and any area in warning.info.areas { reaches(area, shelter) }
+    is_in_force(warning, feed, now, known)
+      and any area in warning.info.areas { reaches(area, shelter) }
   }
 }
 
-spec fn may_be_warned(shelter: Shelter, feed: [Message], now: Moment) -> Bool {
+spec fn may_be_warned(shelter: Shelter, feed: [Message], now: Moment, known: KnownCodes) -> Bool {
   any warning: Warning {
-    (is_in_force(warning, feed, now) or may_still_apply(warning, feed, now))
+    (is_in_force(warning, feed, now, known) or may_still_apply(warning, feed, now, known))
       and may_reach(warning.info, shelter)
   }
 }
@@ -31,7 +38,7 @@ spec fn may_be_warned(shelter: Shelter, feed: [Message], now: Moment) -> Bool {
 spec fn calls_for_review(feed: [Message], now: Moment, known: KnownCodes) -> Bool {
   (any id: MessageId { is_blank(id, feed, now) or is_looped(id, feed, now) })
     or any warning: Warning {
-      (is_in_force(warning, feed, now) or may_still_apply(warning, feed, now))
+      (is_in_force(warning, feed, now, known) or may_still_apply(warning, feed, now, known))
         and not is_placed(warning.info, known)
     }
 }
@@ -63,18 +70,10 @@ pub spec fn describes(
   known: KnownCodes,
 ) -> Bool {
   (every warning: Warning {
-    found.warnings.has(warning) == is_in_force(warning, feed, now)
+    found.warnings.has(warning) == is_in_force(warning, feed, now, known)
   })
     and (every warning: Warning {
-      found.unplaced.has(warning)
-        == (found.warnings.has(warning) and not is_placed(warning.info, known))
-    })
-    and (every warning: Warning {
-      found.lingering.has(warning) == may_still_apply(warning, feed, now)
-    })
-    and (every warning: Warning {
-      found.lingering_unplaced.has(warning)
-        == (found.lingering.has(warning) and not is_placed(warning.info, known))
+      found.lingering.has(warning) == may_still_apply(warning, feed, now, known)
     })
     and (every id: MessageId {
       found.ended_by_own_sender.has(id) == lifecycle.is_ended_by_own_sender(id, feed, now)
@@ -104,8 +103,8 @@ spec fn right_verdict(
   now: Moment,
   known: KnownCodes,
 ) -> Verdict {
-  if is_warned(shelter, feed, now) { return :alert }
-  if may_be_warned(shelter, feed, now) { return :review }
+  if is_warned(shelter, feed, now, known) { return :alert }
+  if may_be_warned(shelter, feed, now, known) { return :review }
   if any_rejected or calls_for_review(feed, now, known) { :review } else { :clear }
 }
 
@@ -194,7 +193,8 @@ pub proof fn codes_take_no_alert_away(
   }
 
   claim every warning in Situation(feed, rejected_files, now, known).warnings {
-    Situation(feed, rejected_files, now, new_known).warnings.has(warning)
+    Situation(feed, rejected_files, now, new_known).warnings
+        .has(Warning { ..warning, is_placed: is_placed(warning.info, new_known) })
       and if warning.covers(shelter) { warning.covers(new_shelter) }
   }
 }
@@ -230,11 +230,7 @@ pub proof fn same_codes_same_verdict(
 pub spec fn agree(a: Situation, b: Situation) -> Bool {
   (every shelter: Shelter { a.verdict(shelter) == b.verdict(shelter) })
     and (every warning: Warning { a.warnings.has(warning) == b.warnings.has(warning) })
-    and (every warning: Warning { a.unplaced.has(warning) == b.unplaced.has(warning) })
     and (every warning: Warning { a.lingering.has(warning) == b.lingering.has(warning) })
-    and (every warning: Warning {
-      a.lingering_unplaced.has(warning) == b.lingering_unplaced.has(warning)
-    })
     and (every id: MessageId {
       a.ended_by_own_sender.has(id) == b.ended_by_own_sender.has(id)
     })
@@ -261,9 +257,12 @@ pub proof fn same_messages_same_answer(
   claim agree(found_a, found_b)
 
   lifecycle.only_real_messages_matter(a, b, now)
-  prove every warning: Warning { is_in_force(warning, a, now) == is_in_force(warning, b, now) }
   prove every warning: Warning {
-    may_still_apply(warning, a, now) == may_still_apply(warning, b, now)
+    is_in_force(warning, a, now, known) == is_in_force(warning, b, now, known)
+  }
+
+  prove every warning: Warning {
+    may_still_apply(warning, a, now, known) == may_still_apply(warning, b, now, known)
   }
 
   prove every id: MessageId { is_blank(id, a, now) == is_blank(id, b, now) }
