@@ -5,7 +5,7 @@ import ./known_codes { KnownCodes }
 import ./lifecycle
 import ./messages { Message }
 import ./situation { Situation, agree, describes }
-import ./warnings { Warning }
+import ./warnings { Warning, holds }
 import ./xml
 
 pub type Contents = valid(Message) | invalid(List<Fault>) | unreadable(Text)
@@ -89,11 +89,12 @@ pub proof fn bad_files_neither_warn_nor_cancel(
   require real_ones_are_in(a, b), real_ones_are_in(b, a)
 
   claim every warning: Warning {
-    assess(a, now, known).warnings.has(warning) == assess(b, now, known).warnings.has(warning)
+    holds(assess(a, now, known).in_force, warning) == holds(assess(b, now, known).in_force, warning)
   }
 
   claim every warning: Warning {
-    assess(a, now, known).lingering.has(warning) == assess(b, now, known).lingering.has(warning)
+    holds(assess(a, now, known).lingering, warning)
+      == holds(assess(b, now, known).lingering, warning)
   }
 
   lifecycle.only_real_messages_matter(valid_messages(a), valid_messages(b), now)
@@ -110,7 +111,7 @@ pub proof fn nothing_comes_back(
   require any entry in entries { entry.contents == :valid(revision) }
   require revision.status is :actual, revision.kind is :update | :cancel, revision.id.sent <= now
 
-  claim every warning in assess(entries, now, known).warnings {
-    not revision.references.has(warning.id.value)
+  claim every bulletin in assess(entries, now, known).in_force {
+    every warning in bulletin.warnings { not revision.references.has(warning.id.value) }
   }
 }

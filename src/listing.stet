@@ -7,11 +7,11 @@ import ./coverage { may_reach, reaches }
 import ./gists { FullestGists, Gist, are_rated_alike, says_as_much }
 import ./known_codes { KnownCodes }
 import ./languages { Language, is_in }
-import ./lifecycle { is_in_effect }
+import ./lifecycle { is_in_effect, is_unsettled, stands }
 import ./messages { Info, Message }
 import ./shelters { Shelter }
 import ./situation { Situation, describes, is_doubtful_at, is_in_force }
-import ./warnings { Warning, comes_from, warnings_of }
+import ./warnings { Bulletin, Warning, comes_from, warning_of }
 
 // A part of the report that lists warnings. The last two are under "Needs review".
 pub type Topic =
@@ -29,8 +29,7 @@ fn Topic.lists(self, warning: Warning) -> Bool {
 
   match self {
     :alerts(shelter) => warning.covers(shelter)
-    :may_apply(shelter) =>
-      warning.why_may_apply(shelter) is not none and not warning.covers(shelter)
+    :may_apply(shelter) => warning.may_apply_to(shelter)
     :may_still_apply(shelter) => warning.may_cover(shelter)
     :unplaced | :lingering_unplaced => not warning.is_placed
   }
@@ -49,27 +48,25 @@ fn Topic.accepts(self, counterpart: Warning) -> Bool {
 }
 
 // A warning that may be shown, with the gist that's compared at every shelter.
-data Candidate { warning: Warning, gist: Gist }
+data Candidate { warning: read Warning, gist: Gist }
 
-// The warnings of one message, in the reader's language and in any other.
+// The warnings of one bulletin, in the reader's language and in any other.
 data ByLanguage { mine: List<Candidate>, others: List<Candidate> }
 
-fn ByLanguage.new(
-  message: Message,
-  now: Moment,
-  known: KnownCodes,
-  language: Language?,
-) -> ByLanguage {
+fn ByLanguage.new(bulletin: Bulletin, language: Language?) -> ByLanguage {
+  from bulletin
+
   claim every topic: Topic {
     every warning: Warning {
-      offers(result, warning, topic) == is_kept(warning, message, topic, now, known, language)
+      offers(result, warning, topic) == keeps(bulletin, warning, topic, language)
     }
   }
 
-  all = warnings_of(message, now, known)
-    .map(warning => Candidate { warning, gist: Gist(warning.info) })
-  mine = all.filter(one => is_in(one.warning.info, language))
-  others = all.filter(one => not is_in(one.warning.info, language))
+  var mine = List<Candidate>(), others = List<Candidate>()
+  for warning in bulletin.warnings {
+    candidate = Candidate { warning, gist: Gist(warning.info) }
+    if is_in(warning.info, language) { mine.push(candidate) } else { others.push(candidate) }
+  }
 
   prove every a: Info {
     every b: Info {
@@ -126,15 +123,12 @@ fn ByLanguage.choose(self, topic: Topic) -> List<read Warning> {
 
 pub type Listing { in_force: List<ByLanguage>, lingering: List<ByLanguage> }
 
-pub fn Listing.new(
-  found: Situation,
-  now: Moment,
-  known: KnownCodes,
-  language: Language?,
-) -> Listing {
+pub fn Listing.new(found: Situation, language: Language?) -> Listing {
+  from found
+
   Listing {
-    in_force: found.current.map(message => ByLanguage(message, now, known, language)),
-    lingering: found.unsettled.map(message => ByLanguage(message, now, known, language)),
+    in_force: found.in_force.map(bulletin => ByLanguage(bulletin, language)),
+    lingering: found.lingering.map(bulletin => ByLanguage(bulletin, language)),
   }
 }
 
@@ -144,8 +138,8 @@ pub fn Listing.warnings(self, topic: Topic) -> List<read Warning> {
   claim every warning: Warning { result.has(warning) == is_offered(self, warning, topic) }
 
   var shown = List<read Warning>()
-  for message in if topic.is_about_lingering() { @lingering } else { @in_force } {
-    shown.append(message.choose(topic))
+  for bulletin in if topic.is_about_lingering() { @lingering } else { @in_force } {
+    shown.append(bulletin.choose(topic))
   }
 
   shown

@@ -16,15 +16,13 @@ const french = Info { ..english, event: "Crue", language: "fr" }
 
 fn alert(infos: [Info]) -> Message { Message { ..message(:alert, id("a", 1)), infos } }
 
-fn in_english(feed: [Message]) -> Listing {
-  Listing(Situation(feed, 0, hour(5), known), hour(5), known, Language.parse("en"))
+// The events that a reader of English is shown under the topic.
+fn events(feed: [Message], topic: Topic) -> List<Text> {
+  found = Situation(feed, 0, hour(5), known)
+  Listing(found, Language.parse("en")).warnings(topic).map(warning => warning.info.event).sorted()
 }
 
-fn events(warnings: [read Warning]) -> List<Text> {
-  warnings.map(warning => warning.info.event).sorted()
-}
-
-fn alerts(feed: [Message]) -> List<Text> { events(in_english(feed).warnings(:alerts(gym()))) }
+fn alerts(feed: [Message]) -> List<Text> { events(feed, :alerts(gym())) }
 
 test "a translation is left out, even if it has more areas and ends sooner" {
   wider = Info { ..french, areas: [far_away, around_town()], expires: hour(9) }
@@ -89,13 +87,9 @@ fn bilingual(mine: Reach, other: Reach) -> Message {
 
 // The gym's alerts, what may apply to it, and what needs review.
 fn in_force(mine: Reach, other: Reach) -> Text {
-  shown = in_english([bilingual(mine, other)])
-  parts = [
-    shown.warnings(:alerts(gym())),
-    shown.warnings(:may_apply(gym())),
-    shown.warnings(:unplaced),
-  ]
-  parts.map(part => events(part).join(" ")).join("|")
+  shelter = gym()
+  topics = [Topic.alerts(shelter), :may_apply(shelter), :unplaced]
+  topics.map(topic => events([bilingual(mine, other)], topic).join(" ")).join("|")
 }
 
 test in_force {
@@ -116,8 +110,9 @@ test in_force {
 // What may still apply to the gym, and what needs review, once another sender has cancelled it.
 fn ended(mine: Reach, other: Reach) -> Text {
   cancel = message(:cancel, MessageId { ..id("c", 2), sender: "city" }, [id("a", 1)])
-  shown = in_english([bilingual(mine, other), cancel])
-  "{events(shown.warnings(:may_still_apply(gym()))).join(" ")}|{events(shown.warnings(:lingering_unplaced)).join(" ")}"
+  shelter = gym()
+  topics = [Topic.may_still_apply(shelter), :lingering_unplaced]
+  topics.map(topic => events([bilingual(mine, other), cancel], topic).join(" ")).join("|")
 }
 
 test ended {

@@ -23,10 +23,9 @@ spec fn is_in_place(mine: Warning, topic: Topic) -> Bool {
   }
 }
 
-spec fn is_counterpart(mine: Info, other: Info, now: Moment, language: Language?) -> Bool {
+spec fn is_counterpart(mine: Info, other: Info, language: Language?) -> Bool {
   is_in(mine, language)
     and not is_in(other, language)
-    and is_in_effect(mine, now)
     and are_rated_alike(mine, other)
     and says_as_much(mine, other)
 }
@@ -40,20 +39,26 @@ spec fn is_kept(
   known: KnownCodes,
   language: Language?,
 ) -> Bool {
-  comes_from(warning, message, known)
-    and is_in_effect(warning.info, now)
+  comes_from(warning, message, now, known)
     and belongs(warning, topic)
-    and not any mine: Warning {
-      comes_from(mine, message, known)
-        and is_counterpart(mine.info, warning.info, now, language)
-        and is_in_place(mine, topic)
+    and not any mine in message.infos {
+      is_in_effect(mine, now)
+        and is_counterpart(mine, warning.info, language)
+        and is_in_place(warning_of(mine, message, known), topic)
     }
 }
 
-spec fn offers(message: ByLanguage, warning: Warning, topic: Topic) -> Bool {
+// The same, from the message's bulletin.
+spec fn keeps(bulletin: Bulletin, warning: Warning, topic: Topic, language: Language?) -> Bool {
+  bulletin.warnings.has(warning) and belongs(warning, topic) and not any mine in bulletin.warnings {
+    is_counterpart(mine.info, warning.info, language) and is_in_place(mine, topic)
+  }
+}
+
+spec fn offers(split: ByLanguage, warning: Warning, topic: Topic) -> Bool {
   belongs(warning, topic)
-    and ((any mine in message.mine { mine.warning == warning }) or any other in message.others {
-      other.warning == warning and not any mine in message.mine {
+    and ((any mine in split.mine { mine.warning == warning }) or any other in split.others {
+      other.warning == warning and not any mine in split.mine {
         is_in_place(mine.warning, topic) and mine.gist.can_replace(other.gist)
       }
     })
@@ -61,11 +66,11 @@ spec fn offers(message: ByLanguage, warning: Warning, topic: Topic) -> Bool {
 
 spec fn is_offered(shown: Listing, warning: Warning, topic: Topic) -> Bool {
   match topic {
-    :alerts(_) | :may_apply(_) | :unplaced => any message in shown.in_force {
-      offers(message, warning, topic)
+    :alerts(_) | :may_apply(_) | :unplaced => any split in shown.in_force {
+      offers(split, warning, topic)
     }
-    :may_still_apply(_) | :lingering_unplaced => any message in shown.lingering {
-      offers(message, warning, topic)
+    :may_still_apply(_) | :lingering_unplaced => any split in shown.lingering {
+      offers(split, warning, topic)
     }
   }
 }
@@ -73,8 +78,8 @@ spec fn is_offered(shown: Listing, warning: Warning, topic: Topic) -> Bool {
 // Whether the message's warnings are those that the topic is about.
 spec fn is_source(message: Message, topic: Topic, feed: [Message], now: Moment) -> Bool {
   match topic {
-    :alerts(_) | :may_apply(_) | :unplaced => lifecycle.stands(message, feed, now)
-    :may_still_apply(_) | :lingering_unplaced => lifecycle.is_unsettled(message, feed, now)
+    :alerts(_) | :may_apply(_) | :unplaced => stands(message, feed, now)
+    :may_still_apply(_) | :lingering_unplaced => is_unsettled(message, feed, now)
   }
 }
 
@@ -92,7 +97,7 @@ pub proof fn only_translations_are_left_out(
 ) {
   require describes(found, feed, any_rejected, now, known)
 
-  claim Listing(found, now, known, language).warnings(topic).has(warning) == any message in feed {
+  claim Listing(found, language).warnings(topic).has(warning) == any message in feed {
     is_source(message, topic, feed, now) and is_kept(warning, message, topic, now, known, language)
   }
 }
@@ -120,12 +125,12 @@ pub proof fn no_alert_is_lost(
 ) {
   require describes(found, feed, any_rejected, now, known)
 
-  claim if Listing(found, now, known, language).warnings(:alerts(shelter)).has(warning) {
+  claim if Listing(found, language).warnings(:alerts(shelter)).has(warning) {
     is_in_force(warning, feed, now, known) and warning.covers(shelter)
   }
 
   claim if is_in_force(warning, feed, now, known) and warning.covers(shelter) {
-    has_one_like(Listing(found, now, known, language).warnings(:alerts(shelter)), warning)
+    has_one_like(Listing(found, language).warnings(:alerts(shelter)), warning)
   }
 }
 
@@ -142,11 +147,11 @@ pub proof fn no_doubt_is_lost(
   require describes(found, feed, any_rejected, now, known)
 
   claim if found.verdict(shelter) is not :alert and not found.needs_review() {
-    Listing(found, now, known, language).shows_doubt_at(shelter) == found.has_doubt_at(shelter)
+    Listing(found, language).shows_doubt_at(shelter) == found.has_doubt_at(shelter)
   }
 
   claim if language is none {
-    Listing(found, now, known, language).shows_doubt_at(shelter) == found.has_doubt_at(shelter)
+    Listing(found, language).shows_doubt_at(shelter) == found.has_doubt_at(shelter)
   }
 }
 
@@ -167,8 +172,8 @@ pub proof fn same_messages_same_listing(
   require describes(found_a, a, any_rejected, now, known),
     describes(found_b, b, any_rejected, now, known)
 
-  claim Listing(found_a, now, known, language).warnings(topic).has(warning)
-    == Listing(found_b, now, known, language).warnings(topic).has(warning)
+  claim Listing(found_a, language).warnings(topic).has(warning)
+    == Listing(found_b, language).warnings(topic).has(warning)
 
   lifecycle.only_real_messages_matter(a, b, now)
   only_translations_are_left_out(found_a, a, any_rejected, now, known, language, topic, warning)

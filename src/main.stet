@@ -101,11 +101,8 @@ fn run(options: Options) -> u8 {
   }
 
   // Translations are left out of that assessment, in the language that was asked for.
-  claim before Listing.new(found, now, known, language) {
-    (last inbox.assess(_, at, codes) returned assessed
-        and identical(found, assessed)
-        and now == at
-        and identical(known, codes))
+  claim before Listing.new(found, language) {
+    (last inbox.assess(_, _, _) returned assessed and identical(found, assessed))
       and language == if options.language is some(tag) { Language.parse(tag) } else { none }
   }
 
@@ -113,7 +110,7 @@ fn run(options: Options) -> u8 {
   claim before report.shelter_lines(listed, found, shown, _) {
     (last inbox.assess(_, _, _) returned assessed and identical(found, assessed))
       and (last read_shelters(_) returned read and listed == read)
-      and (last Listing.new(_, _, _, _) returned made and identical(shown, made))
+      and (last Listing.new(_, _) returned made and identical(shown, made))
   }
 
   claim if succeeds {
@@ -125,7 +122,7 @@ fn run(options: Options) -> u8 {
   claim if succeeds {
     last inbox.assess(_, _, _) returned found
       and last read_shelters(_) returned listed
-      and last Listing.new(_, _, _, _) returned shown
+      and last Listing.new(_, _) returned shown
       and result == if is_incomplete(listed, found, shown) { 1 } else { 0 }
   }
 
@@ -137,7 +134,7 @@ fn run(options: Options) -> u8 {
   known = KnownCodes(listed, read_elsewhere(options.elsewhere, listed))
   entries = options.messages.map(file => read_entry(file))
   found = inbox.assess(entries, as_of.now, known)
-  shown = Listing(found, as_of.now, known, language)
+  shown = Listing(found, language)
   print(report.shelter_lines(listed, found, shown, as_of))
   print(report.review_lines(entries, found, shown, as_of, known))
   print(report.fault_lines(entries))

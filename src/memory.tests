@@ -19,7 +19,7 @@ fn process(document: Str) -> Bool {
     as_of = AsOf { now: hour(5), offset: 0 }
     entries = [Entry { file: "file", contents: inbox.validate(document) }]
     found = inbox.assess(entries, as_of.now, no_codes)
-    _ = Listing(found, as_of.now, no_codes, Language.parse("en"))
+    _ = Listing(found, Language.parse("en"))
     _ = report.fault_lines(entries)
     _ = ledger.lines(entries, as_of)
     found.rejected_files == 0
@@ -87,7 +87,7 @@ test "no long text is copied for each of a message's infos that may still apply"
     :valid(ended) = inbox.validate(stretched(:info)) else panic("it's valid")
     feed = [ended, message(:cancel, id("c", 2), [ended.id])]
     entries = feed.map(valid => Entry { file: "file", contents: :valid(valid) })
-    inbox.assess(entries, hour(5), no_codes).lingering.size
+    inbox.assess(entries, hour(5), no_codes).lingering.sum(bulletin => bulletin.warnings.size)
   })
 
   expect lingering == many + 1

@@ -12,7 +12,7 @@ fn report_on(feed: [Message]) -> Text {
   ]
 
   found = Situation(feed, 0, as_of.now, no_codes)
-  shown = Listing(found, as_of.now, no_codes, none)
+  shown = Listing(found, none)
   lines =
     shelter_lines(shelters, found, shown, as_of) + review_lines([], found, shown, as_of, no_codes)
   lines.join("\n")
@@ -131,7 +131,7 @@ test "a warning may apply to a shelter that it names, or that has no code in its
   [named, bare, half, inside, covered] = shelters.parse(
     "name,lat,lon,Same,ugc\nA,9,9,,Z\nB,9,9,,\nC,9,9,3,\nD,0,0,,\nE,9,9,1 2,"
   ) else panic("there are five")
-  shown = Listing(found, as_of.now, no_codes, none)
+  shown = Listing(found, none)
   start = "  May apply: Flood (a from county, sent 1970-01-01T02:00:00+01:00), as"
   expect doubts_at(named, found, shown, as_of)
     == ["{start} its geocodes name this shelter, though its shapes don't cover it."]
@@ -178,8 +178,7 @@ test "a heading says which row it's about" (first: Row, more: List<Row>) {
   rows = more + [first]
   list = rows.map(row => "{row.name.cell},{row.north.cell},{row.east.cell}").join("\n")
   found = Situation([], 0, as_of.now, no_codes)
-  lines =
-    shelter_lines(shelters.parse(list), found, Listing(found, as_of.now, no_codes, none), as_of)
+  lines = shelter_lines(shelters.parse(list), found, Listing(found, none), as_of)
   headings = lines.filter_map(line => line.strip_prefix("CLEAR   "))
   expect headings.size == rows.size
   for i, row in rows {

@@ -10,12 +10,12 @@ import ./lifecycle {
 import ./messages { Area, Info, Message, MessageId }
 import ./placement { is_placed }
 import ./shelters { Shelter }
-import ./warnings { Warning, comes_from, has_all_of, warnings_in }
+import ./warnings { Bulletin, Warning, any_warning, comes_from, holds, is_bulletin_of, warning_of }
 
 pub type Situation {
-  pub readonly warnings: List<Warning>,
+  pub readonly in_force: List<Bulletin>,
   // Warnings that have ended but may still apply, as their ending isn't settled.
-  pub readonly lingering: List<Warning>,
+  pub readonly lingering: List<Bulletin>,
   // Whether any of those can't be placed, which is asked for every shelter.
   has_unplaced: Bool,
   pub readonly ended_by_own_sender: Set<MessageId>,
@@ -24,18 +24,16 @@ pub type Situation {
   // Messages that would still matter, had they not ended in a loop of references.
   pub readonly looped: List<MessageId>,
   pub readonly rejected_files: Size,
-  // The messages that `warnings` and `lingering` come from. Different ones can have the same name.
-  pub readonly current: List<Message>,
-  pub readonly unsettled: List<Message>,
 }
 
 pub type Verdict = alert | review | clear
 
 pub fn Situation.verdict(self, shelter: Shelter) -> Verdict {
-  claim (result is :alert) == any warning in @warnings { warning.covers(shelter) }
+  claim (result is :alert)
+    == any warning: Warning { holds(@in_force, warning) and warning.covers(shelter) }
   claim result is :alert or (result is :review) == (@needs_review() or @has_doubt_at(shelter))
 
-  if @warnings.any(warning => warning.covers(shelter)) { return :alert }
+  if any_warning(@in_force, warning => warning.covers(shelter)) { return :alert }
   if @needs_review() or @has_doubt_at(shelter) { :review } else { :clear }
 }
 
@@ -48,9 +46,8 @@ pub fn Situation.needs_review(self) -> Bool {
 pub fn Situation.has_doubt_at(self, shelter: Shelter) -> Bool {
   claim result == is_doubtful_at(self, shelter)
 
-  @lingering.any(warning => warning.may_cover(shelter)) or @warnings.any(warning => {
-    warning.why_may_apply(shelter) is not none and not warning.covers(shelter)
-  })
+  any_warning(@lingering, warning => warning.may_cover(shelter))
+    or any_warning(@in_force, warning => warning.may_apply_to(shelter))
 }
 
 // `feed` has the valid messages.
@@ -64,7 +61,7 @@ pub fn Situation.new(
 
   // No warning is left out.
   claim every message in feed {
-    if stands(message, feed, now) { has_all_of(result.warnings, message, now, known) }
+    if stands(message, feed, now) { has_all_of(result.in_force, message, now, known) }
   }
 
   claim every message in feed {
@@ -72,32 +69,30 @@ pub fn Situation.new(
   }
 
   current = lifecycle.current_messages(feed, now)
-  warnings = warnings_in(current, now, known)
+  in_force = current.map(message => Bulletin(message, now, known))
   unsettled = lifecycle.unsettled_messages(feed, now)
-  lingering = warnings_in(unsettled, now, known)
+  lingering = unsettled.map(message => Bulletin(message, now, known))
   looped = lifecycle.lost_in_loops(feed, now).filter(message => {
     message.infos.is_empty() or message.infos.any(info => is_in_effect(info, now))
   })
 
   found = Situation {
-    has_unplaced: warnings.any(one => not one.is_placed) or lingering.any(one => not one.is_placed),
-    warnings,
+    has_unplaced: has_unplaced(in_force) or has_unplaced(lingering),
+    in_force,
     lingering,
     ended_by_own_sender: lifecycle.ids_ended_by_own_sender(feed, now),
     blank: blank_ids(current) + blank_ids(unsettled),
     looped: looped.map(message => message.id),
     rejected_files,
-    current,
-    unsettled,
   }
 
   // The lists are tied to the feed one at a time, which keeps the proof quick.
   prove every warning: Warning {
-    found.warnings.has(warning) == is_in_force(warning, feed, now, known)
+    holds(found.in_force, warning) == is_in_force(warning, feed, now, known)
   }
 
   prove every warning: Warning {
-    found.lingering.has(warning) == may_still_apply(warning, feed, now, known)
+    holds(found.lingering, warning) == may_still_apply(warning, feed, now, known)
   }
 
   prove every id: MessageId { found.blank.has(id) == is_blank(id, feed, now) }
@@ -106,6 +101,10 @@ pub fn Situation.new(
   prove found.needs_review() == (rejected_files > 0 or calls_for_review(feed, now, known))
 
   found
+}
+
+fn has_unplaced(bulletins: [Bulletin]) -> Bool {
+  any_warning(bulletins, warning => not warning.is_placed)
 }
 
 fn blank_ids(chosen: [Message]) -> List<MessageId> {

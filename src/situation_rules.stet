@@ -1,22 +1,20 @@
 // What a situation has to say, and the proofs that it does. Nothing here runs.
 part of situation
 
-// Whether `warning` is an info that's in effect, from a message that stands.
 pub spec fn is_in_force(warning: Warning, feed: [Message], now: Moment, known: KnownCodes) -> Bool {
-  is_in_effect(warning.info, now) and any message in feed {
-    stands(message, feed, now) and comes_from(warning, message, known)
+  any message in feed {
+    stands(message, feed, now) and comes_from(warning, message, now, known)
   }
 }
 
-// The same, from a message whose ending isn't settled.
 pub spec fn may_still_apply(
   warning: Warning,
   feed: [Message],
   now: Moment,
   known: KnownCodes,
 ) -> Bool {
-  is_in_effect(warning.info, now) and any message in feed {
-    is_unsettled(message, feed, now) and comes_from(warning, message, known)
+  any message in feed {
+    is_unsettled(message, feed, now) and comes_from(warning, message, now, known)
   }
 }
 
@@ -70,30 +68,69 @@ pub spec fn describes(
   known: KnownCodes,
 ) -> Bool {
   (every warning: Warning {
-    found.warnings.has(warning) == is_in_force(warning, feed, now, known)
+    holds(found.in_force, warning) == is_in_force(warning, feed, now, known)
   })
     and (every warning: Warning {
-      found.lingering.has(warning) == may_still_apply(warning, feed, now, known)
+      holds(found.lingering, warning) == may_still_apply(warning, feed, now, known)
     })
     and (every id: MessageId {
       found.ended_by_own_sender.has(id) == lifecycle.is_ended_by_own_sender(id, feed, now)
     })
     and (every id: MessageId { found.blank.has(id) == is_blank(id, feed, now) })
     and (every id: MessageId { found.looped.has(id) == is_looped(id, feed, now) })
-    and has_messages_of(found, feed, now)
+    and has_bulletins_of(found, feed, now, known)
     and found.needs_review() == (any_rejected or calls_for_review(feed, now, known))
     and every shelter: Shelter {
       found.verdict(shelter) == right_verdict(shelter, feed, any_rejected, now, known)
     }
 }
 
-spec fn has_messages_of(found: Situation, feed: [Message], now: Moment) -> Bool {
-  (every message: Message {
-    found.current.has(message) == (feed.has(message) and stands(message, feed, now))
-  })
-    and every message: Message {
-      found.unsettled.has(message) == (feed.has(message) and is_unsettled(message, feed, now))
+// Each message that stands, or whose ending isn't settled, has a bulletin, and there are no others.
+spec fn has_bulletins_of(
+  found: Situation,
+  feed: [Message],
+  now: Moment,
+  known: KnownCodes,
+) -> Bool {
+  are_bulletins_of(found.in_force, feed, message => stands(message, feed, now), now, known)
+    and are_bulletins_of(
+      found.lingering,
+      feed,
+      message => is_unsettled(message, feed, now),
+      now,
+      known,
+    )
+}
+
+spec fn are_bulletins_of(
+  bulletins: [Bulletin],
+  feed: [Message],
+  is_chosen: fn(Message) -> Bool,
+  now: Moment,
+  known: KnownCodes,
+) -> Bool {
+  (every bulletin in bulletins {
+    any message in feed {
+      is_chosen(message) and is_bulletin_of(bulletin, message, now, known)
     }
+  })
+    and every message in feed {
+      if is_chosen(message) {
+        any bulletin in bulletins { is_bulletin_of(bulletin, message, now, known) }
+      }
+    }
+}
+
+// Whether the bulletins have each of the message's infos that's in effect.
+spec fn has_all_of(
+  bulletins: [Bulletin],
+  message: Message,
+  now: Moment,
+  known: KnownCodes,
+) -> Bool {
+  every info in message.infos {
+    if is_in_effect(info, now) { holds(bulletins, warning_of(info, message, known)) }
+  }
 }
 
 spec fn right_verdict(
@@ -109,11 +146,12 @@ spec fn right_verdict(
 }
 
 pub spec fn is_doubtful_at(found: Situation, shelter: Shelter) -> Bool {
-  (any warning in found.lingering { may_reach(warning.info, shelter) })
-    or any warning in found.warnings {
-      may_reach(warning.info, shelter)
-        and not any area in warning.info.areas { reaches(area, shelter) }
-    }
+  any warning: Warning {
+    may_reach(warning.info, shelter)
+      and (holds(found.lingering, warning)
+        or (holds(found.in_force, warning)
+          and not any area in warning.info.areas { reaches(area, shelter) }))
+  }
 }
 
 spec fn is_elsewhere(info: Info, shelter: Shelter, known: KnownCodes) -> Bool {
@@ -192,10 +230,13 @@ pub proof fn codes_take_no_alert_away(
     if lists(shelter.codes, code) { lists(new_shelter.codes, code) }
   }
 
-  claim every warning in Situation(feed, rejected_files, now, known).warnings {
-    Situation(feed, rejected_files, now, new_known).warnings
-        .has(Warning { ..warning, is_placed: is_placed(warning.info, new_known) })
-      and if warning.covers(shelter) { warning.covers(new_shelter) }
+  spec before = Situation(feed, rejected_files, now, known)
+  spec after = Situation(feed, rejected_files, now, new_known)
+  claim every warning: Warning {
+    if holds(before.in_force, warning) {
+      holds(after.in_force, Warning { ..warning, is_placed: is_placed(warning.info, new_known) })
+        and if warning.covers(shelter) { warning.covers(new_shelter) }
+    }
   }
 }
 
@@ -229,8 +270,8 @@ pub proof fn same_codes_same_verdict(
 // Whether both give every shelter the same verdict, and have the same warnings and messages.
 pub spec fn agree(a: Situation, b: Situation) -> Bool {
   (every shelter: Shelter { a.verdict(shelter) == b.verdict(shelter) })
-    and (every warning: Warning { a.warnings.has(warning) == b.warnings.has(warning) })
-    and (every warning: Warning { a.lingering.has(warning) == b.lingering.has(warning) })
+    and (every warning: Warning { holds(a.in_force, warning) == holds(b.in_force, warning) })
+    and (every warning: Warning { holds(a.lingering, warning) == holds(b.lingering, warning) })
     and (every id: MessageId {
       a.ended_by_own_sender.has(id) == b.ended_by_own_sender.has(id)
     })

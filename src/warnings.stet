@@ -40,43 +40,56 @@ pub fn Warning.why_may_apply(self, shelter: Shelter) -> MayApplyReason? {
   none
 }
 
+// Whether it may apply to the shelter, though it doesn't cover it.
+pub fn Warning.may_apply_to(self, shelter: Shelter) -> Bool {
+  @why_may_apply(shelter) is not none and not @covers(shelter)
+}
+
+// Whether it covers the shelter, or may apply to it.
 pub fn Warning.may_cover(self, shelter: Shelter) -> Bool {
   claim result == may_reach(@info, shelter)
 
   @covers(shelter) or @why_may_apply(shelter) is not none
 }
 
-pub spec fn comes_from(warning: Warning, message: Message, known: KnownCodes) -> Bool {
+// The warnings that one message gives. They're kept together, since only they can translate each
+// other, and different messages can have the same name.
+pub data Bulletin { warnings: List<Warning> }
+
+// Whether the warning is one of the message's infos that's in effect.
+pub spec fn comes_from(warning: Warning, message: Message, now: Moment, known: KnownCodes) -> Bool {
   message.id == warning.id.value
     and message.scope == warning.scope
     and message.infos.has(warning.info)
+    and is_in_effect(warning.info, now)
     and warning.is_placed == is_placed(warning.info, known)
 }
 
-// Whether `warnings` has each of the message's infos that's in effect.
-pub spec fn has_all_of(
-  warnings: [Warning],
+pub spec fn warning_of(info: Info, message: Message, known: KnownCodes) -> Warning {
+  Warning {
+    id: Frozen.of(message.id),
+    scope: message.scope,
+    info,
+    is_placed: is_placed(info, known),
+  }
+}
+
+pub spec fn is_bulletin_of(
+  bulletin: Bulletin,
   message: Message,
   now: Moment,
   known: KnownCodes,
 ) -> Bool {
-  every info in message.infos {
-    if is_in_effect(info, now) {
-      warnings.has(Warning {
-        id: Frozen.of(message.id),
-        scope: message.scope,
-        info,
-        is_placed: is_placed(info, known),
-      })
+  (every warning: Warning {
+    bulletin.warnings.has(warning) == comes_from(warning, message, now, known)
+  })
+    and every info in message.infos {
+      if is_in_effect(info, now) { bulletin.warnings.has(warning_of(info, message, known)) }
     }
-  }
 }
 
-pub fn warnings_of(message: Message, now: Moment, known: KnownCodes) -> List<Warning> {
-  claim has_all_of(result, message, now, known)
-  claim every warning: Warning {
-    result.has(warning) == (is_in_effect(warning.info, now) and comes_from(warning, message, known))
-  }
+pub fn Bulletin.new(message: Message, now: Moment, known: KnownCodes) -> Bulletin {
+  claim is_bulletin_of(result, message, now, known)
 
   var warnings = List<Warning>()
   id = Frozen.of(message.id)
@@ -84,17 +97,13 @@ pub fn warnings_of(message: Message, now: Moment, known: KnownCodes) -> List<War
     if is_in_effect(info, now) { warnings.push(Warning(id, message.scope, info, known)) }
   }
 
-  warnings
+  Bulletin { warnings }
 }
 
-pub fn warnings_in(chosen: [Message], now: Moment, known: KnownCodes) -> List<Warning> {
-  claim every message in chosen { has_all_of(result, message, now, known) }
-  claim every warning in result {
-    is_in_effect(warning.info, now)
-      and any message in chosen { comes_from(warning, message, known) }
-  }
+pub spec fn holds(bulletins: [Bulletin], warning: Warning) -> Bool {
+  any bulletin in bulletins { bulletin.warnings.has(warning) }
+}
 
-  var warnings = List<Warning>()
-  for message in chosen { warnings.append(warnings_of(message, now, known)) }
-  warnings
+pub fn any_warning(bulletins: [Bulletin], is_wanted: fn(Warning) -> Bool) -> Bool {
+  bulletins.any(bulletin => bulletin.warnings.any(warning => is_wanted(warning)))
 }
