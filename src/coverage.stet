@@ -34,3 +34,13 @@ pub fn covers(area: Area, shelter: Shelter) -> Bool {
   area.polygons.any(polygon => polygon.covers(shelter.place))
     or area.circles.any(circle => circle.covers(shelter.place))
 }
+
+// Whether the area may apply to a shelter that it doesn't cover. One with no shapes covers each
+// shelter that it names, so its geocodes needn't be looked up again.
+pub fn may_apply(area: Area, shelter: Shelter) -> Bool {
+  claim reaches(area, shelter) or result == (names(area, shelter) or might_name(area, shelter))
+
+  if area.geocodes.is_empty() { return false }
+  (has_shapes(area) and lists_any(shelter.codes, area.geocodes))
+    or shelter.codes.any(cell => cell.is_missing_for(area.geocodes))
+}

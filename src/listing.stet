@@ -79,12 +79,15 @@ fn ByLanguage.new(bulletin: Bulletin, language: Language?) -> ByLanguage {
   ByLanguage { mine, others }
 }
 
-fn ByLanguage.choose(self, topic: Topic) -> List<read Warning> {
+// Adds what the topic shows of this bulletin.
+fn ByLanguage.choose(self, topic: Topic, edit shown: List<read Warning>) {
   from self
 
-  claim every warning: Warning { result.has(warning) == offers(self, warning, topic) }
+  claim every warning: Warning {
+    shown.has(warning) == ((old shown).has(warning) or offers(self, warning, topic))
+  }
 
-  var shown = List<read Warning>(), counterparts = FullestGists()
+  var counterparts = FullestGists()
   for at, mine in @mine {
     invariant every gist: Gist {
       counterparts.can_replace(gist) == any one in @mine[..at] {
@@ -94,7 +97,8 @@ fn ByLanguage.choose(self, topic: Topic) -> List<read Warning> {
 
     invariant every warning: Warning {
       shown.has(warning)
-        == (belongs(warning, topic) and any one in @mine[..at] { one.warning == warning })
+        == ((old shown).has(warning)
+          or (belongs(warning, topic) and any one in @mine[..at] { one.warning == warning }))
     }
 
     if not topic.accepts(mine.warning) { continue }
@@ -102,11 +106,11 @@ fn ByLanguage.choose(self, topic: Topic) -> List<read Warning> {
     if topic.lists(mine.warning) { shown.push(mine.warning) }
   }
 
-  spec in_mine = shown
+  spec with_mine = shown
   for at, other in @others {
     invariant every warning: Warning {
       shown.has(warning)
-        == (in_mine.has(warning) or any one in @others[..at] {
+        == (with_mine.has(warning) or any one in @others[..at] {
           one.warning == warning
             and not counterparts.can_replace(one.gist)
             and belongs(warning, topic)
@@ -117,8 +121,6 @@ fn ByLanguage.choose(self, topic: Topic) -> List<read Warning> {
       shown.push(other.warning)
     }
   }
-
-  shown
 }
 
 pub type Listing { in_force: List<ByLanguage>, lingering: List<ByLanguage> }
@@ -139,7 +141,7 @@ pub fn Listing.warnings(self, topic: Topic) -> List<read Warning> {
 
   var shown = List<read Warning>()
   for bulletin in if topic.is_about_lingering() { @lingering } else { @in_force } {
-    shown.append(bulletin.choose(topic))
+    bulletin.choose(topic, edit shown)
   }
 
   shown

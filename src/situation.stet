@@ -10,7 +10,9 @@ import ./lifecycle {
 import ./messages { Area, Info, Message, MessageId }
 import ./placement { is_placed }
 import ./shelters { Shelter }
-import ./warnings { Bulletin, Warning, any_warning, comes_from, holds, is_bulletin_of, warning_of }
+import ./warnings {
+  Bulletin, Warning, any_warning, bulletins_of, comes_from, holds, is_bulletin_of, warning_of,
+}
 
 pub type Situation {
   pub readonly in_force: List<Bulletin>,
@@ -69,9 +71,9 @@ pub fn Situation.new(
   }
 
   current = lifecycle.current_messages(feed, now)
-  in_force = current.map(message => Bulletin(message, now, known))
+  in_force = bulletins_of(current, now, known)
   unsettled = lifecycle.unsettled_messages(feed, now)
-  lingering = unsettled.map(message => Bulletin(message, now, known))
+  lingering = bulletins_of(unsettled, now, known)
   looped = lifecycle.lost_in_loops(feed, now).filter(message => {
     message.infos.is_empty() or message.infos.any(info => is_in_effect(info, now))
   })

@@ -1,5 +1,5 @@
 // The warnings that a message gives at some moment, and how each stands to a shelter.
-import ./coverage { covers, may_reach, might_name, names, reaches }
+import ./coverage { covers, may_apply, may_reach, might_name, names, reaches }
 import ./geocodes { Scheme, lists_any }
 import ./known_codes { KnownCodes }
 import ./lifecycle { is_in_effect }
@@ -42,14 +42,17 @@ pub fn Warning.why_may_apply(self, shelter: Shelter) -> MayApplyReason? {
 
 // Whether it may apply to the shelter, though it doesn't cover it.
 pub fn Warning.may_apply_to(self, shelter: Shelter) -> Bool {
-  @why_may_apply(shelter) is not none and not @covers(shelter)
+  claim result
+    == (may_reach(@info, shelter) and not any area in @info.areas { reaches(area, shelter) })
+
+  @info.areas.any(area => may_apply(area, shelter)) and not @covers(shelter)
 }
 
 // Whether it covers the shelter, or may apply to it.
 pub fn Warning.may_cover(self, shelter: Shelter) -> Bool {
   claim result == may_reach(@info, shelter)
 
-  @covers(shelter) or @why_may_apply(shelter) is not none
+  @covers(shelter) or @info.areas.any(area => may_apply(area, shelter))
 }
 
 // The warnings that one message gives. They're kept together, since only they can translate each
@@ -88,7 +91,7 @@ pub spec fn is_bulletin_of(
     }
 }
 
-pub fn Bulletin.new(message: Message, now: Moment, known: KnownCodes) -> Bulletin {
+fn Bulletin.new(message: Message, now: Moment, known: KnownCodes) -> Bulletin {
   claim is_bulletin_of(result, message, now, known)
 
   var warnings = List<Warning>()
@@ -98,6 +101,14 @@ pub fn Bulletin.new(message: Message, now: Moment, known: KnownCodes) -> Bulleti
   }
 
   Bulletin { warnings }
+}
+
+// A message with nothing in effect gets no bulletin, as each one is looked at for every shelter.
+pub fn bulletins_of(chosen: [Message], now: Moment, known: KnownCodes) -> List<Bulletin> {
+  chosen.filter_map(message => {
+    bulletin = Bulletin(message, now, known)
+    if bulletin.warnings.is_empty() { none } else { bulletin }
+  })
 }
 
 pub spec fn holds(bulletins: [Bulletin], warning: Warning) -> Bool {
