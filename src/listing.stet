@@ -11,7 +11,9 @@ import ./lifecycle { is_in_effect, is_unsettled, stands }
 import ./messages { Info, Message }
 import ./shelters { Shelter }
 import ./situation { Situation, describes, is_doubtful_at, is_in_force }
-import ./warnings { Bulletin, Warning, comes_from, warning_of }
+import ./warnings {
+  Bulletin, Warning, are_bulletins_of, comes_from, holds, is_bulletin_of, warning_of,
+}
 
 // A part of the report that lists warnings. The last two are under "Needs review".
 pub type Topic =
@@ -62,10 +64,20 @@ fn ByLanguage.new(bulletin: Bulletin, language: Language?) -> ByLanguage {
     }
   }
 
-  var mine = List<Candidate>(), others = List<Candidate>()
-  for warning in bulletin.warnings {
-    candidate = Candidate { warning, gist: Gist(warning.info) }
-    if is_in(warning.info, language) { mine.push(candidate) } else { others.push(candidate) }
+  all = bulletin.warnings.map(warning => Candidate { warning, gist: Gist(warning.info) })
+  mine = all.filter(one => is_in(one.warning.info, language))
+  others = all.filter(one => not is_in(one.warning.info, language))
+
+  prove every one in all {
+    one.gist == Gist(one.warning.info) and bulletin.warnings.has(one.warning)
+  }
+
+  prove every warning in bulletin.warnings {
+    if is_in(warning.info, language) {
+      any one in mine { one.warning == warning }
+    } else {
+      any one in others { one.warning == warning }
+    }
   }
 
   prove every a: Info {
@@ -127,6 +139,12 @@ pub type Listing { in_force: List<ByLanguage>, lingering: List<ByLanguage> }
 
 pub fn Listing.new(found: Situation, language: Language?) -> Listing {
   from found
+
+  claim every topic: Topic {
+    every warning: Warning {
+      is_offered(result, warning, topic) == is_shown(found, warning, topic, language)
+    }
+  }
 
   Listing {
     in_force: found.in_force.map(bulletin => ByLanguage(bulletin, language)),

@@ -55,6 +55,17 @@ spec fn keeps(bulletin: Bulletin, warning: Warning, topic: Topic, language: Lang
   }
 }
 
+spec fn is_shown(found: Situation, warning: Warning, topic: Topic, language: Language?) -> Bool {
+  match topic {
+    :alerts(_) | :may_apply(_) | :unplaced => any bulletin in found.in_force {
+      keeps(bulletin, warning, topic, language)
+    }
+    :may_still_apply(_) | :lingering_unplaced => any bulletin in found.lingering {
+      keeps(bulletin, warning, topic, language)
+    }
+  }
+}
+
 spec fn offers(split: ByLanguage, warning: Warning, topic: Topic) -> Bool {
   belongs(warning, topic)
     and ((any mine in split.mine { mine.warning == warning }) or any other in split.others {
@@ -100,6 +111,51 @@ pub proof fn only_translations_are_left_out(
   claim Listing(found, language).warnings(topic).has(warning) == any message in feed {
     is_source(message, topic, feed, now) and is_kept(warning, message, topic, now, known, language)
   }
+
+  spec current = feed.filter(message => stands(message, feed, now))
+  spec unsettled = feed.filter(message => is_unsettled(message, feed, now))
+  bulletins_keep_what_messages_do(found.in_force, current, now, known, language, topic, warning)
+  bulletins_keep_what_messages_do(found.lingering, unsettled, now, known, language, topic, warning)
+}
+
+proof fn bulletins_keep_what_messages_do(
+  bulletins: [Bulletin],
+  chosen: [Message],
+  now: Moment,
+  known: KnownCodes,
+  language: Language?,
+  topic: Topic,
+  warning: Warning,
+) {
+  require are_bulletins_of(bulletins, chosen, now, known)
+
+  claim (any bulletin in bulletins { keeps(bulletin, warning, topic, language) })
+    == any message in chosen { is_kept(warning, message, topic, now, known, language) }
+
+  prove every bulletin in bulletins {
+    every message in chosen {
+      if is_bulletin_of(bulletin, message, now, known) {
+        keeps(bulletin, warning, topic, language)
+          == is_kept(warning, message, topic, now, known, language)
+      }
+    }
+  }
+}
+
+// Where a warning belongs, either it's kept or a counterpart is in its place.
+proof fn something_is_kept(bulletins: [Bulletin], topic: Topic, language: Language?) {
+  claim every warning: Warning {
+    if holds(bulletins, warning) and belongs(warning, topic) {
+      (any bulletin in bulletins { keeps(bulletin, warning, topic, language) })
+        or any mine: Warning {
+          holds(bulletins, mine)
+            and is_in(mine.info, language)
+            and is_in_place(mine, topic)
+            and (not belongs(mine, topic)
+              or any bulletin in bulletins { keeps(bulletin, mine, topic, language) })
+        }
+    }
+  }
 }
 
 spec fn has_one_like(shown: [read Warning], warning: Warning) -> Bool {
@@ -132,6 +188,24 @@ pub proof fn no_alert_is_lost(
   claim if is_in_force(warning, feed, now, known) and warning.covers(shelter) {
     has_one_like(Listing(found, language).warnings(:alerts(shelter)), warning)
   }
+
+  prove every other: Warning {
+    Listing(found, language).warnings(:alerts(shelter)).has(other)
+      == is_shown(found, other, :alerts(shelter), language)
+  }
+
+  if is_in_force(warning, feed, now, known)
+      and warning.covers(shelter)
+      and found.in_force.first_where(one => one.warnings.has(warning)) is some(bulletin) {
+    spec mine = bulletin.warnings.first_where(one => {
+      is_counterpart(one.info, warning.info, language) and is_over(one, shelter)
+    })
+
+    spec kept = mine else warning
+    prove kept.id == warning.id
+    prove keeps(bulletin, kept, :alerts(shelter), language)
+    prove Listing(found, language).warnings(:alerts(shelter)).has(kept)
+  }
 }
 
 // A shelter that's REVIEW always has a reason in the report, and one that's CLEAR has no doubt.
@@ -153,6 +227,37 @@ pub proof fn no_doubt_is_lost(
   claim if language is none {
     Listing(found, language).shows_doubt_at(shelter) == found.has_doubt_at(shelter)
   }
+
+  prove Listing(found, language).shows_doubt_at(shelter) == keeps_doubt(found, shelter, language)
+
+  doubts_are_kept(found, shelter, language)
+}
+
+spec fn keeps_doubt(found: Situation, shelter: Shelter, language: Language?) -> Bool {
+  any warning: Warning {
+    is_shown(found, warning, :may_still_apply(shelter), language)
+      or is_shown(found, warning, :may_apply(shelter), language)
+  }
+}
+
+proof fn doubts_are_kept(found: Situation, shelter: Shelter, language: Language?) {
+  claim if keeps_doubt(found, shelter, language) { is_doubtful_at(found, shelter) }
+  claim if language is none and is_doubtful_at(found, shelter) {
+    keeps_doubt(found, shelter, language)
+  }
+
+  claim if is_doubtful_at(found, shelter)
+      and (every warning: Warning {
+        if holds(found.in_force, warning) { warning.is_placed and not is_over(warning, shelter) }
+      })
+      and every warning: Warning {
+        if holds(found.lingering, warning) { warning.is_placed }
+      } {
+    keeps_doubt(found, shelter, language)
+  }
+
+  something_is_kept(found.in_force, :may_apply(shelter), language)
+  something_is_kept(found.lingering, :may_still_apply(shelter), language)
 }
 
 // Neither the order of the messages, nor repeating some, nor adding drills changes what's shown.

@@ -11,7 +11,7 @@ import ./messages { Area, Info, Message, MessageId }
 import ./placement { is_placed }
 import ./shelters { Shelter }
 import ./warnings {
-  Bulletin, Warning, any_warning, bulletins_of, comes_from, holds, is_bulletin_of, warning_of,
+  Bulletin, Warning, any_warning, are_bulletins_of, bulletins_of, comes_from, holds, warning_of,
 }
 
 pub type Situation {
@@ -74,21 +74,16 @@ pub fn Situation.new(
   in_force = bulletins_of(current, now, known)
   unsettled = lifecycle.unsettled_messages(feed, now)
   lingering = bulletins_of(unsettled, now, known)
-  looped = lifecycle.lost_in_loops(feed, now).filter(message => {
-    message.infos.is_empty() or message.infos.any(info => is_in_effect(info, now))
-  })
-
   found = Situation {
     has_unplaced: has_unplaced(in_force) or has_unplaced(lingering),
     in_force,
     lingering,
     ended_by_own_sender: lifecycle.ids_ended_by_own_sender(feed, now),
     blank: blank_ids(current) + blank_ids(unsettled),
-    looped: looped.map(message => message.id),
+    looped: looped_ids(feed, now),
     rejected_files,
   }
 
-  // The lists are tied to the feed one at a time, which keeps the proof quick.
   prove every warning: Warning {
     holds(found.in_force, warning) == is_in_force(warning, feed, now, known)
   }
@@ -98,17 +93,44 @@ pub fn Situation.new(
   }
 
   prove every id: MessageId { found.blank.has(id) == is_blank(id, feed, now) }
-  prove every id: MessageId { found.looped.has(id) == is_looped(id, feed, now) }
-  prove found.looped.size == 0 or is_looped(found.looped[0], feed, now)
-  prove found.needs_review() == (rejected_files > 0 or calls_for_review(feed, now, known))
-
+  proof verdicts_follow(found, feed, now, known)
+  proof same_messages_same_bulletins(
+    found.in_force,
+    current,
+    feed.filter(message => stands(message, feed, now)),
+    now,
+    known,
+  )
+  proof same_messages_same_bulletins(
+    found.lingering,
+    unsettled,
+    feed.filter(message => is_unsettled(message, feed, now)),
+    now,
+    known,
+  )
   found
 }
 
 fn has_unplaced(bulletins: [Bulletin]) -> Bool {
+  claim result == any warning: Warning { holds(bulletins, warning) and not warning.is_placed }
+
   any_warning(bulletins, warning => not warning.is_placed)
 }
 
 fn blank_ids(chosen: [Message]) -> List<MessageId> {
+  claim every id: MessageId {
+    result.has(id) == any message in chosen { message.id == id and message.infos.size == 0 }
+  }
+
   chosen.filter(message => message.infos.is_empty()).map(message => message.id)
+}
+
+fn looped_ids(feed: [Message], now: Moment) -> List<MessageId> {
+  claim every id: MessageId { result.has(id) == is_looped(id, feed, now) }
+
+  looped = lifecycle.lost_in_loops(feed, now).filter(message => {
+    message.infos.is_empty() or message.infos.any(info => is_in_effect(info, now))
+  })
+
+  looped.map(message => message.id)
 }

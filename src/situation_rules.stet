@@ -85,40 +85,19 @@ pub spec fn describes(
     }
 }
 
-// Each message that stands, or whose ending isn't settled, has a bulletin, and there are no others.
 spec fn has_bulletins_of(
   found: Situation,
   feed: [Message],
   now: Moment,
   known: KnownCodes,
 ) -> Bool {
-  are_bulletins_of(found.in_force, feed, message => stands(message, feed, now), now, known)
+  are_bulletins_of(found.in_force, feed.filter(message => stands(message, feed, now)), now, known)
     and are_bulletins_of(
       found.lingering,
-      feed,
-      message => is_unsettled(message, feed, now),
+      feed.filter(message => is_unsettled(message, feed, now)),
       now,
       known,
     )
-}
-
-spec fn are_bulletins_of(
-  bulletins: [Bulletin],
-  feed: [Message],
-  is_chosen: fn(Message) -> Bool,
-  now: Moment,
-  known: KnownCodes,
-) -> Bool {
-  (every bulletin in bulletins {
-    any message in feed {
-      is_chosen(message) and is_bulletin_of(bulletin, message, now, known)
-    }
-  })
-    and every message in feed {
-      if is_chosen(message) {
-        any bulletin in bulletins { is_bulletin_of(bulletin, message, now, known) }
-      }
-    }
 }
 
 // Whether the bulletins have each of the message's infos that's in effect.
@@ -143,6 +122,45 @@ spec fn right_verdict(
   if is_warned(shelter, feed, now, known) { return :alert }
   if may_be_warned(shelter, feed, now, known) { return :review }
   if any_rejected or calls_for_review(feed, now, known) { :review } else { :clear }
+}
+
+// If a situation has the right lists, it gives the right verdicts.
+proof fn verdicts_follow(found: Situation, feed: [Message], now: Moment, known: KnownCodes) {
+  require every warning: Warning {
+    holds(found.in_force, warning) == is_in_force(warning, feed, now, known)
+  }
+
+  require every warning: Warning {
+    holds(found.lingering, warning) == may_still_apply(warning, feed, now, known)
+  }
+
+  require every id: MessageId { found.blank.has(id) == is_blank(id, feed, now) }
+  require every id: MessageId { found.looped.has(id) == is_looped(id, feed, now) }
+  require found.has_unplaced == any warning: Warning {
+    (holds(found.in_force, warning) or holds(found.lingering, warning)) and not warning.is_placed
+  }
+
+  claim found.needs_review() == (found.rejected_files > 0 or calls_for_review(feed, now, known))
+  claim every shelter: Shelter {
+    found.verdict(shelter) == right_verdict(shelter, feed, found.rejected_files > 0, now, known)
+  }
+
+  prove found.blank.size == 0 or is_blank(found.blank[0], feed, now)
+  prove found.looped.size == 0 or is_looped(found.looped[0], feed, now)
+  prove found.needs_review() == (found.rejected_files > 0 or calls_for_review(feed, now, known))
+}
+
+proof fn same_messages_same_bulletins(
+  bulletins: [Bulletin],
+  a: [Message],
+  b: [Message],
+  now: Moment,
+  known: KnownCodes,
+) {
+  require are_bulletins_of(bulletins, a, now, known)
+  require every message: Message { a.has(message) == b.has(message) }
+
+  claim are_bulletins_of(bulletins, b, now, known)
 }
 
 pub spec fn is_doubtful_at(found: Situation, shelter: Shelter) -> Bool {
@@ -265,6 +283,13 @@ pub proof fn same_codes_same_verdict(
   prove every area: Area { reaches(area, a) == reaches(area, b) }
   prove every info: Info { may_reach(info, a) == may_reach(info, b) }
   prove every info: Info { is_placed(info, a_known) == is_placed(info, b_known) }
+  prove every warning: Warning {
+    is_in_force(warning, feed, now, a_known) == is_in_force(warning, feed, now, b_known)
+  }
+
+  prove every warning: Warning {
+    may_still_apply(warning, feed, now, a_known) == may_still_apply(warning, feed, now, b_known)
+  }
 }
 
 // Whether both give every shelter the same verdict, and have the same warnings and messages.

@@ -103,8 +103,30 @@ fn Bulletin.new(message: Message, now: Moment, known: KnownCodes) -> Bulletin {
   Bulletin { warnings }
 }
 
+// Each of the messages that has an info in effect has a bulletin, and there are no others.
+pub spec fn are_bulletins_of(
+  bulletins: [Bulletin],
+  chosen: [Message],
+  now: Moment,
+  known: KnownCodes,
+) -> Bool {
+  (every bulletin in bulletins {
+    any message in chosen { is_bulletin_of(bulletin, message, now, known) }
+  })
+    and every message in chosen {
+      if any info in message.infos { is_in_effect(info, now) } {
+        any bulletin in bulletins { is_bulletin_of(bulletin, message, now, known) }
+      }
+    }
+}
+
 // A message with nothing in effect gets no bulletin, as each one is looked at for every shelter.
 pub fn bulletins_of(chosen: [Message], now: Moment, known: KnownCodes) -> List<Bulletin> {
+  claim are_bulletins_of(result, chosen, now, known)
+  claim every warning: Warning {
+    holds(result, warning) == any message in chosen { comes_from(warning, message, now, known) }
+  }
+
   chosen.filter_map(message => {
     bulletin = Bulletin(message, now, known)
     if bulletin.warnings.is_empty() { none } else { bulletin }
