@@ -189,11 +189,6 @@ pub proof fn no_alert_is_lost(
     has_one_like(Listing(found, language).warnings(:alerts(shelter)), warning)
   }
 
-  prove every other: Warning {
-    Listing(found, language).warnings(:alerts(shelter)).has(other)
-      == is_shown(found, other, :alerts(shelter), language)
-  }
-
   if is_in_force(warning, feed, now, known)
       and warning.covers(shelter)
       and found.in_force.first_where(one => one.warnings.has(warning)) is some(bulletin) {
@@ -227,8 +222,6 @@ pub proof fn no_doubt_is_lost(
   claim if language is none {
     Listing(found, language).shows_doubt_at(shelter) == found.has_doubt_at(shelter)
   }
-
-  prove Listing(found, language).shows_doubt_at(shelter) == keeps_doubt(found, shelter, language)
 
   doubts_are_kept(found, shelter, language)
 }

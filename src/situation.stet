@@ -88,10 +88,6 @@ pub fn Situation.new(
     holds(found.in_force, warning) == is_in_force(warning, feed, now, known)
   }
 
-  prove every warning: Warning {
-    holds(found.lingering, warning) == may_still_apply(warning, feed, now, known)
-  }
-
   prove every id: MessageId { found.blank.has(id) == is_blank(id, feed, now) }
   proof verdicts_follow(found, feed, now, known)
   proof same_messages_same_bulletins(

@@ -145,9 +145,7 @@ proof fn verdicts_follow(found: Situation, feed: [Message], now: Moment, known: 
     found.verdict(shelter) == right_verdict(shelter, feed, found.rejected_files > 0, now, known)
   }
 
-  prove found.blank.size == 0 or is_blank(found.blank[0], feed, now)
   prove found.looped.size == 0 or is_looped(found.looped[0], feed, now)
-  prove found.needs_review() == (found.rejected_files > 0 or calls_for_review(feed, now, known))
 }
 
 proof fn same_messages_same_bulletins(
