@@ -135,6 +135,7 @@ fn ByLanguage.choose(self, topic: Topic, edit shown: List<read Warning>) {
   }
 }
 
+// A situation's bulletins, for a reader of one language.
 pub type Listing { in_force: List<ByLanguage>, lingering: List<ByLanguage> }
 
 pub fn Listing.new(found: Situation, language: Language?) -> Listing {

@@ -55,6 +55,7 @@ spec fn keeps(bulletin: Bulletin, warning: Warning, topic: Topic, language: Lang
   }
 }
 
+// What a listing of the situation should show.
 spec fn is_shown(found: Situation, warning: Warning, topic: Topic, language: Language?) -> Bool {
   match topic {
     :alerts(_) | :may_apply(_) | :unplaced => any bulletin in found.in_force {
@@ -66,6 +67,7 @@ spec fn is_shown(found: Situation, warning: Warning, topic: Topic, language: Lan
   }
 }
 
+// The last two again, in the terms that a listing stores.
 spec fn offers(split: ByLanguage, warning: Warning, topic: Topic) -> Bool {
   belongs(warning, topic)
     and ((any mine in split.mine { mine.warning == warning }) or any other in split.others {

@@ -18,7 +18,7 @@ pub type Situation {
   pub readonly in_force: List<Bulletin>,
   // Warnings that have ended but may still apply, as their ending isn't settled.
   pub readonly lingering: List<Bulletin>,
-  // Whether any of those can't be placed, which is asked for every shelter.
+  // Whether a warning in either list can't be placed. It's kept, as every verdict asks.
   has_unplaced: Bool,
   pub readonly ended_by_own_sender: Set<MessageId>,
   // Messages that stand, or whose ending isn't settled, but have no info to say where they apply.
@@ -84,26 +84,14 @@ pub fn Situation.new(
     rejected_files,
   }
 
+  // The lists are tied to the feed one at a time, which keeps the proof quick.
   prove every warning: Warning {
     holds(found.in_force, warning) == is_in_force(warning, feed, now, known)
   }
 
   prove every id: MessageId { found.blank.has(id) == is_blank(id, feed, now) }
   proof verdicts_follow(found, feed, now, known)
-  proof same_messages_same_bulletins(
-    found.in_force,
-    current,
-    feed.filter(message => stands(message, feed, now)),
-    now,
-    known,
-  )
-  proof same_messages_same_bulletins(
-    found.lingering,
-    unsettled,
-    feed.filter(message => is_unsettled(message, feed, now)),
-    now,
-    known,
-  )
+  proof bulletins_follow(found, current, unsettled, feed, now, known)
   found
 }
 

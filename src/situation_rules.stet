@@ -148,17 +148,26 @@ proof fn verdicts_follow(found: Situation, feed: [Message], now: Moment, known: 
   prove found.looped.size == 0 or is_looped(found.looped[0], feed, now)
 }
 
-proof fn same_messages_same_bulletins(
-  bulletins: [Bulletin],
-  a: [Message],
-  b: [Message],
+// Bulletins that were made from the right messages are the feed's.
+proof fn bulletins_follow(
+  found: Situation,
+  current: [Message],
+  unsettled: [Message],
+  feed: [Message],
   now: Moment,
   known: KnownCodes,
 ) {
-  require are_bulletins_of(bulletins, a, now, known)
-  require every message: Message { a.has(message) == b.has(message) }
+  require are_bulletins_of(found.in_force, current, now, known),
+    are_bulletins_of(found.lingering, unsettled, now, known)
+  require every message: Message {
+    current.has(message) == (feed.has(message) and stands(message, feed, now))
+  }
 
-  claim are_bulletins_of(bulletins, b, now, known)
+  require every message: Message {
+    unsettled.has(message) == (feed.has(message) and is_unsettled(message, feed, now))
+  }
+
+  claim has_bulletins_of(found, feed, now, known)
 }
 
 pub spec fn is_doubtful_at(found: Situation, shelter: Shelter) -> Bool {
