@@ -26,14 +26,10 @@
 Time and references
 - An info is in force from `effective`, or else `sent`, up to but not including `expires`. With no
   expiry it lasts until its message is ended.
-- A message that was sent after the chosen time neither warns nor ends anything, even if it says
-  that it took effect earlier.
 - An update or a cancellation ends only the messages that it names. So cancelling an alert leaves its
   update in force, until that's named too, or expires.
 - An info is still to take effect while its `effective` is after the chosen time, wherever its areas
   are, and even if it ends just as it starts. An update with no info has none still to take effect.
-- An update that's cancelled before it takes effect still settles its sender's messages that it
-  names, at the time when it would have. Until then they may still apply.
 - A reference matches a sent time by its instant, whatever UTC offset each is written with.
 - An update or a cancellation that names nothing, or a message that isn't there, is still valid.
 - Scope doesn't limit a cancellation or an update: a sender's own private or restricted one ends a
@@ -42,9 +38,7 @@ Time and references
 
 Areas
 - A shelter on a shape's edge is inside it. Coordinates are read to nine decimal places.
-- A polygon's edges are straight lines of latitude against longitude, so a long one can miss a place
-  that a great circle would cover. One that reaches a pole covers it, whatever longitude the pole is
-  written with.
+- A polygon that reaches a pole covers it, whatever longitude the pole is written with.
 - An edge that jumps more than 180° of longitude crosses the 180th meridian, and one of exactly 180°
   doesn't. A polygon that crosses it can't be placed if any edge then spans 90° or more.
 - A circle is measured on the WGS 84 ellipsoid, erring outward: by up to 3 cm at a radius of 100 km,
@@ -84,14 +78,11 @@ Languages
 Validation
 - Element order, spelling and capitals follow CAP's schema. `Z` isn't a valid UTC offset in a
   message, though `--at` takes it. "Very Likely" is read as "Likely".
-- An empty polygon, circle, language or list of references counts as left out. So an empty polygon
-  beside a circle isn't flagged.
-- A `<resource>` is skipped whole, so an `<area>` inside one is ignored, and needs no review.
+- An empty language or list of references counts as left out.
 - These make a message invalid too: an empty time, even an `<onset>`, a malformed or unclosed shape, a
   reference to itself or to a later message, a Restricted scope with no restriction, a Private one
   with no addresses, a ceiling with no altitude, and a warning whose `expires` is before its
   `effective`, or else its `sent`.
-- A warning that ends just as it starts is valid, and is never shown.
 - There's no limit on size. If a file or the report uses up the memory, no shelter gets an answer.
 - Any rejected file calls for review, even one that looks like a test or is long out of date.
 - XML that breaks the rules of namespaces counts as broken, even over a prefix that nothing uses.
@@ -104,7 +95,7 @@ The report
 - Different messages with the same name all count. The note that they differ isn't given for a
   category, or for an element that's never read, such as `web`.
 - A line that only names a restricted or private message, as under "Valid messages", shows no warning,
-  and has no mark.
+  and has no mark. On a "May apply" or "May still apply" line, the mark is the last sentence.
 - Control characters and direction marks are shown as �, even in Hebrew or Arabic text, as is a line
   break in a shelter's name.
 - Shelters' names are compared without their CSV quotes and surrounding spaces, and capitals count.
