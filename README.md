@@ -280,7 +280,7 @@ section says.
   of its corners: about 5 seconds for 80,000. Code columns take time by shelters times geocodes: for
   2,000 shelters, about 1 second with 16,000 geocodes in force, and 20 with 200,000. With
   `--language`, one message's infos take time by the square of their different mixes of categories
-  and response types: about 12 seconds for 100,000 mixes.
+  and response types: 12 to 26 seconds for 100,000 mixes.
 
 ## What's checked at run time
 If one of these checks fails, the program stops with exit code 101.
